@@ -1,0 +1,16 @@
+// The state that all connections share. Each tutor has one group, which goes by the tutor's name.
+import shared_state { SharedState, Table, Visitor }
+import ./edition { Edition }
+
+pub shared port Shared = SharedState<Groups>
+
+pub type Groups { stories: Table<Text, Frozen<Edition>> = Table() }
+
+fn Groups.visit_tables(edit self, edit visitor: Visitor) { @stories.visit(edit visitor) }
+
+pub fn new() -> SharedState<Groups> { shared_state.new(Groups {}, Groups.visit_tables) }
+
+// Replaces whatever the group was reading.
+pub fn begin_story(group: Str, original: Frozen<Edition>) {
+  shared_state.change(Shared, (groups, _) => groups.stories.put(group, original))
+}

@@ -1,0 +1,74 @@
+// These tests run the real main on a simulated network and clock.
+import server/scenarios { checkpoint, send_sigterm, write_bytes }
+
+const ordinary = """
+  Mara climbed the lighthouse stairs. Gulls
+  screamed above the harbor.
+  \u{c}She polished the brass lamp and trimmed its wick.
+  A fishing boat came home at dawn.
+  """
+
+fn with_server(scenario: fn()) {
+  scenarios.run(
+    main,
+    settings: [
+      "--listen", "127.0.0.1:8090", "TUTORS=ann:ann-0123456789abcdef,raj:raj-0123456789abcdef",
+    ],
+    scenario,
+  )
+}
+
+// Sends text on the named connection, which stays open, and returns what arrives within a second.
+fn send(connection: Str, text: Str) -> Text {
+  write_bytes(connection, text, 1s).bytes().utf8_lossy()
+}
+
+fn expect_last_reply(connection: Str, text: Str, expected: Str) {
+  reply = write_bytes(connection, text, 1s)
+  expect reply.bytes().utf8_lossy() == expected
+  expect reply.is_closed()
+}
+
+fn sign_in(tutor: Str) {
+  expect send(tutor, "TUTOR {tutor}-0123456789abcdef\n") == "OK {tutor}\n"
+}
+
+fn upload(command: Str, text: Str) -> Text { "{command} {text.size}\n{text}" }
+
+test "a tutor signs in and loads a story" with scenarios {
+  with_server(() => {
+    sign_in("ann")
+    expect send("ann", upload("STORY ordinary", " \n")) == "ERR no_words\n"
+    expect send("ann", upload("STORY ordinary", ordinary) + "\r\n") == "OK pages 2\n"
+  })
+}
+
+test "nobody else can load a story" with scenarios {
+  with_server(() => {
+    story = upload("STORY ordinary", ordinary)
+    expect_last_reply("a", story, "ERR bad_request\n")
+    expect_last_reply("b", "TUTOR guess\n{story}", "ERR bad_token\n")
+  })
+}
+
+test "a request that can't be read closes the connection" with scenarios {
+  with_server(() => {
+    sign_in("ann")
+    (request, error) = each(
+      ("STORY ordinary -1", "bad_request"),
+      ("STORY a/b 1", "bad_request"),
+      ("STORY ordinary 1048577", "too_long"),
+    )
+    expect_last_reply("ann", "{request}\n", "ERR {error}\n")
+  })
+}
+
+test "a shutdown doesn't wait for idle clients" with scenarios {
+  with_server(() => {
+    sign_in("ann")
+    since = checkpoint()
+    send_sigterm()
+    expect since.exit_codes() == [0]
+    expect checkpoint().at - since.at < 1000
+  })
+}

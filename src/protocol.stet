@@ -1,0 +1,31 @@
+// The lines that clients send. README.md describes them.
+import ./edition
+
+pub const max_line_size = 512
+
+pub type Name = Text where is_name(it)
+pub type UploadSize = Int where 0 <= it <= edition.max_bytes
+
+// A connection's first line says who is calling.
+pub type Greeting = tutor(token: Text)
+
+// An upload's line is followed by `size` bytes of text.
+pub type TutorRequest = story(name: Name, size: Int)
+
+pub fn is_name(word: Str) -> Bool {
+  1 <= word.size <= 64 and word.bytes.all(b => b.is_letter() or b.is_digit() or b is '-' | '_')
+}
+
+pub fn parse_greeting(line: [u8]) -> Greeting? {
+  match (try line.utf8()).words().list() {
+    ["TUTOR", token] => :tutor(token)
+    else => none
+  }
+}
+
+pub fn parse_tutor_request(line: [u8]) -> TutorRequest? {
+  match (try line.utf8()).words().list() {
+    ["STORY", name, size] => :story(try Name.of(name), try size.parse_digits(10))
+    else => none
+  }
+}

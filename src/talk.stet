@@ -1,0 +1,39 @@
+// How a connection begins and ends. Its first line decides whose session it is.
+import net
+import server/auth_throttle
+import server/config
+import server/listener
+import ./protocol
+import ./tutor_session
+
+pub const options: listener.Options = listener.Options {
+  files_per_connection: 0,
+  read_timeout: 60s,
+  shutdown_timeout: 4s,
+}
+
+pub fn handle_connection(edit connection: listener.Connection, tutors: config.Tokens) {
+  connection.mark_idle()
+  line = connection.read_line(protocol.max_line_size)
+
+  // A bad line closes the connection, since the client may be speaking some other protocol.
+  greeting = protocol.parse_greeting(line) else return connection.send("ERR bad_request\n")
+
+  // People may be silent for a whole lesson. TCP keepalive drops those who have gone.
+  connection.idle_timeout = forever
+  match greeting {
+    :tutor(token) => match auth_throttle.verify_token_text(connection.socket, token, tutors) {
+      :valid(name) => tutor_session.serve(edit connection, name)
+      :invalid => connection.send("ERR bad_token\n")
+      :try_later => connection.send("ERR try_later\n")
+    }
+  }
+}
+
+pub fn send_goodbye(socket: net.Conn, reason: listener.EndReason) {
+  match reason {
+    :full => _ = Net.write(socket, "ERR full\n")
+    :too_long => _ = Net.write(socket, "ERR too_long\n")
+    :draining | :idle | :stopped(_) | :closed | :aborted => {}
+  }
+}
