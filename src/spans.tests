@@ -1,0 +1,31 @@
+fn listed(text: Str) -> List<Text> {
+  words_in(text).map(word => "{word.from} {word.to} {text[word.start..word.end]}")
+}
+
+expect listed(" \n").is_empty()
+
+expect listed("Café, noir\n\n  été\n\u{c}fin")
+  == ["1:1:1 1:1:6 Café,", "1:1:7 1:1:11 noir", "1:3:3 1:3:6 été", "2:1:1 2:1:4 fin"]
+
+table Piece | text: Str {
+  letter    | "a"
+  accent    | "é"
+  emoji     | "🙂"
+  space     | " "
+  tab       | "\t"
+  newline   | "\n"
+  page      | "\u{c}"
+}
+
+test "every word is found where a reader would look for it" (pieces: List<Piece>) {
+  text = pieces.map(piece => piece.text).join("")
+  var found = List<Text>()
+  for word in words_in(text) {
+    page = text.split('\u{c}').list()[word.from.page - 1]
+    line = page.split('\n').list()[word.from.line - 1].char_list()
+    expect (word.to.page, word.to.line) == (word.from.page, word.from.line)
+    found.push(line[word.from.column - 1..word.to.column - 1].map(c => "{c}").join(""))
+  }
+
+  expect found == text.words().map(word => "{word}")
+}
