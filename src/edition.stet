@@ -1,16 +1,25 @@
 // One edition of a story. A form feed separates its pages, and a line feed its lines.
 import ./refusal { Refusal }
+import ./sentences
+import ./spans { Span, are_in_order, is_highlight_in }
 
 pub const max_bytes = 1 << 20
+pub const max_sentences = 10_000
 
-pub type Edition { pub readonly text: Text }
+pub type Edition { pub readonly text: Text, pub readonly sentences: List<Span> }
+  claim 1 <= @sentences.size <= max_sentences
+  claim every sentence in @sentences { is_highlight_in(sentence, @text.bytes) }
+  claim are_in_order(@sentences)
 
 pub fn Edition.parse(bytes: [u8]) -> Edition {
   raw = bytes.utf8() else fail Refusal.not_text
   text = raw.trim_prefix("\u{feff}").replace("\r\n", "\n")
   if text.chars.any(is_control) { fail Refusal.not_text }
-  if text.is_blank() { fail Refusal.no_words }
-  Edition { text }
+
+  found = sentences.split(text)
+  if found.is_empty() { fail Refusal.no_words }
+  if found.size > max_sentences { fail Refusal.too_many_sentences }
+  Edition { text, sentences: found }
 }
 
 // The text is sent on to learners, so it mustn't be able to end a reply or drive a terminal.
@@ -18,5 +27,5 @@ fn is_control(c: Char) -> Bool {
   c is not '\t' | '\n' | '\u{c}' and Int(c) is 0..=0x1f | 0x7f..=0x9f | 0x2028 | 0x2029
 }
 
-// A form feed at the very end closes the last page, and doesn't begin another.
-pub fn Edition.page_count(self) -> Size { @text.trim_end().split('\u{c}').count() }
+// Blank pages at the end don't count.
+pub fn Edition.page_count(self) -> Int { @sentences[@sentences.size - 1].to.page }

@@ -7,3 +7,8 @@ test "control characters are refused" {
   control = each("\r", "\u{0}", "\u{1b}", "\u{9b}", "\u{2028}")
   expect Edition.parse("One{control}two") fails :not_text
 }
+
+test "an edition has at most 10,000 sentences" {
+  expect Edition.parse("Go! ".repeat(10_000)).sentences.size == 10_000
+  expect Edition.parse("Go! ".repeat(10_001)) fails :too_many_sentences
+}

@@ -39,7 +39,7 @@ test "a tutor signs in and loads a story" with scenarios {
   with_server(() => {
     sign_in("ann")
     expect send("ann", upload("STORY ordinary", " \n")) == "ERR no_words\n"
-    expect send("ann", upload("STORY ordinary", ordinary) + "\r\n") == "OK pages 2\n"
+    expect send("ann", upload("STORY ordinary", ordinary) + "\r\n") == "OK pages 2 sentences 4\n"
   })
 }
 

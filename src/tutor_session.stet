@@ -23,7 +23,7 @@ fn run(edit connection: listener.Connection, group: Str, request: protocol.Tutor
     :story(_, size) => {
       original = read_edition(edit connection, size)
       groups.begin_story(group, original)
-      "OK pages {original.page_count()}"
+      "OK pages {original.page_count()} sentences {original.sentences.size}"
     }
   }
 }

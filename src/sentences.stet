@@ -1,0 +1,67 @@
+// Groups a text's words into sentences. Where a sentence ends is a guess, but it's always between
+// two words, and a line or a page that ends in mid-sentence doesn't end it.
+import unicode
+import ./spans { Span, are_in_order, is_highlight_in }
+
+const abbreviations: List<Text> = [
+  "Capt", "Dr", "Jr", "Mr", "Mrs", "Ms", "Mt", "Prof", "Rev", "Sr", "St", "etc", "vs",
+]
+
+pub fn split(text: Str) -> List<Span> {
+  claim every sentence in result { is_highlight_in(sentence, text.bytes) }
+  claim are_in_order(result)
+
+  words = spans.words_in(text)
+  var sentences = List<Span>(), first: Size = 0
+  for at, word in words {
+    invariant first <= at
+    invariant every sentence in sentences { is_highlight_in(sentence, text.bytes) }
+    invariant are_in_order(sentences)
+    invariant if first < words.size {
+      every sentence in sentences { sentence.end < words[first].start }
+    }
+
+    sentence = words[first].through(word)
+    if words.get(at + 1) is some(next)
+        and not is_break(
+          text[sentence.start..sentence.end],
+          text[word.end..next.start],
+          text[next.start..next.end],
+        ) {
+      continue
+    }
+
+    sentences.push(sentence)
+    first = at + 1
+  }
+
+  sentences
+}
+
+// Whether the sentence so far is complete, given the spaces and the word that follow it.
+fn is_break(sentence: Str, gap: Str, next_word: Str) -> Bool {
+  // As in « Oui ! » and in . . .
+  if next_word.chars.all(c => is_closer(c) or c == '.') { return false }
+
+  (unclosed, closers) = unicode.split_suffix_where(sentence, c => is_closer(c) or c == ' ')
+  is_paragraph_end = gap.count("\n") >= 2 and not gap.has('\u{c}')
+  is_continued = next_word.chars.first_where(unicode.is_letter) is some(c) and unicode.is_lower(c)
+  if unclosed.strip_suffix(".") is some(before_stop) {
+    (_, word) = unicode.split_suffix_where(before_stop, c => unicode.is_letter(c) or c == '.')
+    if is_abbreviation(word) { return is_paragraph_end and not is_continued }
+
+    // A plain full stop ends a sentence even in a text that has no capitals.
+    is_plain_stop = closers.is_empty() and not word.has('.') and not before_stop.ends_with(". ")
+    return is_plain_stop or not is_continued
+  }
+
+  has_stop = ["!", "?", "…"].any(stop => unclosed.ends_with(stop))
+  (has_stop or is_paragraph_end) and not is_continued
+}
+
+fn is_closer(c: Char) -> Bool { c is '"' | '\'' | '”' | '’' | '»' | ')' | ']' | '_' }
+
+fn is_abbreviation(word: Str) -> Bool {
+  is_initial = word.char_count() == 1 and word != "I" and word.chars.all(unicode.is_upper)
+  is_initial or abbreviations.any(abbreviation => abbreviation == word)
+}
