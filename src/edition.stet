@@ -1,7 +1,7 @@
 // One edition of a story. A form feed separates its pages, and a line feed its lines.
 import ./refusal { Refusal }
 import ./sentences
-import ./spans { Span, are_in_order, is_highlight_in }
+import ./spans { Position, Span, are_in_order, is_highlight_in }
 
 pub const max_bytes = 1 << 20
 pub const max_sentences = 10_000
@@ -29,3 +29,24 @@ fn is_control(c: Char) -> Bool {
 
 // Blank pages at the end don't count.
 pub fn Edition.page_count(self) -> Int { @sentences[@sentences.size - 1].to.page }
+
+// Returns a page's lines, or none if there's no such page. Pages count from 1.
+pub fn Edition.page(self, number: Int) -> List<Str>? {
+  if not 1 <= number <= @page_count() { return none }
+  (@text.split('\u{c}').get(number - 1) else panic("the page count is the text's")).lines()
+}
+
+// Returns the index of the sentence at a position, or of the next one if it's between sentences.
+// Returns none if the position is off the page, or past the last sentence.
+pub fn Edition.sentence_at(self, position: Position) -> Size? {
+  claim if result is some(index) {
+    index < @sentences.size
+      and position < @sentences[index].to
+      and every earlier in 0..index { @sentences[earlier].to <= position }
+  }
+
+  lines = try @page(position.page)
+  if not 1 <= position.line <= lines.size { return none }
+  if not 1 <= position.column <= lines[position.line - 1].char_count() + 1 { return none }
+  @sentences.find_where(sentence => position < sentence.to)
+}

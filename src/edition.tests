@@ -12,3 +12,33 @@ test "an edition has at most 10,000 sentences" {
   expect Edition.parse("Go! ".repeat(10_000)).sentences.size == 10_000
   expect Edition.parse("Go! ".repeat(10_001)) fails :too_many_sentences
 }
+
+fn sentence_at(page: Int, line: Int, column: Int) -> Size? {
+  Edition.parse("One. Two\nmore.\n\nThree.\n\u{c}\u{c}Four.\n\n")
+    .sentence_at(Position { page, line, column })
+}
+
+test "a position is in a sentence, or just before one" {
+  expect sentence_at(1, 1, 4) == 0
+  expect sentence_at(1, 1, 5) == 1
+  expect sentence_at(1, 2, 1) == 1
+  expect sentence_at(1, 3, 1) == 2
+  expect sentence_at(3, 1, 5) == 3
+}
+
+test "a position off the page, or after the story, has no sentence" {
+  (page, line, column) = each(
+    (0, 1, 1),
+    (1, 0, 1),
+    (1, 1, 0),
+    (1, 1, 10),
+    (1, 5, 1),
+    (2, 1, 1),
+    (3, 2, 1),
+    (4, 1, 1),
+    (Int.max_value(), 1, 1),
+    (1, Int.max_value(), 1),
+    (1, 1, Int.max_value()),
+  )
+  expect sentence_at(page, line, column) is none
+}

@@ -1,10 +1,12 @@
 // The state that all connections share. Each tutor has one group, which goes by the tutor's name.
 import shared_state { SharedState, Table, Visitor }
 import ./edition { Edition }
+import ./refusal { Refusal }
+import ./story { Story }
 
 pub shared port Shared = SharedState<Groups>
 
-pub type Groups { stories: Table<Text, Frozen<Edition>> = Table() }
+pub type Groups { stories: Table<Text, Story> = Table() }
 
 fn Groups.visit_tables(edit self, edit visitor: Visitor) { @stories.visit(edit visitor) }
 
@@ -12,5 +14,14 @@ pub fn new() -> SharedState<Groups> { shared_state.new(Groups {}, Groups.visit_t
 
 // Replaces whatever the group was reading.
 pub fn begin_story(group: Str, original: Frozen<Edition>) {
-  shared_state.change(Shared, (groups, _) => groups.stories.put(group, original))
+  shared_state.change(Shared, (groups, _) => groups.stories.put(group, Story(original)))
+}
+
+// Changes a group's story, and returns it as that change left it.
+pub fn change_story(group: Str, change: pure fn(edit Story) fails Refusal) -> Story {
+  shared_state.change(Shared, (groups, _) => {
+    edit current = groups.stories.get_to_edit(group) else fail Refusal.no_story
+    change(edit current)
+    current
+  })
 }

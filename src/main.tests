@@ -43,6 +43,19 @@ test "a tutor signs in and loads a story" with scenarios {
   })
 }
 
+test "a tutor goes to a sentence by its page and line, or to the next one" with scenarios {
+  with_server(() => {
+    sign_in("ann")
+    expect send("ann", "PLACE 1:1\nNEXT\n") == "ERR no_story\nERR no_story\n"
+    _ = send("ann", upload("STORY ordinary", ordinary))
+    expect send("ann", "NEXT\n") == "OK 1:1:1 1:1:36\n"
+    expect send("ann", "PLACE 1:2\n") == "OK 1:1:37 1:2:27\n"
+    expect send("ann", "PLACE 3:1\n") == "ERR no_place\n"
+    expect send("ann", "NEXT\n") == "OK 2:1:1 2:1:50\n"
+    expect send("ann", "PLACE 2:2:9\nNEXT\n") == "OK 2:2:1 2:2:34\nERR no_place\n"
+  })
+}
+
 test "nobody else can load a story" with scenarios {
   with_server(() => {
     story = upload("STORY ordinary", ordinary)
@@ -56,6 +69,8 @@ test "a request that can't be read closes the connection" with scenarios {
     sign_in("ann")
     (request, error) = each(
       ("STORY ordinary -1", "bad_request"),
+      ("PLACE 1", "bad_request"),
+      ("PLACE 1:99999999999999999999", "bad_request"),
       ("STORY a/b 1", "bad_request"),
       ("STORY ordinary 1048577", "too_long"),
     )

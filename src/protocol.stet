@@ -1,5 +1,6 @@
 // The lines that clients send. README.md describes them.
 import ./edition
+import ./spans { Position }
 
 pub const max_line_size = 512
 
@@ -10,7 +11,7 @@ pub type UploadSize = Int where 0 <= it <= edition.max_bytes
 pub type Greeting = tutor(token: Text)
 
 // An upload's line is followed by `size` bytes of text.
-pub type TutorRequest = story(name: Name, size: Int)
+pub type TutorRequest = story(name: Name, size: Int) | place(Position) | next
 
 pub fn is_name(word: Str) -> Bool {
   1 <= word.size <= 64 and word.bytes.all(b => b.is_letter() or b.is_digit() or b is '-' | '_')
@@ -26,6 +27,17 @@ pub fn parse_greeting(line: [u8]) -> Greeting? {
 pub fn parse_tutor_request(line: [u8]) -> TutorRequest? {
   match (try line.utf8()).words().list() {
     ["STORY", name, size] => :story(try Name.of(name), try size.parse_digits(10))
+    ["PLACE", position] => :place(try parse_position(position))
+    ["NEXT"] => :next
+    else => none
+  }
+}
+
+// Reads page:line:column, or page:line for the start of a line.
+fn parse_position(word: Str) -> Position? {
+  match word.split(':').map(part => part.parse_digits(10)) {
+    [some(page), some(line)] => Position { page, line, column: 1 }
+    [some(page), some(line), some(column)] => Position { page, line, column }
     else => none
   }
 }

@@ -5,6 +5,7 @@ import ./edition { Edition }
 import ./groups
 import ./protocol { UploadSize }
 import ./refusal { Refusal }
+import ./story { Story }
 
 pub fn serve(edit connection: listener.Connection, group: Str) {
   connection.send("OK {group}\n")
@@ -25,7 +26,14 @@ fn run(edit connection: listener.Connection, group: Str, request: protocol.Tutor
       groups.begin_story(group, original)
       "OK pages {original.page_count()} sentences {original.sentences.size}"
     }
+    :place(position) => describe_place(groups.change_story(group, story => story.go_to(position)))
+    :next => describe_place(groups.change_story(group, story => story.go_to_next()))
   }
+}
+
+fn describe_place(story: Story) -> Text {
+  span = story.original.sentences[story.place else panic("the tutor has just moved")]
+  "OK {span.from} {span.to}"
 }
 
 fn read_edition(edit connection: listener.Connection, size: Int) -> Frozen<Edition> {
