@@ -1,0 +1,35 @@
+expect terms_of("The lamp, the LAMP and Mara’s wick!") == ["lamp", "mara", "wick"]
+expect terms_of("Wind--cold wind—blew.") == ["wind", "cold", "blew"]
+
+test "the forms of a word are one term" {
+  forms = each(
+    "climb climbs climbed climbing",
+    "trim trims trimmed trimming",
+    "carry carries carried carrying",
+    "hope hopes hoped hoping",
+    "glass glasses",
+    "fall falls falling",
+    "slow slowly",
+    "café CAFÉ cafe\u{301}",
+    "fish ﬁsh",
+  )
+  expect terms_of(forms).size == 1
+}
+
+test "different words stay apart" {
+  expect terms_of("bed bring ring red 100 1000 10000").size == 7
+}
+
+test "a word that's broken over a line or a page is still one word" {
+  hyphen = each("-\n", "-\n\n\u{c}  ", "\u{ad}", "-")
+  expect terms_of("light{hyphen}house") == terms_of("lighthouse")
+}
+
+test "a sentence of common words or of punctuation still has terms" {
+  expect terms_of("It was not.") == ["it", "was", "not"]
+  expect terms_of("* *\n*") == ["*"]
+}
+
+test "only a blank sentence has no terms" (sentence: Text) {
+  expect terms_of(sentence).is_empty() == sentence.words().list().is_empty()
+}
