@@ -1,0 +1,143 @@
+// Pairs the sentences of the tutor's edition with those of another, in order. A sentence is its
+// list of terms.
+//
+// A pairing is a path through both editions, from their starts to their ends. Dynamic programming
+// finds the path whose steps gain the most, in time and bytes of about the product of their sizes.
+import ./passages { Index, Weights }
+
+// A step passes over this many sentences of each edition. One that takes from both pairs them, and
+// pays a penalty if it isn't one for one, in hundredths of a rare term.
+table Step   | original: Size | other: Size | penalty: Int {
+  dropped    | 1              | 0           | 0
+  added      | 0              | 1           | 0
+  kept       | 1              | 1           | 0
+  split_2    | 1              | 2           | 10
+  split_3    | 1              | 3           | 20
+  split_4    | 1              | 4           | 30
+  split_5    | 1              | 5           | 40
+  merged_2   | 2              | 1           | 30
+  merged_3   | 3              | 1           | 60
+  rearranged | 2              | 2           | 150
+}
+
+const longest_merge = 3
+const longest_split = 5
+
+// The sentences from `first` to `last`, including both.
+pub data Run { first: Size, last: Size }
+
+pub spec fn shares_term(sentence: [Text], passage: [List<Text>]) -> Bool {
+  any other in passage {
+    any term in other { sentence.has(term) }
+  }
+}
+
+// Returns, for each of the original's sentences, the run of the other's that tells it, if any does.
+pub fn pair(original: [List<Text>], other: [List<Text>]) -> List<Run?> {
+  claim result.size == original.size
+  claim every i, paired in result {
+    if paired is some(run) {
+      run.first <= run.last < other.size
+        and shares_term(original[i], other[run.first..run.last + 1])
+    }
+  }
+
+  claim never_goes_back(result)
+
+  steps = best_steps(original, other)
+  var runs: List<Run?> = List.filled(original.size, none)
+  var end: Size = original.size, other_end: Size = other.size
+  while end > 0 {
+    invariant never_goes_back(runs)
+    invariant every i, paired in runs {
+      if paired is some(run) { end <= i and other_end <= run.first <= run.last }
+    }
+
+    step = steps[end][other_end]
+    start = Size(end - step.original)
+    other_start = Size(other_end - step.other)
+    for i in start..end {
+      invariant never_goes_back(runs)
+      invariant every at, paired in runs {
+        if paired is some(run) {
+          start <= at
+            and if at < end {
+              run.first == other_start and run.last == other_end - 1 and run.first <= run.last
+            } else {
+              other_end <= run.first <= run.last
+            }
+        }
+      }
+
+      // A merge can span a sentence that was left out.
+      terms = Set.of(original[i])
+      if other[other_start..other_end].any(sentence => sentence.any(term => terms.has(term))) {
+        runs[i] = Run { first: other_start, last: other_end - 1 }
+      }
+    }
+
+    end = start
+    other_end = other_start
+  }
+
+  runs
+}
+
+pub spec fn never_goes_back(runs: [Run?]) -> Bool {
+  every j in 0..runs.size {
+    every i in 0..j {
+      if runs[i] is some(earlier) and runs[j] is some(later) {
+        earlier.first <= later.first and earlier.last <= later.last
+      }
+    }
+  }
+}
+
+// What a step gains by pairing two passages of these weights. It's positive if they share about a
+// third of their wording. The longer one counts for less, since simplifying drops words.
+fn Step.gain(self, shared: Int, weight: Int, other_weight: Int) -> Int {
+  100 * shared
+    - 24 * min(weight, other_weight)
+    - 7 * max(weight, other_weight)
+    - @penalty * passages.rare_weight
+}
+
+// Item [i][j] is the last step of the best path through i of the original's sentences and j of the
+// other's.
+fn best_steps(original: [List<Text>], other: [List<Text>]) -> List<List<Step>> {
+  weights = Weights(original, other)
+  indexes = List.filled_by(longest_split, i => Index(other, i + 1, weights))
+  var steps = List<List<Step>>(), recent_totals = Deque<List<Int>>()
+  steps.push(List.filled(other.size + 1, Step.added))
+  recent_totals.push_front(List.filled(other.size + 1, 0))
+  for end in 1..=original.size {
+    var totals = copy recent_totals[0], last_steps = List.filled(other.size + 1, Step.dropped)
+    for step in Step.all {
+      if step.other == 0 or not 1 <= step.original <= end { continue }
+      passage = weights.passage(original[end - step.original..end])
+      index = indexes[step.other - 1]
+      totals_before = recent_totals[step.original - 1]
+      for first, shared in index.shared_with(passage) {
+        if shared == 0 { continue }
+        total = totals_before[first] + step.gain(shared, passage.weight, index.weights[first])
+        if total > totals[first + step.other] {
+          totals[first + step.other] = total
+          last_steps[first + step.other] = step
+        }
+      }
+    }
+
+    for j in 1..totals.size {
+      if totals[j - 1] >= totals[j] {
+        totals[j] = totals[j - 1]
+        last_steps[j] = :added
+      }
+    }
+
+    steps.push(last_steps)
+    recent_totals.push_front(totals)
+    if recent_totals.size > longest_merge { _ = recent_totals.pop_back() }
+  }
+
+  steps
+}
