@@ -50,3 +50,8 @@ pub fn Edition.sentence_at(self, position: Position) -> Size? {
   if not 1 <= position.column <= lines[position.line - 1].char_count() + 1 { return none }
   @sentences.find_where(sentence => position < sentence.to)
 }
+
+// Returns a span's words on one line.
+pub fn Edition.words_of(self, span: Span) -> Text {
+  @text[span.start..span.end].words().list().join(" ")
+}

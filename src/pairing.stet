@@ -96,10 +96,11 @@ pub spec fn never_goes_back(runs: [Run?]) -> Bool {
 // What a step gains by pairing two passages of these weights. It's positive if they share about a
 // third of their wording. The longer one counts for less, since simplifying drops words.
 fn Step.gain(self, shared: Int, weight: Int, other_weight: Int) -> Int {
-  100 * shared
-    - 24 * min(weight, other_weight)
-    - 7 * max(weight, other_weight)
-    - @penalty * passages.rare_weight
+  (shorter, longer) = (min(weight, other_weight), max(weight, other_weight))
+
+  // One word in common is often chance, so passages that differ at all have to share a bit more.
+  doubt = min(longer - shared, passages.rare_weight / 3)
+  100 * (shared - doubt) - 24 * shorter - 7 * longer - @penalty * passages.rare_weight
 }
 
 // Item [i][j] is the last step of the best path through i of the original's sentences and j of the

@@ -26,6 +26,10 @@ test "a name in common isn't enough" {
     == "0-0 missing 2-2"
 }
 
+test "one rare word in common isn't enough for a longer sentence" {
+  expect paired("a b", "a w x y z") == "missing"
+}
+
 test "a dropped sentence doesn't borrow its neighbor's match" {
   expect paired("mara lit lamp | lamp smoke", "mara lit big lamp") == "0-0 missing"
 }

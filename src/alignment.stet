@@ -1,0 +1,44 @@
+// An edition, with what to highlight in it for each sentence of the tutor's.
+import ./edition { Edition }
+import ./pairing
+import ./spans { Span, is_highlight_in }
+import ./terms
+
+pub type Alignment {
+  pub readonly edition: Frozen<Edition>,
+  pub readonly highlights: List<Span?>,  // none where this edition lacks the tutor's sentence
+}
+  claim every highlight in @highlights {
+    if highlight is some(span) { is_highlight_in(span, @edition.text.bytes) }
+  }
+  claim every j in 0..@highlights.size {
+    every i in 0..j {
+      if @highlights[i] is some(earlier) and @highlights[j] is some(later) {
+        earlier.start <= later.start and earlier.end <= later.end
+      }
+    }
+  }
+
+// For learners who have the same edition as the tutor.
+pub fn Alignment.with_itself(edition: Frozen<Edition>) -> Alignment {
+  claim result.highlights.size == edition.sentences.size
+  claim every i, sentence in edition.sentences { result.highlights[i] == sentence }
+
+  Alignment { edition, highlights: edition.sentences.map(sentence => some(sentence)) }
+}
+
+pub fn Alignment.new(original: Edition, edition: Frozen<Edition>) -> Alignment {
+  claim result.highlights.size == original.sentences.size
+  claim identical(result.edition, edition)
+
+  highlights = pairing.pair(terms_by_sentence(original), terms_by_sentence(edition.value)).map(
+    paired => paired.map(run => edition.sentences[run.first].through(edition.sentences[run.last]))
+  )
+  Alignment { edition, highlights }
+}
+
+pub fn Alignment.missing_count(self) -> Size { @highlights.count(highlight => highlight is none) }
+
+fn terms_by_sentence(edition: Edition) -> List<List<Text>> {
+  edition.sentences.map(span => terms.terms_of(edition.text[span.start..span.end]))
+}

@@ -1,0 +1,45 @@
+const ordinary: [u8] = embed "../samples/ordinary.txt"
+const large_print: [u8] = embed "../samples/large-print.txt"
+const simplified: [u8] = embed "../samples/simplified.txt"
+
+fn highlighted(original: [u8], other: [u8]) -> List<Text> {
+  alignment = Alignment(Edition.parse(original), Frozen.of(Edition.parse(other)))
+  alignment.highlights.map(highlight => if highlight is some(span) {
+    alignment.edition.words_of(span)
+  } else {
+    "missing"
+  })
+}
+
+test "large print has every sentence, wherever its lines and pages break" {
+  found = highlighted(ordinary, large_print).map(words => words.replace("light- ", "light"))
+  expect found == highlighted(ordinary, ordinary)
+  expect found.size == 17 and not found.has("missing")
+}
+
+test "a simplified edition splits, merges, rewords and leaves out sentences" {
+  expect highlighted(ordinary, simplified) == [
+    "The Keeper's Daughter",
+    "There is a big storm tonight. Mara's father is sick in bed. Nobody can look after the lighthouse.",
+    "Mara puts on his coat. She lights a candle. She climbs the stairs to the top.",
+    "missing",
+    "missing",
+    "missing",
+    "missing",
+    "The lamp is out.",
+    "Her fingers are cold and her matches are damp.",
+    "Her fingers are cold and her matches are damp.",
+    "At last she gets a small flame. The beam shines on the water.",
+    "Mr. Okafor is in his fishing boat. He is going toward the rocks.",
+    `Mara shouts, "Turn back!"`,
+    `Mara shouts, "Turn back!"`,
+    "He sees the light and turns the wheel.",
+    "In the morning the sea is calm.",
+    "Mr. Okafor brings a basket of fish. Mara is asleep on the stairs.",
+  ]
+}
+
+test "another story has none of this one's passages" {
+  other = "The baker rose at four. He kneaded the dough, and his daughter swept the shop floor."
+  expect highlighted(ordinary, other).all(words => words == "missing")
+}
