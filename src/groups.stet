@@ -13,8 +13,15 @@ fn Groups.visit_tables(edit self, edit visitor: Visitor) { @stories.visit(edit v
 pub fn new() -> SharedState<Groups> { shared_state.new(Groups {}, Groups.visit_tables) }
 
 // Replaces whatever the group was reading.
-pub fn begin_story(group: Str, original: Frozen<Edition>) {
-  shared_state.change(Shared, (groups, _) => groups.stories.put(group, Story(original)))
+pub fn begin_story(group: Str, name: Str, original: Frozen<Edition>) {
+  shared_state.change(Shared, (groups, _) => {
+    number = (groups.stories.get(group)?.number else 0) + 1
+    groups.stories.put(group, Story(number, name, original))
+  })
+}
+
+pub fn story_of(group: Str) -> Story {
+  shared_state.read(Shared, groups => copy (groups.stories.get(group) else fail Refusal.no_story))
 }
 
 // Changes a group's story, and returns it as that change left it.

@@ -1,4 +1,5 @@
 // These tests run the real main on a simulated network and clock.
+import tasks
 import server/scenarios { checkpoint, send_sigterm, write_bytes }
 
 const ordinary = """
@@ -6,6 +7,24 @@ const ordinary = """
   screamed above the harbor.
   \u{c}She polished the brass lamp and trimmed its wick.
   A fishing boat came home at dawn.
+  """
+
+const large_print = """
+  Mara climbed the light-
+  house stairs.
+  \u{c}Gulls screamed above
+  the harbor. She polished
+  \u{c}the brass lamp and
+  trimmed its wick.
+  \u{c}A fishing boat came
+  home at dawn.
+  """
+
+const simplified = """
+  Mara climbs the stairs.
+  \u{c}She polishes the lamp.
+  She trims the wick.
+  \u{c}A boat comes home.
   """
 
 fn with_server(scenario: fn()) {
@@ -35,6 +54,13 @@ fn sign_in(tutor: Str) {
 
 fn upload(command: Str, text: Str) -> Text { "{command} {text.size}\n{text}" }
 
+fn load_editions(tutor: Str) {
+  sign_in(tutor)
+  expect send(tutor, upload("STORY ordinary", ordinary)) == "OK pages 2 sentences 4\n"
+  expect send(tutor, upload("EDITION large", large_print)) == "OK pages 4 sentences 4 missing 0\n"
+  expect send(tutor, upload("EDITION simple", simplified)) == "OK pages 3 sentences 4 missing 1\n"
+}
+
 test "a tutor signs in and loads a story" with scenarios {
   with_server(() => {
     sign_in("ann")
@@ -53,6 +79,37 @@ test "a tutor goes to a sentence by its page and line, or to the next one" with 
     expect send("ann", "PLACE 3:1\n") == "ERR no_place\n"
     expect send("ann", "NEXT\n") == "OK 2:1:1 2:1:50\n"
     expect send("ann", "PLACE 2:2:9\nNEXT\n") == "OK 2:2:1 2:2:34\nERR no_place\n"
+  })
+}
+
+test "the tutor is told which editions lack a sentence" with scenarios {
+  with_server(() => {
+    load_editions("ann")
+    expect send("ann", "NEXT\nNEXT\n") == "OK 1:1:1 1:1:36\nOK 1:1:37 1:2:27 missing simple\n"
+  })
+}
+
+test "an edition needs a story, a new name and room" with scenarios {
+  with_server(() => {
+    sign_in("ann")
+    expect send("ann", upload("EDITION copy", "Hi.")) == "ERR no_story\n"
+    _ = send("ann", upload("STORY ordinary", "Hi."))
+    expect send("ann", upload("EDITION ordinary", "Hi.")) == "ERR name_taken\n"
+    for i in 2..=16 {
+      expect send("ann", upload("EDITION copy{i}", "Hi.")).starts_with("OK")
+    }
+
+    expect send("ann", upload("EDITION copy17", "Hi.")) == "ERR too_many_editions\n"
+  })
+}
+
+test "of two editions that are loaded under one name at once, one is refused" with scenarios {
+  with_server(() => {
+    load_editions("ann")
+    request = "TUTOR ann-0123456789abcdef\n" + upload("EDITION copy", ordinary)
+    replies = simulate(only: [], () => tasks.map_index(2, i => send("desk-{i}", request)))
+    expect replies.sorted()
+      == ["OK ann\nERR name_taken\n", "OK ann\nOK pages 2 sentences 4 missing 0\n"]
   })
 }
 

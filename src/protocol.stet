@@ -11,7 +11,11 @@ pub type UploadSize = Int where 0 <= it <= edition.max_bytes
 pub type Greeting = tutor(token: Text)
 
 // An upload's line is followed by `size` bytes of text.
-pub type TutorRequest = story(name: Name, size: Int) | place(Position) | next
+pub type TutorRequest =
+  | story(name: Name, size: Int)
+  | edition(name: Name, size: Int)
+  | place(Position)
+  | next
 
 pub fn is_name(word: Str) -> Bool {
   1 <= word.size <= 64 and word.bytes.all(b => b.is_letter() or b.is_digit() or b is '-' | '_')
@@ -27,6 +31,7 @@ pub fn parse_greeting(line: [u8]) -> Greeting? {
 pub fn parse_tutor_request(line: [u8]) -> TutorRequest? {
   match (try line.utf8()).words().list() {
     ["STORY", name, size] => :story(try Name.of(name), try size.parse_digits(10))
+    ["EDITION", name, size] => :edition(try Name.of(name), try size.parse_digits(10))
     ["PLACE", position] => :place(try parse_position(position))
     ["NEXT"] => :next
     else => none

@@ -3,6 +3,9 @@ pub type Refusal =
   | not_text            // The edition isn't UTF-8, or has control characters.
   | no_words            // The edition is blank.
   | too_many_sentences  // The edition has more than can be aligned.
+  | too_many_editions   // The story has as many as it can.
+  | name_taken          // The story already has an edition of that name.
+  | story_changed       // The tutor began another story while this edition was being aligned.
   | no_story            // The tutor hasn't loaded a story.
   | no_place            // The edition has no such page, line or column, or no more sentences.
   | full                // The server is short of memory.

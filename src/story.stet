@@ -1,15 +1,55 @@
 // What one group is reading, and where its tutor is.
+import ./alignment { Alignment }
 import ./edition { Edition }
 import ./refusal { Refusal }
 import ./spans { Position }
 
+const max_editions = 16
+
 pub type Story {
+  pub readonly number: Int,  // tells it from the group's earlier stories
   pub readonly original: Frozen<Edition>,  // the tutor's own edition
-  pub readonly place: Size? = none,        // the index of a sentence in it, once the tutor begins
+  pub readonly editions: Map<Text, Frozen<Alignment>>,  // by name, including the tutor's
+  pub readonly place: Size? = none,  // the index of the tutor's sentence, once they begin
 }
   claim if @place is some(place) { place < @original.sentences.size }
+  claim every _, aligned in @editions { aligned.highlights.size == @original.sentences.size }
 
-pub fn Story.new(original: Frozen<Edition>) -> Story { Story { original } }
+  // An edition is never replaced, since a new alignment could move its readers backward.
+  claim every method {
+    @number == old @number
+      and every name, aligned in old @editions { identical(@editions.get(name), some(aligned)) }
+  }
+
+pub fn Story.new(number: Int, name: Str, original: Frozen<Edition>) -> Story {
+  var editions = Map<Text, Frozen<Alignment>>()
+  editions[name] = Frozen.of(Alignment.with_itself(original))
+  Story { number, original, editions }
+}
+
+pub fn Story.check_can_add(self, name: Str) {
+  if @editions.has(name) { fail Refusal.name_taken }
+  if @editions.size >= max_editions { fail Refusal.too_many_editions }
+}
+
+// `story_number` is of the story that the edition was aligned with, which may since have ended.
+pub fn Story.add(edit self, story_number: Int, name: Str, aligned: Frozen<Alignment>) {
+  require story_number != @number or aligned.highlights.size == @original.sentences.size
+  claim @place == old @place
+
+  if story_number != @number { fail Refusal.story_changed }
+  @check_can_add(name)
+  @editions[name] = aligned
+}
+
+// Returns the names of the editions that lack a sentence of the tutor's.
+pub fn Story.editions_missing(self, sentence: Size) -> List<Text> {
+  @editions.filter_map((name, aligned) => if aligned.highlights[sentence] is none {
+    name
+  } else {
+    none
+  })
+}
 
 pub fn Story.go_to(edit self, position: Position) {
   claim if succeeds { @place == @original.sentence_at(position) }

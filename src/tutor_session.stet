@@ -1,6 +1,8 @@
 // The connection of a tutor who has signed in.
+import cores
 import server/config
 import server/listener
+import ./alignment { Alignment }
 import ./edition { Edition }
 import ./groups
 import ./protocol { UploadSize }
@@ -21,19 +23,40 @@ pub fn serve(edit connection: listener.Connection, group: Str) {
 
 fn run(edit connection: listener.Connection, group: Str, request: protocol.TutorRequest) -> Text {
   match request {
-    :story(_, size) => {
+    :story(name, size) => {
       original = read_edition(edit connection, size)
-      groups.begin_story(group, original)
-      "OK pages {original.page_count()} sentences {original.sentences.size}"
+      groups.begin_story(group, name, original)
+      describe_edition(original.value)
     }
+    :edition(name, size) => add_edition(edit connection, group, name, size)
     :place(position) => describe_place(groups.change_story(group, story => story.go_to(position)))
     :next => describe_place(groups.change_story(group, story => story.go_to_next()))
   }
 }
 
+fn add_edition(edit connection: listener.Connection, group: Str, name: Str, size: Int) -> Text {
+  loaded = read_edition(edit connection, size)
+  current = groups.story_of(group)
+  current.check_can_add(name)
+
+  // Aligning a novel takes seconds, and the lessons carry on meanwhile.
+  connection.flush()
+  connection.reserve_memory(current.original.sentences.size * loaded.sentences.size)
+  aligned = cores.compute(() => Frozen.of(Alignment(current.original.value, loaded)))
+    else fail listener.EndReason.aborted
+  _ = groups.change_story(group, story => story.add(current.number, name, aligned))
+  "{describe_edition(loaded.value)} missing {aligned.missing_count()}"
+}
+
+fn describe_edition(loaded: Edition) -> Text {
+  "OK pages {loaded.page_count()} sentences {loaded.sentences.size}"
+}
+
 fn describe_place(story: Story) -> Text {
-  span = story.original.sentences[story.place else panic("the tutor has just moved")]
-  "OK {span.from} {span.to}"
+  place = story.place else panic("the tutor has just moved")
+  span = story.original.sentences[place]
+  missing = story.editions_missing(place)
+  "OK {span.from} {span.to}" + if missing.is_empty() { "" } else { " missing {missing.join(" ")}" }
 }
 
 fn read_edition(edit connection: listener.Connection, size: Int) -> Frozen<Edition> {
