@@ -1,6 +1,6 @@
 // These tests run the real main on a simulated network and clock.
 import tasks
-import server/scenarios { checkpoint, send_sigterm, write_bytes }
+import server/scenarios { checkpoint, send_sigterm, wait, write_bytes }
 
 const ordinary = """
   Mara climbed the lighthouse stairs. Gulls
@@ -42,6 +42,8 @@ fn send(connection: Str, text: Str) -> Text {
   write_bytes(connection, text, 1s).bytes().utf8_lossy()
 }
 
+fn receive(connection: Str) -> Text { send(connection, "") }
+
 fn expect_last_reply(connection: Str, text: Str, expected: Str) {
   reply = write_bytes(connection, text, 1s)
   expect reply.bytes().utf8_lossy() == expected
@@ -60,6 +62,9 @@ fn load_editions(tutor: Str) {
   expect send(tutor, upload("EDITION large", large_print)) == "OK pages 4 sentences 4 missing 0\n"
   expect send(tutor, upload("EDITION simple", simplified)) == "OK pages 3 sentences 4 missing 1\n"
 }
+
+// The learner's connection is named for their edition.
+fn join(edition: Str) -> Text { send(edition, "JOIN ann {edition}\n") }
 
 test "a tutor signs in and loads a story" with scenarios {
   with_server(() => {
@@ -113,6 +118,77 @@ test "of two editions that are loaded under one name at once, one is refused" wi
   })
 }
 
+test "each learner gets the tutor's place in their own edition" with scenarios {
+  with_server(() => {
+    load_editions("ann")
+    for edition in ["ordinary", "large", "simple"] { expect join(edition) == "WAITING\n" }
+
+    _ = send("ann", "PLACE 2:1\n")
+    expect receive("ordinary")
+      == "AT 2:1:1 2:1:50 She polished the brass lamp and trimmed its wick.\n"
+    expect receive("large")
+      == "AT 2:2:13 3:2:18 She polished the brass lamp and trimmed its wick.\n"
+    expect receive("simple") == "AT 2:1:1 2:2:20 She polishes the lamp. She trims the wick.\n"
+
+    _ = send("ann", "PLACE 1:2\n")
+    expect receive("large") == "AT 2:1:1 2:2:12 Gulls screamed above the harbor.\n"
+    expect receive("simple") == "MISSING\n"
+  })
+}
+
+test "a latecomer starts at the tutor's place, and may be silent all lesson" with scenarios {
+  with_server(() => {
+    load_editions("ann")
+    _ = send("ann", "PLACE 2:2\n")
+    expect join("simple") == "AT 3:1:1 3:1:19 A boat comes home.\n"
+    wait(2h)
+    _ = send("ann", "PLACE 2:2\n")
+    expect receive("simple") == "AT 3:1:1 3:1:19 A boat comes home.\n"
+  })
+}
+
+test "a learner who keeps up gets every place of a burst" with scenarios {
+  with_server(() => {
+    load_editions("ann")
+    _ = join("simple")
+    _ = send("ann", "NEXT\n".repeat(4))
+    expect receive("simple").lines().map(line => line.first_bytes(8))
+      == ["AT 1:1:1", "MISSING", "AT 2:1:1", "AT 3:1:1"]
+  })
+}
+
+test "a learner can list the editions, and join only one of those" with scenarios {
+  with_server(() => {
+    load_editions("ann")
+    expect_last_reply("a", "EDITIONS ann\n", "OK ordinary large simple\n")
+    expect_last_reply("b", "EDITIONS raj\n", "ERR no_story\n")
+    expect_last_reply("c", "JOIN raj simple\n", "ERR no_story\n")
+    expect_last_reply("d", "JOIN ann braille\n", "ERR no_edition\n")
+  })
+}
+
+test "a new story ends the old one for its learners, but a refused one doesn't" with scenarios {
+  with_server(() => {
+    load_editions("ann")
+    _ = join("ordinary")
+    _ = send("ann", upload("STORY ordinary", " "))
+    expect receive("ordinary") == ""
+    _ = send("ann", upload("STORY ordinary", "Hi.") + "NEXT\n")
+    expect_last_reply("ordinary", "", "ENDED\n")
+  })
+}
+
+test "neither a learner nor another tutor can move a group" with scenarios {
+  with_server(() => {
+    load_editions("ann")
+    load_editions("raj")
+    expect join("simple") + join("large") == "WAITING\nWAITING\n"
+    expect send("raj", "NEXT\n") == "OK 1:1:1 1:1:36\n"
+    expect_last_reply("large", "NEXT\n", "ERR bad_request\n")
+    expect receive("simple") == ""
+  })
+}
+
 test "nobody else can load a story" with scenarios {
   with_server(() => {
     story = upload("STORY ordinary", ordinary)
@@ -137,7 +213,8 @@ test "a request that can't be read closes the connection" with scenarios {
 
 test "a shutdown doesn't wait for idle clients" with scenarios {
   with_server(() => {
-    sign_in("ann")
+    load_editions("ann")
+    _ = join("simple")
     since = checkpoint()
     send_sigterm()
     expect since.exit_codes() == [0]

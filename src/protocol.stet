@@ -8,7 +8,7 @@ pub type Name = Text where is_name(it)
 pub type UploadSize = Int where 0 <= it <= edition.max_bytes
 
 // A connection's first line says who is calling.
-pub type Greeting = tutor(token: Text)
+pub type Greeting = tutor(token: Text) | join(group: Text, edition: Text) | editions(group: Text)
 
 // An upload's line is followed by `size` bytes of text.
 pub type TutorRequest =
@@ -24,6 +24,8 @@ pub fn is_name(word: Str) -> Bool {
 pub fn parse_greeting(line: [u8]) -> Greeting? {
   match (try line.utf8()).words().list() {
     ["TUTOR", token] => :tutor(token)
+    ["JOIN", group, name] => :join(group, name)
+    ["EDITIONS", group] => :editions(group)
     else => none
   }
 }

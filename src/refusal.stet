@@ -7,5 +7,6 @@ pub type Refusal =
   | name_taken          // The story already has an edition of that name.
   | story_changed       // The tutor began another story while this edition was being aligned.
   | no_story            // The tutor hasn't loaded a story.
+  | no_edition          // The story has no edition of that name.
   | no_place            // The edition has no such page, line or column, or no more sentences.
   | full                // The server is short of memory.

@@ -11,6 +11,7 @@ pub type Story {
   pub readonly original: Frozen<Edition>,  // the tutor's own edition
   pub readonly editions: Map<Text, Frozen<Alignment>>,  // by name, including the tutor's
   pub readonly place: Size? = none,  // the index of the tutor's sentence, once they begin
+  pub readonly moves: Int = 0,  // how many places they've published
 }
   claim if @place is some(place) { place < @original.sentences.size }
   claim every _, aligned in @editions { aligned.highlights.size == @original.sentences.size }
@@ -53,9 +54,11 @@ pub fn Story.editions_missing(self, sentence: Size) -> List<Text> {
 
 pub fn Story.go_to(edit self, position: Position) {
   claim if succeeds { @place == @original.sentence_at(position) }
+  claim if succeeds { @moves == old @moves + 1 }
   claim if fails { identical(self, old self) }
 
   @place = @original.sentence_at(position) else fail Refusal.no_place
+  @moves += 1
 }
 
 pub fn Story.go_to_next(edit self) {
@@ -63,9 +66,11 @@ pub fn Story.go_to_next(edit self) {
     @place == if old @place is some(place) { place + 1 } else { 0 }
   }
 
+  claim if succeeds { @moves == old @moves + 1 }
   claim if fails { identical(self, old self) }
 
   next = if @place is some(place) { place + 1 } else { 0 }
   if next == @original.sentences.size { fail Refusal.no_place }
   @place = next
+  @moves += 1
 }

@@ -3,7 +3,10 @@ import net
 import server/auth_throttle
 import server/config
 import server/listener
+import ./groups
+import ./learner_session
 import ./protocol
+import ./refusal { Refusal }
 import ./tutor_session
 
 pub const options: listener.Options = listener.Options {
@@ -26,6 +29,17 @@ pub fn handle_connection(edit connection: listener.Connection, tutors: config.To
       :valid(name) => tutor_session.serve(edit connection, name)
       :invalid => connection.send("ERR bad_token\n")
       :try_later => connection.send("ERR try_later\n")
+    }
+    :join(group, edition) => learner_session.serve(
+      edit connection,
+      group,
+      edition,
+    ) catch Refusal(why) {
+      connection.send("ERR {why.name}\n")
+    }
+    :editions(group) => {
+      story = groups.story_of(group) else return connection.send("ERR no_story\n")
+      connection.send("OK {story.editions.keys().join(" ")}\n")
     }
   }
 }

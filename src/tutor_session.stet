@@ -36,7 +36,7 @@ fn run(edit connection: listener.Connection, group: Str, request: protocol.Tutor
 
 fn add_edition(edit connection: listener.Connection, group: Str, name: Str, size: Int) -> Text {
   loaded = read_edition(edit connection, size)
-  current = groups.story_of(group)
+  current = groups.story_of(group) else fail Refusal.no_story
   current.check_can_add(name)
 
   // Aligning a novel takes seconds, and the lessons carry on meanwhile.

@@ -1,0 +1,60 @@
+// One learner in a story, and what they have to be told next.
+import ./alignment { Alignment }
+import ./refusal { Refusal }
+import ./spans { Span, is_highlight_in }
+import ./story { Story }
+
+pub type Notice =
+  | waiting   // The tutor hasn't published a place yet.
+  | at(Span)  // The tutor's sentence is here in the learner's edition.
+  | missing   // The learner's edition doesn't have it.
+  | ended     // The tutor has begun another story.
+
+pub type Learner {
+  pub readonly aligned: Frozen<Alignment>,
+  story_number: Int,
+  moves_seen: Int? = none,  // the story's count of moves at the last notice
+}
+
+pub fn Learner.join(story: Story, edition: Str) -> Learner {
+  claim succeeds == story.editions.has(edition)
+  claim if succeeds {
+    identical(story.editions.get(edition), some(result.aligned)) and result.has_news(story)
+  }
+
+  aligned = story.editions.get(edition) else fail Refusal.no_edition
+  Learner { aligned, story_number: story.number }
+}
+
+pub fn Learner.has_news(self, story: Story) -> Bool {
+  story.number != @story_number or @moves_seen != story.moves
+}
+
+// Returns what the learner hasn't been told yet. One who has fallen behind gets just the latest.
+pub fn Learner.catch_up(edit self, story: Story) -> Notice? {
+  claim (result is not none) == (old self).has_news(story)
+  claim if result is some(notice) {
+    notice
+      == if story.number == @story_number { notice_of(story.place, @aligned.value) } else { :ended }
+  }
+
+  // **Highlights.** Each is whole words of the learner's own text, at the position that it gives.
+  claim if result is some(:at(span)) { is_highlight_in(span, @aligned.edition.text.bytes) }
+
+  if not @has_news(story) { return none }
+  if story.number != @story_number { return :ended }
+  @moves_seen = story.moves
+  notice_of(story.place, @aligned.value)
+}
+
+fn notice_of(place: Size?, aligned: Alignment) -> Notice {
+  claim (result is :missing) == (place is some(sentence) and aligned.highlights[sentence] is none)
+  claim if result is :at(span) {
+    place is some(sentence) and aligned.highlights[sentence] == span
+  }
+
+  claim (result is :waiting) == (place is none) and result is not :ended
+
+  sentence = place else return :waiting
+  if aligned.highlights[sentence] is some(span) { :at(span) } else { :missing }
+}
