@@ -30,10 +30,10 @@ fn is_control(c: Char) -> Bool {
 // Blank pages at the end don't count.
 pub fn Edition.page_count(self) -> Int { @sentences[@sentences.size - 1].to.page }
 
-// Returns a page's lines, or none if there's no such page. Pages count from 1.
-pub fn Edition.page(self, number: Int) -> List<Str>? {
+// Returns a page's text, or none if there's no such page. Pages count from 1.
+pub fn Edition.page(self, number: Int) -> Str? {
   if not 1 <= number <= @page_count() { return none }
-  (@text.split('\u{c}').get(number - 1) else panic("the page count is the text's")).lines()
+  @text.split('\u{c}').get(number - 1) else panic("the last sentence is on a page of the text")
 }
 
 // Returns the index of the sentence at a position, or of the next one if it's between sentences.
@@ -45,7 +45,7 @@ pub fn Edition.sentence_at(self, position: Position) -> Size? {
       and every earlier in 0..index { @sentences[earlier].to <= position }
   }
 
-  lines = try @page(position.page)
+  lines = (try @page(position.page)).lines()
   if not 1 <= position.line <= lines.size { return none }
   if not 1 <= position.column <= lines[position.line - 1].char_count() + 1 { return none }
   @sentences.find_where(sentence => position < sentence.to)

@@ -12,8 +12,9 @@ pub type Notice =
 
 pub type Learner {
   pub readonly aligned: Frozen<Alignment>,
+  pub readonly is_away: Bool = false,
   story_number: Int,
-  moves_seen: Int? = none,  // the story's count of moves at the last notice
+  moves_seen: Int? = none,  // the story's count of moves at the last notice, if that stands
 }
 
 pub fn Learner.join(story: Story, edition: Str) -> Learner {
@@ -26,8 +27,22 @@ pub fn Learner.join(story: Story, edition: Str) -> Learner {
   Learner { aligned, story_number: story.number }
 }
 
+pub fn Learner.step_away(edit self) {
+  claim @is_away
+
+  @is_away = true
+}
+
+// The next notice gives the tutor's current place, even if that's where the learner left them.
+pub fn Learner.rejoin(edit self) {
+  claim not @is_away and every story: Story { @has_news(story) }
+
+  @is_away = false
+  @moves_seen = none
+}
+
 pub fn Learner.has_news(self, story: Story) -> Bool {
-  story.number != @story_number or @moves_seen != story.moves
+  story.number != @story_number or (not @is_away and @moves_seen != story.moves)
 }
 
 // Returns what the learner hasn't been told yet. One who has fallen behind gets just the latest.
@@ -37,6 +52,10 @@ pub fn Learner.catch_up(edit self, story: Story) -> Notice? {
     notice
       == if story.number == @story_number { notice_of(story.place, @aligned.value) } else { :ended }
   }
+
+  // **Rereading.** Nothing moves a learner who is away.
+  claim @is_away == old @is_away
+  claim if @is_away { result is none or result is some(:ended) }
 
   // **Highlights.** Each is whole words of the learner's own text, at the position that it gives.
   claim if result is some(:at(span)) { is_highlight_in(span, @aligned.edition.text.bytes) }

@@ -1,13 +1,14 @@
 // The connection of a learner.
 import server/listener
+import ./edition { Edition }
 import ./groups
 import ./learner { Learner, Notice }
 import ./protocol
 import ./refusal { Refusal }
 import ./story { Story }
 
-pub fn serve(edit connection: listener.Connection, group: Str, edition: Str) {
-  var reader = Learner.join(groups.story_of(group) else fail Refusal.no_story, edition)
+pub fn serve(edit connection: listener.Connection, group: Str, edition_name: Str) {
+  var reader = Learner.join(groups.story_of(group) else fail Refusal.no_story, edition_name)
   loop {
     if reader.catch_up(current_story(group)) is some(notice) {
       send_notice(edit connection, reader, notice)
@@ -20,7 +21,19 @@ pub fn serve(edit connection: listener.Connection, group: Str, edition: Str) {
       groups.changes_to(group),
       () => reader.has_news(current_story(group)),
     ) else continue
-    if not line.is_empty() { return connection.send("ERR bad_request\n") }
+    if line.is_empty() { continue }
+    request = protocol.parse_learner_request(line) else return connection.send("ERR bad_request\n")
+    match request {
+      :away => {
+        reader.step_away()
+        connection.send("OK\n")
+      }
+      :rejoin => {
+        reader.rejoin()
+        connection.send("OK\n")
+      }
+      :page(number) => send_page(edit connection, reader.aligned.edition.value, number)
+    }
   }
 }
 
@@ -38,4 +51,11 @@ fn send_notice(edit connection: listener.Connection, reader: Learner, notice: No
       connection.send("AT {span.from} {span.to} {reader.aligned.edition.words_of(span)}\n")
     }
   }
+}
+
+fn send_page(edit connection: listener.Connection, own: Edition, number: Int) {
+  page = own.page(number) else return connection.send("ERR no_place\n")
+  connection.reserve_memory(2 * page.size)
+  ending = if page.is_empty() or page.ends_with("\n") { "" } else { "\n" }
+  connection.send("OK {page.count("\n") + ending.size}\n{page}{ending}")
 }

@@ -157,6 +157,63 @@ test "a learner who keeps up gets every place of a burst" with scenarios {
   })
 }
 
+test "a learner steps away, rereads, and rejoins at the tutor's current place" with scenarios {
+  with_server(() => {
+    load_editions("ann")
+    _ = send("ann", "NEXT\n")
+    _ = join("simple") + join("large")
+    expect send("simple", "AWAY\n") == "OK\n"
+
+    _ = send("ann", "PLACE 2:2\n")
+    expect receive("large").starts_with("AT 4:1:1 ")
+    expect receive("simple") == ""
+    expect send("simple", "PAGE 2\n") == "OK 2\nShe polishes the lamp.\nShe trims the wick.\n"
+    expect send("simple", "PAGE 3\nPAGE 4\n") == "OK 1\nA boat comes home.\nERR no_place\n"
+
+    expect send("simple", "REJOIN\n") == "OK\nAT 3:1:1 3:1:19 A boat comes home.\n"
+    expect send("simple", "AWAY\nREJOIN\n") == "OK\nOK\nAT 3:1:1 3:1:19 A boat comes home.\n"
+    _ = send("ann", "PLACE 1:2\n")
+    expect receive("simple") == "MISSING\n"
+  })
+}
+
+test "a learner who is away is still told that the story has ended" with scenarios {
+  with_server(() => {
+    load_editions("ann")
+    _ = join("simple") + send("simple", "AWAY\n")
+    _ = send("ann", upload("STORY ordinary", "Hi."))
+    expect_last_reply("simple", "", "ENDED\n")
+  })
+}
+
+test "learners who join or rejoin as the tutor moves go only forward, and arrive" with scenarios {
+  with_server(() => {
+    load_editions("ann")
+    _ = join("simple") + send("simple", "AWAY\n")
+    requests = [("simple", "REJOIN\n"), ("large", "JOIN ann large\n"), ("ann", "NEXT\n".repeat(4))]
+    replies = simulate(only: [], () => tasks.map(requests, ((who, text)) => send(who, text)))
+    for i, last in ["AT 3:1:1 ", "AT 4:1:1 "] {
+      heard = replies[i] + receive(requests[i].0)
+      places = heard.lines().filter(line => line.starts_with("AT "))
+      expect places.is_sorted()
+      expect places.last() is some(place) and place.starts_with(last)
+    }
+  })
+}
+
+test "a learner who stops reading holds nobody up, and then skips ahead" with scenarios {
+  with_server(() => {
+    sign_in("ann")
+    _ = send("ann", upload("STORY ordinary", "{"Row ".repeat(10_000)}home.\nStop."))
+    _ = join("ordinary")
+    for _ in 0..10 { expect send("ann", "PLACE 1:1\n").starts_with("OK") }
+    expect send("ann", "NEXT\n") == "OK 1:2:1 1:2:6\n"
+
+    heard = receive("ordinary").lines().map(line => line.first_bytes(20))
+    expect heard.size < 11 and heard.last() == "AT 1:2:1 1:2:6 Stop."
+  })
+}
+
 test "a learner can list the editions, and join only one of those" with scenarios {
   with_server(() => {
     load_editions("ann")

@@ -17,6 +17,8 @@ pub type TutorRequest =
   | place(Position)
   | next
 
+pub type LearnerRequest = away | rejoin | page(Int)
+
 pub fn is_name(word: Str) -> Bool {
   1 <= word.size <= 64 and word.bytes.all(b => b.is_letter() or b.is_digit() or b is '-' | '_')
 }
@@ -36,6 +38,15 @@ pub fn parse_tutor_request(line: [u8]) -> TutorRequest? {
     ["EDITION", name, size] => :edition(try Name.of(name), try size.parse_digits(10))
     ["PLACE", position] => :place(try parse_position(position))
     ["NEXT"] => :next
+    else => none
+  }
+}
+
+pub fn parse_learner_request(line: [u8]) -> LearnerRequest? {
+  match (try line.utf8()).words().list() {
+    ["AWAY"] => :away
+    ["REJOIN"] => :rejoin
+    ["PAGE", number] => :page(try number.parse_digits(10))
     else => none
   }
 }
