@@ -31,6 +31,19 @@ pub fn Alignment.new(original: Edition, edition: Frozen<Edition>) -> Alignment {
   claim result.highlights.size == original.sentences.size
   claim identical(result.edition, edition)
 
+  // **Missing passages.** A highlight always has a term of the tutor's sentence in it.
+  claim every i, highlight in result.highlights {
+    if highlight is some(span) {
+      any j, sentence in edition.sentences {
+        span.start <= sentence.start
+          and sentence.end <= span.end
+          and any term in terms_by_sentence(edition.value)[j] {
+            terms_by_sentence(original)[i].has(term)
+          }
+      }
+    }
+  }
+
   highlights = pairing.pair(terms_by_sentence(original), terms_by_sentence(edition.value)).map(
     paired => paired.map(run => edition.sentences[run.first].through(edition.sentences[run.last]))
   )

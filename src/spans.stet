@@ -25,6 +25,13 @@ pub spec fn reached(passed: [u8]) -> (Int, Int, Int) {
   }
 }
 
+pub proof fn reading_goes_forward(text: [u8], earlier: Int, later: Int) {
+  require 0 <= earlier <= later <= text.size
+  claim reached(text[..earlier]) <= reached(text[..later])
+
+  if earlier < later { reading_goes_forward(text, earlier, later - 1) }
+}
+
 pub spec fn is_position_of(position: Position, text: [u8], offset: Int) -> Bool {
   0 <= offset <= text.size
     and reached(text[..offset]) == (position.page, position.line, position.column)

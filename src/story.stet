@@ -53,6 +53,7 @@ pub fn Story.editions_missing(self, sentence: Size) -> List<Text> {
 }
 
 pub fn Story.go_to(edit self, position: Position) {
+  claim succeeds == (@original.sentence_at(position) is not none)
   claim if succeeds { @place == @original.sentence_at(position) }
   claim if succeeds { @moves == old @moves + 1 }
   claim if fails { identical(self, old self) }
