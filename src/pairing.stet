@@ -17,11 +17,12 @@ table Step   | original: Size | other: Size | penalty: Int {
   split_5    | 1              | 5           | 40
   merged_2   | 2              | 1           | 30
   merged_3   | 3              | 1           | 60
+  merged_4   | 4              | 1           | 90
+  merged_5   | 5              | 1           | 120
   rearranged | 2              | 2           | 150
 }
 
-const longest_merge = 3
-const longest_split = 5
+const longest_run = 5
 
 // The sentences from `first` to `last`, including both.
 pub data Run { first: Size, last: Size }
@@ -107,7 +108,7 @@ fn Step.gain(self, shared: Int, weight: Int, other_weight: Int) -> Int {
 // other's.
 fn best_steps(original: [List<Text>], other: [List<Text>]) -> List<List<Step>> {
   weights = Weights(original, other)
-  indexes = List.filled_by(longest_split, i => Index(other, i + 1, weights))
+  indexes = List.filled_by(longest_run, i => Index(other, i + 1, weights))
   var steps = List<List<Step>>(), recent_totals = Deque<List<Int>>()
   steps.push(List.filled(other.size + 1, Step.added))
   recent_totals.push_front(List.filled(other.size + 1, 0))
@@ -137,7 +138,7 @@ fn best_steps(original: [List<Text>], other: [List<Text>]) -> List<List<Step>> {
 
     steps.push(last_steps)
     recent_totals.push_front(totals)
-    if recent_totals.size > longest_merge { _ = recent_totals.pop_back() }
+    if recent_totals.size > longest_run { _ = recent_totals.pop_back() }
   }
 
   steps

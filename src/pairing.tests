@@ -17,6 +17,10 @@ test "sentences may be dropped, added, split, merged or swapped" {
   expect paired("a b c | d e f | g", "d e f | a b c | g") == "0-1 0-1 2-2"
 }
 
+test "a tutor's five short sentences may be a learner's long one" {
+  expect paired("a b | c d | e f | g h | i j", "a b c d e f g h i j") == "0-0 0-0 0-0 0-0 0-0"
+}
+
 test "a sentence that a merge leaves out is missing" {
   expect paired("a b c | x | d e f", "a b c d e f") == "0-0 missing 0-0"
 }
