@@ -104,6 +104,17 @@ fn Step.gain(self, shared: Int, weight: Int, other_weight: Int) -> Int {
   100 * (shared - doubt) - 24 * shorter - 7 * longer - @penalty * passages.rare_weight
 }
 
+// Most pairs of passages share less than this, and so gain nothing whatever the other one weighs.
+fn Step.least_shared(self, weight: Size) -> Int {
+  claim every shared: Size, other_weight: Size {
+    if shared < result and shared <= min(weight, other_weight) {
+      @gain(shared, weight, other_weight) <= 0
+    }
+  }
+
+  (7 * weight + @penalty * passages.rare_weight) / 76 + 1
+}
+
 // Item [i][j] is the last step of the best path through i of the original's sentences and j of the
 // other's.
 fn best_steps(original: [List<Text>], other: [List<Text>]) -> List<List<Step>> {
@@ -119,8 +130,9 @@ fn best_steps(original: [List<Text>], other: [List<Text>]) -> List<List<Step>> {
       passage = weights.passage(original[end - step.original..end])
       index = indexes[step.other - 1]
       totals_before = recent_totals[step.original - 1]
+      least_shared = step.least_shared(passage.weight)
       for first, shared in index.shared_with(passage) {
-        if shared == 0 { continue }
+        if shared < least_shared { continue }
         total = totals_before[first] + step.gain(shared, passage.weight, index.weights[first])
         if total > totals[first + step.other] {
           totals[first + step.other] = total
