@@ -1,5 +1,6 @@
 // The connection of a tutor who has signed in.
 import cores
+import tasks
 import server/config
 import server/listener
 import ./alignment { Alignment }
@@ -18,6 +19,9 @@ pub fn serve(edit connection: listener.Connection, group: Str) {
     request = protocol.parse_tutor_request(line) else return connection.send("ERR bad_request\n")
     reply = run(edit connection, group, request) catch Refusal(why) { "ERR {why.name}" }
     connection.send("{reply}\n")
+
+    // In a burst, let the learners have this place before the next one replaces it.
+    _ = tasks.sleep(0s)
   }
 }
 

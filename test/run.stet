@@ -1,0 +1,88 @@
+// Tries the built server on what a simulation can't show: real sockets, a full room and the largest
+// editions. It's run with the program's path in PROGRAM and a free port in PORT.
+import exec
+import net
+import random
+import settings
+import tasks
+import server/listener
+
+const token = "0123456789abcdef"
+
+fn hear(edit client: listener.Connection) -> Text { client.read_line(1 << 21).utf8_lossy() }
+
+fn expect_line(edit client: listener.Connection, expected: Str) {
+  line = hear(edit client)
+  if line != expected { panic("expected {expected}, but got {line}") }
+}
+
+// Returns 10,000 sentences of 17 made-up words, some of which are far commoner than others.
+fn novel() -> List<Text> {
+  var rng = random.new(1)
+  List.filled_by(10_000, _ => {
+    "{List.filled_by(17, _ => "w{rng.below(rng.below(9_999) + 1).zero_pad(4)}").join(" ")}."
+  })
+}
+
+// The ordinary edition has a sentence on each line, and is padded to the largest size. The abridged
+// one has a sentence on each page, and lacks every tenth.
+fn load_novel(edit tutor: listener.Connection, sentences: [Text]) {
+  ordinary = sentences.join("\n").pad_end(1 << 20)
+  tutor.send("STORY ordinary {ordinary.size}\n{ordinary}")
+  expect_line(edit tutor, "OK pages 1 sentences 10000")
+
+  var abridged = ""
+  for i, sentence in sentences {
+    if i % 10 != 9 { abridged.add("{sentence}\n\u{c}") }
+  }
+
+  tutor.send("EDITION abridged {abridged.size}\n{abridged}")
+  expect_line(edit tutor, "OK pages 9000 sentences 9000 missing 1000")
+}
+
+// The tutor publishes the last hundred sentences in one burst, and every learner has to get each.
+fn read_to_a_full_room(port: net.Port, edit tutor: listener.Connection, sentences: [Text]) {
+  var sockets = List<net.Conn>(), learners = List<listener.Connection>()
+  for _ in 0..300 { sockets.push(net.connect("127.0.0.1", port)) }
+  for socket in sockets { learners.push(listener.wrap_outgoing(socket.id(), 120s)) }
+  for edit learner in learners {
+    learner.send("JOIN ann abridged\n")
+    expect_line(edit learner, "WAITING")
+  }
+
+  tutor.send("PLACE 1:9901\n{"NEXT\n".repeat(99)}")
+  tutor.flush()
+  for edit learner in learners {
+    for i in 9_900..10_000 {
+      page = i - i / 10 + 1
+      expect_line(
+        edit learner,
+        if i % 10 == 9 { "MISSING" } else { "AT {page}:1:1 {page}:1:103 {sentences[i]}" },
+      )
+    }
+  }
+}
+
+fn main() {
+  program = Env.get("PROGRAM") else panic("PROGRAM isn't set")
+  port = settings.port("PORT") else panic("PORT isn't set")
+  command = exec.any_program("env", [
+    "TUTORS=ann:{token}",
+    copy Str(program),
+    "--listen",
+    "127.0.0.1:{port}",
+  ])
+  :started(server) = exec.start(command, exec.Start { output: :pipe, error: :inherit })
+    else panic("the server didn't start")
+  if Exec.stream(server, :output)?.next() is none { panic("the server didn't start") }
+
+  socket = net.connect("127.0.0.1", port)
+  var tutor = listener.wrap_outgoing(socket.id(), 120s)
+  tutor.send("TUTOR {token}\n")
+  expect_line(edit tutor, "OK ann")
+
+  sentences = novel()
+  load_novel(edit tutor, sentences)
+  read_to_a_full_room(port, edit tutor, sentences)
+  if exec.stop(server, :term, 10s) is not :exited(0) { panic("the server didn't stop cleanly") }
+}
