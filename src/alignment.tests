@@ -17,6 +17,16 @@ test "large print has every sentence, wherever its lines and pages break" {
   expect found.size == 17 and not found.has("missing")
 }
 
+test "no sentence goes missing at any line length, even with double spacing" {
+  words_per_line = each(1..=12)
+  line_end = each("\n", "\n\n", "\n\u{c}")
+  lines = ordinary.utf8_lossy().words().list().chunks(words_per_line).map(line => line.join(" "))
+  sentences = highlighted(ordinary, ordinary)
+  for i, words in highlighted(ordinary, lines.join(line_end)) {
+    expect words.contains(sentences[i])
+  }
+}
+
 test "a simplified edition splits, merges, rewords and leaves out sentences" {
   expect highlighted(ordinary, simplified) == [
     "The Keeper's Daughter",

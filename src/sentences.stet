@@ -12,6 +12,7 @@ pub fn split(text: Str) -> List<Span> {
   claim are_in_order(result)
 
   words = spans.words_in(text)
+  spacing = line_spacing(text, words)
   var sentences = List<Span>(), first: Size = 0
   for at, word in words {
     invariant first <= at
@@ -27,6 +28,7 @@ pub fn split(text: Str) -> List<Span> {
           text[sentence.start..sentence.end],
           text[word.end..next.start],
           text[next.start..next.end],
+          spacing,
         ) {
       continue
     }
@@ -38,14 +40,36 @@ pub fn split(text: Str) -> List<Span> {
   sentences
 }
 
+// Returns how many line feeds end an ordinary line, going by those that break a sentence. Large
+// print is often double spaced, and then a blank line doesn't end a paragraph.
+fn line_spacing(text: Str, words: [Span]) -> Int {
+  var spacings = List<Int>()
+  for at in 1..words.size {
+    line_feeds = line_feeds_in(text[words[at - 1].end..words[at].start])
+    if line_feeds > 0 and is_lower_case(text[words[at].start..words[at].end]) {
+      spacings.push(line_feeds)
+    }
+  }
+
+  spacings.min() else 1
+}
+
+// Blank lines around a page break are only margins.
+fn line_feeds_in(gap: Str) -> Int {
+  if gap.has('\u{c}') { 0 } else { gap.count("\n") }
+}
+
 // Whether the sentence so far is complete, given the spaces and the word that follow it.
-fn is_break(sentence: Str, gap: Str, next_word: Str) -> Bool {
+fn is_break(sentence: Str, gap: Str, next_word: Str, spacing: Int) -> Bool {
   // As in « Oui ! » and in . . .
   if next_word.chars.all(c => is_closer(c) or c == '.') { return false }
 
+  // The rest of a hyphenated word is on the next line, however far down that is.
+  if sentence.ends_with("-") and not sentence.ends_with("--") { return false }
+
   (unclosed, closers) = unicode.split_suffix_where(sentence, c => is_closer(c) or c == ' ')
-  is_paragraph_end = gap.count("\n") >= 2 and not gap.has('\u{c}')
-  is_continued = next_word.chars.first_where(unicode.is_letter) is some(c) and unicode.is_lower(c)
+  is_paragraph_end = line_feeds_in(gap) > spacing
+  is_continued = is_lower_case(next_word)
   if unclosed.strip_suffix(".") is some(before_stop) {
     (_, word) = unicode.split_suffix_where(before_stop, c => unicode.is_letter(c) or c == '.')
     if is_abbreviation(word) { return is_paragraph_end and not is_continued }
@@ -57,6 +81,10 @@ fn is_break(sentence: Str, gap: Str, next_word: Str) -> Bool {
 
   has_stop = ["!", "?", "…"].any(stop => unclosed.ends_with(stop))
   (has_stop or is_paragraph_end) and not is_continued
+}
+
+fn is_lower_case(word: Str) -> Bool {
+  word.chars.first_where(unicode.is_letter) is some(first) and unicode.is_lower(first)
 }
 
 fn is_closer(c: Char) -> Bool { c is '"' | '\'' | '”' | '’' | '»' | ')' | ']' | '_' }

@@ -19,11 +19,17 @@ test "not every dot is a full stop" {
 
 test "a heading is a sentence of its own" {
   expect marked("The Lamp\n\nMara woke.") == "The Lamp|Mara woke."
+  expect marked("The Lamp\n\n\nWe\n\nmet\n\nMara.") == "The Lamp|We\n\nmet\n\nMara."
 }
 
 test "a sentence carries on over a line, double spacing or a page" {
   text = each("We met\nMara.", "We met\n\nher.", "We met\n\n\u{c}\nMara.", "A light-\n\u{c}house.")
   expect marked(text) == text
+}
+
+test "a sentence doesn't end in the middle of a hyphenated word" {
+  expect marked("An Anglo-\n\nSaxon king.") == "An Anglo-\n\nSaxon king."
+  expect marked("But I--\n\nShe left.") == "But I--|She left."
 }
 
 table Piece | text: Str {
