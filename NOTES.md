@@ -14,3 +14,15 @@ SPEC.md is a brief, so these were decided without the owner.
 4. The page and line that I'm given are where those words are in my copy.
 5. While I'm away rereading, nothing moves me. When I rejoin, I'm at the tutor's current place.
 6. Only my tutor can change my group's story or place.
+
+## Other rules
+- The tutor's place is a whole sentence. A line that begins in mid-sentence means that sentence, and a position between two sentences means the later one.
+- If the tutor goes back, learners go back too. If they go back to a missing passage, the learner has no highlight, and the next one may be before their last. Publishing the same place again sends it again.
+- One sentence can match up to five in the other edition, in either direction, and two can match two. A longer retelling is matched only in part.
+- A passage that an edition moves out of order is reported as missing, since following it would break rule 1.
+- An edition can't be replaced or removed, since a new alignment could break rule 1. To correct one, add it under another name, or begin the story again.
+- Capitals, punctuation, hyphens, regular English endings and common English words don't count in a match. Other languages that put spaces between words work, but less well.
+- An edition with control characters, apart from tabs, line endings and form feeds, is refused. CR LF counts as one line ending, and a byte order mark is dropped.
+- A story and its place stay when the tutor disconnects, and a tutor may be connected more than once.
+- A tutor or a learner may be silent for any length of time. One who stops reading is dropped after about a minute of blocked output.
+- Empty lines after a connection's first are ignored.

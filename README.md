@@ -1,3 +1,78 @@
 # Read Along Place Broker
 
-A TCP server that shares a tutor's place in a story with learners who read other editions of it.
+In a reading group, page four means something different in every copy. This TCP server aligns the sentences of a story's editions by the words that they share. When the tutor publishes a place, each learner gets the page, line and span of the same passage in their own edition, or is told that it's missing.
+
+## Try it
+Build it, and start it with a token for each tutor. Use 16 random bytes in hex for a real one.
+
+    stet build
+    TUTORS=ann:0123456789abcdef tmp/main --listen 127.0.0.1:7400
+
+Then, in bash, be the tutor on descriptor 3 and a learner on descriptor 4:
+
+    exec 3<>/dev/tcp/127.0.0.1/7400
+    load() { echo "$1 $2 $(wc -c < samples/$2.txt)"; cat samples/$2.txt; }
+    { echo TUTOR 0123456789abcdef; load STORY ordinary; load EDITION large-print; load EDITION simplified; } >&3
+    head -n 4 <&3
+
+    exec 4<>/dev/tcp/127.0.0.1/7400
+    echo JOIN ann simplified >&4; head -n 1 <&4
+    echo PLACE 1:5 >&3; head -n 1 <&4
+    echo NEXT >&3; head -n 1 <&4
+
+The learner hears:
+
+    WAITING
+    AT 2:1:1 2:3:34 Mara puts on his coat. She lights a candle. She climbs the stairs to the top.
+    MISSING
+
+## Editions
+An edition is UTF-8 text, laid out as it's printed, with a form feed between pages. Leave out page numbers and running heads. A story may have 16 editions, each of up to 1 MiB and 10,000 sentences. Their names, and the tutors', are 1 to 64 ASCII letters, digits, `-` or `_`.
+
+A position is `page:line:column`, each counted from 1. Blank lines count, and a column is one Unicode character. A span is two positions: its first character, and the column just past its last.
+
+Aligning a short story takes milliseconds. Two editions of the largest size take about 4 s and 150 MB, or over a minute if all their sentences are alike. Lessons carry on meanwhile. Nothing is saved across a restart, and connections aren't encrypted.
+
+## The protocol
+Requests and replies are lines. A connection's first line is one of these:
+
+| First line | Reply |
+|-|-|
+| `TUTOR token` | `OK group`. Each tutor has one group, which goes by their name |
+| `JOIN group edition` | A notice of where the tutor is, and another whenever they publish a place |
+| `EDITIONS group` | `OK` and the editions' names. The connection then closes |
+
+| A tutor sends | To | Reply |
+|-|-|-|
+| `STORY name size`, then `size` bytes | Begin a story with the tutor's own edition, and end any earlier one | `OK pages 2 sentences 17` |
+| `EDITION name size`, then `size` bytes | Add another edition | The same, then `missing 4`: how many of the tutor's sentences it lacks |
+| `PLACE page:line` or `PLACE page:line:column` | Publish the sentence there | `OK from to`, then `missing` and names if any editions lack it |
+| `NEXT` | Publish the next sentence, or the first | The same |
+
+| A learner sends | To | Reply |
+|-|-|-|
+| `AWAY` | Stop following | `OK` |
+| `PAGE number` | Read a page of their own edition | `OK n`, then n lines |
+| `REJOIN` | Follow again | `OK`, then a notice of the tutor's current place |
+
+| Notice | Meaning |
+|-|-|
+| `AT from to words` | Highlight this span, which has these words |
+| `MISSING` | This edition doesn't have the tutor's sentence, so clear the highlight |
+| `WAITING` | The tutor hasn't published a place yet |
+| `ENDED` | The tutor has begun another story. The connection closes, so join again |
+
+A notice may come before a reply, but never inside one. A refused request gets `ERR reason` and changes nothing, and src/refusal.stet explains those reasons. The connection closes after a refused first line, and after `ERR bad_request`, `ERR too_long`, `ERR bad_token` or `ERR try_later`. It may close after `ERR full`.
+
+## What's proved
+These hold of the notices that src/learner.stet works out, for any editions:
+- If the tutor moves forward, neither end of a learner's highlight moves backward.
+- A highlight lies within the learner's own text and covers whole words, where a word is what stands between spaces. Its pages, lines and columns are where those words are.
+- A highlight always shares a term with the tutor's sentence, so a sentence that shares none with an edition is missing there. A term is a word without its ending, and finding the terms is only tested.
+- A learner who is away is sent no place, and one who rejoins is due the tutor's current one.
+
+## What's only tested
+- That a passage which an edition has is found, and that one which merely shares a few words is reported as missing. Alignment is a best guess. It's tested on samples/, on generated editions, and against a search of every pairing.
+- Where sentences end, and which positions are on a page.
+- The protocol, sign-in, keeping each edition with the story that it was aligned to, delivering the notices, slow learners, and clients that act at the same time.
+- The built server, with the largest edition and 300 learners.
