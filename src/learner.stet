@@ -14,8 +14,11 @@ pub type Learner {
   pub readonly aligned: Frozen<Alignment>,
   pub readonly is_away: Bool = false,
   story_number: Int,
-  moves_seen: Int? = none,  // the story's count of moves at the last notice, if that stands
+  moves_seen: Int? = none,  // the story's moves at the last notice, or none if one is due
 }
+  claim every method {
+    identical(@aligned, old @aligned) and @story_number == old @story_number
+  }
 
 pub fn Learner.join(story: Story, edition: Str) -> Learner {
   claim succeeds == story.editions.has(edition)

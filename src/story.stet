@@ -37,6 +37,7 @@ pub fn Story.check_can_add(self, name: Str) {
 pub fn Story.add(edit self, story_number: Int, name: Str, aligned: Frozen<Alignment>) {
   require story_number != @number or aligned.highlights.size == @original.sentences.size
   claim @place == old @place
+  claim if succeeds { identical(@editions.get(name), some(aligned)) }
 
   if story_number != @number { fail Refusal.story_changed }
   @check_can_add(name)
