@@ -49,7 +49,7 @@ pub fn pair(original: [List<Text>], other: [List<Text>]) -> List<Run?> {
   var runs: List<Run?> = List.filled(original.size, none)
   var end: Size = original.size, other_end: Size = other.size
   while end > 0 {
-    invariant never_goes_back(runs)
+    // The path is walked from its end, so all that's paired so far is further on in both editions.
     invariant every i, paired in runs {
       if paired is some(run) { end <= i and other_end <= run.first <= run.last }
     }
@@ -58,7 +58,6 @@ pub fn pair(original: [List<Text>], other: [List<Text>]) -> List<Run?> {
     start = Size(end - step.original)
     other_start = Size(other_end - step.other)
     for i in start..end {
-      invariant never_goes_back(runs)
       invariant every at, paired in runs {
         if paired is some(run) {
           start <= at

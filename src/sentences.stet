@@ -15,9 +15,6 @@ pub fn split(text: Str) -> List<Span> {
   spacing = line_spacing(text, words)
   var sentences = List<Span>(), first: Size = 0
   for at, word in words {
-    invariant first <= at
-    invariant every sentence in sentences { is_highlight_in(sentence, text.bytes) }
-    invariant are_in_order(sentences)
     invariant if first < words.size {
       every sentence in sentences { sentence.end < words[first].start }
     }

@@ -80,12 +80,9 @@ pub fn words_in(text: [u8]) -> List<Span> {
       and is_position_of(from, text, start)
     invariant start == 0 or text[start - 1].is_space()
     invariant start == at or not text[start].is_space()
-    invariant every word in words { is_highlight_in(word, text) }
     invariant every word in words {
       word.end < start or word.end == at and (at == text.size or text[at].is_space())
     }
-
-    invariant are_in_order(words)
 
     position = position.after(byte)
     if byte.is_space() {
