@@ -61,9 +61,6 @@ fn is_break(sentence: Str, gap: Str, next_word: Str, spacing: Int) -> Bool {
   // As in « Oui ! » and in . . .
   if next_word.chars.all(c => is_closer(c) or c == '.') { return false }
 
-  // The rest of a hyphenated word is on the next line, however far down that is.
-  if sentence.ends_with("-") and not sentence.ends_with("--") { return false }
-
   (unclosed, closers) = unicode.split_suffix_where(sentence, c => is_closer(c) or c == ' ')
   is_paragraph_end = line_feeds_in(gap) > spacing
   is_continued = is_lower_case(next_word)

@@ -28,7 +28,9 @@ test "a sentence carries on over a line, double spacing or a page" {
 }
 
 test "a sentence doesn't end in the middle of a hyphenated word" {
-  expect marked("An Anglo-\n\nSaxon king.") == "An Anglo-\n\nSaxon king."
+  hyphen = each("-", "\u{ad}", "\u{2010}", "\u{2011}", "\u{fe63}", "\u{ff0d}")
+  text = "An Anglo{hyphen}\n\nSaxon king rode by."
+  expect marked(text) == text
   expect marked("But I--\n\nShe left.") == "But I--|She left."
 }
 

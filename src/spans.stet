@@ -1,4 +1,5 @@
-// Where words are in a text. A word is whatever stands between spaces, with its punctuation.
+// Where words are in a text. A word is whatever stands between spaces, with its punctuation. One
+// that breaks off at a hyphen carries on after the spaces, however many lines or pages they cross.
 pub const form_feed: u8 = 12
 
 // All three count from 1. A column counts characters, and not bytes.
@@ -37,13 +38,40 @@ pub spec fn is_position_of(position: Position, text: [u8], offset: Int) -> Bool 
     and reached(text[..offset]) == (position.page, position.line, position.column)
 }
 
+// A hyphen may be plain, soft, typographic, non-breaking, small or full-width. Two plain ones are a
+// dash.
+pub spec fn ends_in_hyphen(passed: [u8]) -> Bool {
+  (passed.ends_with("-") and not passed.ends_with("--"))
+    or passed.ends_with("\u{ad}")
+    or passed.ends_with("\u{2010}")
+    or passed.ends_with("\u{2011}")
+    or passed.ends_with("\u{fe63}")
+    or passed.ends_with("\u{ff0d}")
+}
+
+// The last thing that a reader saw in these bytes was a hyphen.
+pub spec fn breaks_off(passed: [u8]) -> Bool {
+  last = passed.last() else return false
+  if last.is_space() { breaks_off(passed[..passed.size - 1]) } else { ends_in_hyphen(passed) }
+}
+
+pub spec fn is_word_start(text: [u8], at: Int) -> Bool {
+  0 <= at < text.size
+    and not text[at].is_space()
+    and (at == 0 or text[at - 1].is_space())
+    and not breaks_off(text[..at])
+}
+
+pub spec fn is_word_end(text: [u8], at: Int) -> Bool {
+  0 < at <= text.size
+    and not text[at - 1].is_space()
+    and (at == text.size or text[at].is_space())
+    and (not breaks_off(text[..at]) or every later in at..text.size { text[later].is_space() })
+}
+
 // The span lies within the text, begins where a word begins, and ends where a word ends.
 pub spec fn covers_whole_words(span: Span, text: [u8]) -> Bool {
-  span.start < span.end <= text.size
-    and not text[span.start].is_space()
-    and not text[span.end - 1].is_space()
-    and (span.start == 0 or text[span.start - 1].is_space())
-    and (span.end == text.size or text[span.end].is_space())
+  span.start < span.end and is_word_start(text, span.start) and is_word_end(text, span.end)
 }
 
 // The span may be shown to a reader of this text.
@@ -68,30 +96,74 @@ fn Position.after(self, byte: u8) -> Position {
   if continues_character { self } else { Position { ..self, column: @column + 1 } }
 }
 
+const hyphens: List<Text> = ["-", "\u{ad}", "\u{2010}", "\u{2011}", "\u{fe63}", "\u{ff0d}"]
+
+fn has_final_hyphen(passed: [u8]) -> Bool {
+  claim result == ends_in_hyphen(passed)
+
+  hyphens.any(hyphen => passed.ends_with(hyphen)) and not passed.ends_with("--")
+}
+
 pub fn words_in(text: [u8]) -> List<Span> {
   claim every word in result { is_highlight_in(word, text) }
   claim are_in_order(result)
 
+  // No word is left out, and no two are taken for one.
+  claim every at in 0..=text.size {
+    (if is_word_start(text, at) {
+      any word in result { word.start == at }
+    })
+      and if is_word_end(text, at) {
+        any word in result { word.end == at }
+      }
+  }
+
   var words = List<Span>(), position = Position { page: 1, line: 1, column: 1 }
-  var start: Size = 0, from = position
+  var unfinished: Span? = none
   for at, byte in text {
-    invariant start <= at
-      and is_position_of(position, text, at)
-      and is_position_of(from, text, start)
-    invariant start == 0 or text[start - 1].is_space()
-    invariant start == at or not text[start].is_space()
-    invariant every word in words {
-      word.end < start or word.end == at and (at == text.size or text[at].is_space())
+    invariant is_position_of(position, text, at)
+    invariant every word in words { is_highlight_in(word, text) and word.end <= at }
+    invariant are_in_order(words)
+    invariant (unfinished is not none)
+      == (breaks_off(text[..at])
+        or 0 < at < text.size and not text[at - 1].is_space() and not text[at].is_space())
+    invariant if unfinished is some(word) {
+      is_word_start(text, word.start)
+        and is_position_of(word.from, text, word.start)
+        and is_position_of(word.to, text, word.end)
+        and word.start < word.end <= at
+        and not text[word.end - 1].is_space()
+        and (every later in word.end..at { text[later].is_space() })
+        and every earlier in words { earlier.end < word.start }
     }
 
+    invariant every i in 0..at {
+      if is_word_start(text, i) {
+        (any word in words { word.start == i }) or unfinished is some(word) and word.start == i
+      }
+    }
+
+    invariant every i in 0..=at {
+      if is_word_end(text, i) {
+        (any word in words { word.end == i }) or unfinished is some(word) and word.end == i
+      }
+    }
+
+    from = position
     position = position.after(byte)
-    if byte.is_space() {
-      start = at + 1
-      from = position
-    } else if at + 1 == text.size or text[at + 1].is_space() {
-      words.push(Span { start, end: at + 1, from, to: position })
+    if byte.is_space() { continue }
+
+    here = Span { start: at, end: at + 1, from, to: position }
+    word = (unfinished else here).through(here)
+    if (at + 1 == text.size or text[at + 1].is_space()) and not has_final_hyphen(text[..at + 1]) {
+      words.push(word)
+      unfinished = none
+    } else {
+      unfinished = word
     }
   }
 
+  // The text may end with a hyphen.
+  if unfinished is some(word) { words.push(word) }
   words
 }

@@ -7,6 +7,11 @@ expect listed(" \n").is_empty()
 expect listed("Café, noir\n\n  été\n\u{c}fin")
   == ["1:1:1 1:1:6 Café,", "1:1:7 1:1:11 noir", "1:3:3 1:3:6 été", "2:1:1 2:1:4 fin"]
 
+test "a word that breaks off at a hyphen carries on, but one that ends in a dash doesn't" {
+  expect listed("a light-\n\n\u{c} house") == ["1:1:1 1:1:2 a", "1:1:3 2:1:7 light-\n\n\u{c} house"]
+  expect listed("I--\nI—\nI-\n") == ["1:1:1 1:1:4 I--", "1:2:1 1:2:3 I—", "1:3:1 1:3:3 I-"]
+}
+
 table Piece | text: Str {
   letter    | "a"
   accent    | "é"
