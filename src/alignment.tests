@@ -27,6 +27,26 @@ test "no sentence goes missing at any line length, even with double spacing" {
   }
 }
 
+// Fills lines of at most this many columns.
+fn wrapped(text: Str, columns: Int, line_end: Str) -> Text {
+  var lines = List<Text>()
+  for word in text.words() {
+    if lines.last() is some(line) and line.size + 1 + word.size <= columns {
+      lines[lines.size - 1].add(" {word}")
+    } else {
+      lines.push(word)
+    }
+  }
+
+  lines.join(line_end)
+}
+
+test "a long sentence is found whole in double-spaced capitals, with a notice before the story" {
+  sentence = highlighted(ordinary, ordinary)[1]
+  capitals = wrapped("Large print. {sentence}".upper_ascii(), each(1, 16, 40), "\n\n")
+  expect highlighted(sentence, capitals) == [sentence.upper_ascii()]
+}
+
 test "a simplified edition splits, merges, rewords and leaves out sentences" {
   expect highlighted(ordinary, simplified) == [
     "The Keeper's Daughter",

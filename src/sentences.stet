@@ -40,15 +40,24 @@ pub fn split(text: Str) -> List<Span> {
 // Returns how many line feeds end an ordinary line, going by those that break a sentence. Large
 // print is often double spaced, and then a blank line doesn't end a paragraph.
 fn line_spacing(text: Str, words: [Span]) -> Int {
+  is_in_capitals = 10 * words.count(word => is_lower_case(text[word.start..word.end])) < words.size
   var spacings = List<Int>()
   for at in 1..words.size {
-    line_feeds = line_feeds_in(text[words[at - 1].end..words[at].start])
-    if line_feeds > 0 and is_lower_case(text[words[at].start..words[at].end]) {
-      spacings.push(line_feeds)
+    (last, next) = (words[at - 1], words[at])
+    line_feeds = line_feeds_in(text[last.end..next.start])
+    if line_feeds == 0 { continue }
+
+    is_mid_sentence = if is_in_capitals {
+      not has_stop(text[last.start..last.end])
+    } else {
+      is_lower_case(text[next.start..next.end])
     }
+
+    if is_mid_sentence { spacings.push(line_feeds) }
   }
 
-  spacings.min() else 1
+  // The median, since a heading or a publisher's note may be spaced differently.
+  if spacings.is_empty() { 1 } else { spacings.sorted()[(spacings.size - 1) / 2] }
 }
 
 // Blank lines around a page break are only margins.
@@ -73,8 +82,12 @@ fn is_break(sentence: Str, gap: Str, next_word: Str, spacing: Int) -> Bool {
     return is_plain_stop or not is_continued
   }
 
-  has_stop = ["!", "?", "…"].any(stop => unclosed.ends_with(stop))
-  (has_stop or is_paragraph_end) and not is_continued
+  (has_stop(unclosed) or is_paragraph_end) and not is_continued
+}
+
+fn has_stop(words: Str) -> Bool {
+  (unclosed, _) = unicode.split_suffix_where(words, is_closer)
+  [".", "!", "?", "…"].any(stop => unclosed.ends_with(stop))
 }
 
 fn is_lower_case(word: Str) -> Bool {
@@ -85,5 +98,5 @@ fn is_closer(c: Char) -> Bool { c is '"' | '\'' | '”' | '’' | '»' | ')' | '
 
 fn is_abbreviation(word: Str) -> Bool {
   is_initial = word.char_count() == 1 and word != "I" and word.chars.all(unicode.is_upper)
-  is_initial or abbreviations.any(abbreviation => abbreviation == word)
+  is_initial or abbreviations.any(known => word == known or word == known.upper_ascii())
 }

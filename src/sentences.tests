@@ -27,6 +27,18 @@ test "a sentence carries on over a line, double spacing or a page" {
   expect marked(text) == text
 }
 
+test "a sentence in capitals carries on over double spacing, and past an abbreviation" {
+  expect marked("THE LAMP\n\n\nWE MET\n\nMR. BELL\n\nAT SEA.\n\nHE WAVED.")
+    == "THE LAMP|WE MET\n\nMR. BELL\n\nAT SEA.|HE WAVED."
+  expect marked("THE LAMP\n\nWE MET\nAT SEA.\n\nHE WAVED.\n\nI RAN.")
+    == "THE LAMP|WE MET\nAT SEA.|HE WAVED.|I RAN."
+}
+
+test "a single-spaced note doesn't hide an edition's double spacing" {
+  expect marked("Set in\nlarge type.\n\nWe\n\nmet\n\nour\n\nMara.")
+    == "Set in\nlarge type.|We\n\nmet\n\nour\n\nMara."
+}
+
 test "a sentence doesn't end in the middle of a hyphenated word" {
   hyphen = each("-", "\u{ad}", "\u{2010}", "\u{2011}", "\u{fe63}", "\u{ff0d}")
   text = "An Anglo{hyphen}\n\nSaxon king rode by."
