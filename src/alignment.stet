@@ -1,7 +1,8 @@
 // An edition, with what to highlight in it for each sentence of the tutor's.
 import ./edition { Edition }
 import ./pairing
-import ./spans { Span, is_highlight_in }
+import ./reprint { is_reprint, is_word_for_word }
+import ./spans { Span, is_highlight_in, words_in }
 import ./terms
 
 pub type Alignment {
@@ -31,17 +32,32 @@ pub fn Alignment.new(original: Edition, edition: Frozen<Edition>) -> Alignment {
   claim result.highlights.size == original.sentences.size
   claim identical(result.edition, edition)
 
-  // **Missing passages.** A highlight always has a term of the tutor's sentence in it.
-  claim every i, highlight in result.highlights {
-    if highlight is some(span) {
-      any j, sentence in edition.sentences {
-        span.start <= sentence.start
-          and sentence.end <= span.end
-          and any term in terms_by_sentence(edition.value)[j] {
-            terms_by_sentence(original)[i].has(term)
-          }
+  // **Reprints.** An edition with the same words has every sentence, whole, whatever its layout.
+  claim if is_reprint(original, edition.value) {
+    every i, sentence in original.sentences {
+      result.highlights[i] is some(span)
+        and is_word_for_word(sentence, words_in(original.text), span, words_in(edition.text))
+    }
+  }
+
+  // **Missing passages.** In any other edition, a highlight has a term of the tutor's sentence.
+  claim if not is_reprint(original, edition.value) {
+    every i, highlight in result.highlights {
+      if highlight is some(span) {
+        any j, sentence in edition.sentences {
+          span.start <= sentence.start
+            and sentence.end <= span.end
+            and any term in terms_by_sentence(edition.value)[j] {
+              terms_by_sentence(original)[i].has(term)
+            }
+        }
       }
     }
+  }
+
+  if is_reprint(original, edition.value) {
+    found = reprint.sentences_in(edition.value, original)
+    return Alignment { edition, highlights: found.map(span => some(span)) }
   }
 
   highlights = pairing.pair(terms_by_sentence(original), terms_by_sentence(edition.value)).map(
@@ -53,5 +69,5 @@ pub fn Alignment.new(original: Edition, edition: Frozen<Edition>) -> Alignment {
 pub fn Alignment.missing_count(self) -> Size { @highlights.count(highlight => highlight is none) }
 
 fn terms_by_sentence(edition: Edition) -> List<List<Text>> {
-  edition.sentences.map(span => terms.terms_of(edition.text[span.start..span.end]))
+  edition.sentences.map(span => terms.terms_of(edition.text_of(span)))
 }

@@ -11,8 +11,12 @@ fn highlighted(original: [u8], other: [u8]) -> List<Text> {
   })
 }
 
+// With a notice at its end, an edition is no longer a reprint, and its sentences have to be paired.
+const endings: List<Text> = ["", "\n\nPrinted in Leeds."]
+
 test "large print has every sentence, wherever its lines and pages break" {
-  found = highlighted(ordinary, large_print).map(words => words.replace("light- ", "light"))
+  found = highlighted(ordinary, concat([large_print, each(endings)]))
+    .map(words => words.replace("light- ", "light"))
   expect found == highlighted(ordinary, ordinary)
   expect found.size == 17 and not found.has("missing")
 }
@@ -22,7 +26,7 @@ test "no sentence goes missing at any line length, even with double spacing" {
   line_end = each("\n", "\n\n", "\n\u{c}")
   lines = ordinary.utf8_lossy().words().list().chunks(words_per_line).map(line => line.join(" "))
   sentences = highlighted(ordinary, ordinary)
-  for i, words in highlighted(ordinary, lines.join(line_end)) {
+  for i, words in highlighted(ordinary, lines.join(line_end) + each(endings)) {
     expect words.contains(sentences[i])
   }
 }
@@ -39,6 +43,19 @@ fn wrapped(text: Str, columns: Int, line_end: Str) -> Text {
   }
 
   lines.join(line_end)
+}
+
+test "a reprint in capitals has exactly the tutor's sentences, and the other way round" {
+  capitals = wrapped(large_print.utf8_lossy().upper_ascii(), each(1, 16), each("\n", "\n\n"))
+  expect highlighted(ordinary, capitals)
+    == highlighted(large_print, large_print).map(words => words.upper_ascii())
+  expect highlighted(capitals, large_print).map(words => words.upper_ascii())
+    == highlighted(capitals, capitals)
+}
+
+test "an edition with as many words, but other ones, isn't a reprint" {
+  expect highlighted("Mara woke. Gulls cried.", "Mara woke. Bread rose.")
+    == ["Mara woke.", "missing"]
 }
 
 test "a long sentence is found whole in double-spaced capitals, with a notice before the story" {

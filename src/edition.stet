@@ -51,7 +51,7 @@ pub fn Edition.sentence_at(self, position: Position) -> Size? {
   @sentences.find_where(sentence => position < sentence.to)
 }
 
+pub fn Edition.text_of(self, span: Span) -> Str { @text[span.start..span.end] }
+
 // Returns a span's words on one line.
-pub fn Edition.words_of(self, span: Span) -> Text {
-  @text[span.start..span.end].words().list().join(" ")
-}
+pub fn Edition.words_of(self, span: Span) -> Text { @text_of(span).words().list().join(" ") }

@@ -20,7 +20,7 @@ const common_words: Set<Text> = Set.of(
 // Returns each term once. A sentence that has only common words, or only punctuation, is compared
 // by those, so that it can still be found in another edition.
 pub fn terms_of(sentence: Str) -> List<Text> {
-  folded = join_hyphenated(unicode.fold_full(unicode.nfkc(sentence)))
+  folded = join_hyphenated(fold(sentence))
   words = unicode.split_where(folded, c => not is_word_char(c)).filter(word => not word.is_empty())
   telling = words.filter(word => not common_words.has(word))
   terms = if not telling.is_empty() {
@@ -33,6 +33,19 @@ pub fn terms_of(sentence: Str) -> List<Text> {
 
   Set.of(terms).keys()
 }
+
+// Whether two words differ only in their capitals, their punctuation or where they're broken.
+pub fn is_same_word(word: Str, other: Str) -> Bool {
+  claim if word == other { result }
+
+  word == other or letters_of(word) == letters_of(other)
+}
+
+fn letters_of(word: Str) -> List<Char> {
+  fold(word).chars.filter(c => is_word_char(c) and c != '\u{ad}')
+}
+
+fn fold(text: Str) -> Text { unicode.fold_full(unicode.nfkc(text)) }
 
 fn is_word_char(c: Char) -> Bool { not c.is_space() and not unicode.is_punctuation_or_symbol(c) }
 

@@ -33,3 +33,14 @@ test "a sentence of common words or of punctuation still has terms" {
 test "only a blank sentence has no terms" (sentence: Text) {
   expect terms_of(sentence).is_empty() == sentence.words().list().is_empty()
 }
+
+test is_same_word {
+  "Lighthouse,", "LIGHT-\n\nHOUSE,"     => true
+  "Anglo-Saxon", "Anglo\u{2010}\nSaxon" => true
+  "lighthouse", "light\u{ad}house"      => true
+  "“Mara’s", "\"Mara's"                 => true
+  "Straße", "STRASSE"                   => true
+  "climbs", "climbed"                   => false
+  "the", "a"                            => false
+  "café", "cafe"                        => false
+}
