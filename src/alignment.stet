@@ -40,17 +40,19 @@ pub fn Alignment.new(original: Edition, edition: Frozen<Edition>) -> Alignment {
     }
   }
 
-  // **Missing passages.** In any other edition, a highlight has a term of the tutor's sentence.
+  // **Missing passages.** In any other edition, a highlight is just the sentences that were paired
+  // with the tutor's, and it shares enough terms with that.
+  spec ours = terms_by_sentence(original)
+  spec theirs = terms_by_sentence(edition.value)
   claim if not is_reprint(original, edition.value) {
-    every i, highlight in result.highlights {
-      if highlight is some(span) {
-        any j, sentence in edition.sentences {
-          span.start <= sentence.start
-            and sentence.end <= span.end
-            and any term in terms_by_sentence(edition.value)[j] {
-              terms_by_sentence(original)[i].has(term)
-            }
-        }
+    every i, paired in pairing.pair(ours, theirs) {
+      if paired is some(run) {
+        result.highlights[i] is some(span)
+          and span.start == edition.sentences[run.first].start
+          and span.end == edition.sentences[run.last].end
+          and pairing.shares_enough(ours[i], theirs[run.first..run.last + 1])
+      } else {
+        result.highlights[i] is none
       }
     }
   }
@@ -69,5 +71,10 @@ pub fn Alignment.new(original: Edition, edition: Frozen<Edition>) -> Alignment {
 pub fn Alignment.missing_count(self) -> Size { @highlights.count(highlight => highlight is none) }
 
 fn terms_by_sentence(edition: Edition) -> List<List<Text>> {
+  claim result.size == edition.sentences.size
+  claim every i, sentence in edition.sentences {
+    result[i] == terms.terms_of(edition.text_of(sentence))
+  }
+
   edition.sentences.map(span => terms.terms_of(edition.text_of(span)))
 }

@@ -86,6 +86,20 @@ test "a simplified edition splits, merges, rewords and leaves out sentences" {
   ]
 }
 
+test "a name doesn't get a highlight for a sentence that a merge left out" {
+  left_out = each(
+    "Tom had been born in a distant city.",
+    "Tom wept.",
+    "Tom was there.",
+    "Tom loved the cows.",
+  )
+  merged = "Tom opened the gate and the cows went out to the field."
+  expect highlighted(
+    "Tom opened the heavy gate. {left_out} The cows went out to the field.",
+    merged,
+  ) == [merged, "missing", merged]
+}
+
 test "another story has none of this one's passages" {
   other = "The baker rose at four. He kneaded the dough, and his daughter swept the shop floor."
   expect highlighted(ordinary, other).all(words => words == "missing")

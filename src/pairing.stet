@@ -3,6 +3,7 @@
 //
 // A pairing is a path through both editions, from their starts to their ends. Dynamic programming
 // finds the path whose steps gain the most, in time and bytes of about the product of their sizes.
+import ./evidence { has_term, shared_count }
 import ./passages { Index, Weights }
 
 // A step passes over this many sentences of each edition. One that takes from both pairs them, and
@@ -27,10 +28,10 @@ const longest_run = 5
 // The sentences from `first` to `last`, including both.
 pub data Run { first: Size, last: Size }
 
-pub spec fn shares_term(sentence: [Text], passage: [List<Text>]) -> Bool {
-  any other in passage {
-    any term in other { sentence.has(term) }
-  }
+// The run shares enough with the original's sentence `i` to be highlighted for it.
+// One term, such as a name, isn't enough for a sentence of more than three.
+pub spec fn shares_enough(sentence: [Text], passage: [List<Text>]) -> Bool {
+  shared_count(sentence, passage) >= if sentence.size > 3 { 2 } else { 1 }
 }
 
 // Returns, for each of the original's sentences, the run of the other's that tells it, if any does.
@@ -39,7 +40,20 @@ pub fn pair(original: [List<Text>], other: [List<Text>]) -> List<Run?> {
   claim every i, paired in result {
     if paired is some(run) {
       run.first <= run.last < other.size
-        and shares_term(original[i], other[run.first..run.last + 1])
+        and shares_enough(original[i], other[run.first..run.last + 1])
+    }
+  }
+
+  // Of the sentences that are given one run, none is there only for the terms of the others,
+  // unless it has several terms and the run has them all.
+  claim every i, paired in result {
+    if paired is some(run) {
+      passage = other[run.first..run.last + 1]
+      shared_count(original[i], passage) == original[i].size >= 2 or any term in original[i] {
+        has_term(passage, term) and every k in 0..result.size {
+          k == i or result[k] != paired or not original[k].has(term)
+        }
+      }
     }
   }
 
@@ -69,9 +83,7 @@ pub fn pair(original: [List<Text>], other: [List<Text>]) -> List<Run?> {
         }
       }
 
-      // A merge can span a sentence that was left out.
-      terms = Set.of(original[i])
-      if other[other_start..other_end].any(sentence => sentence.any(term => terms.has(term))) {
+      if evidence.is_told(original[start..end], i - start, other[other_start..other_end]) {
         runs[i] = Run { first: other_start, last: other_end - 1 }
       }
     }

@@ -25,6 +25,26 @@ test "a sentence that a merge leaves out is missing" {
   expect paired("a b c | x | d e f", "a b c d e f") == "0-0 missing 0-0"
 }
 
+test "a sentence in a merge isn't matched on what the others account for" {
+  left_out = each("tom", "tom x", "tom x y z", "tom a x", "tom a f x")
+  expect paired("tom a b c | {left_out} | d e f", "tom a b c d e f") == "0-0 missing 0-0"
+}
+
+test "a sentence in a merge isn't matched on one term of three" {
+  expect paired("a b c | mary x y | d e f", "mary a b c d e f") == "0-0 missing 0-0"
+  expect paired("a b c | mary x | d e f", "mary a b c d e f") == "0-0 0-0 0-0"
+}
+
+test "a sentence in a merge may repeat its neighbors' words" {
+  expect paired("tom a dog | dog black | black dog b c", "tom a black dog b c") == "0-0 0-0 0-0"
+  expect paired("tom a b stair | tom a b ladder", "tom a b stair ladder") == "0-0 0-0"
+}
+
+test "one term stands for a sentence of three, but not of four" {
+  expect paired("a b lamp", "lamp") == "0-0"
+  expect paired("a b c lamp", "lamp") == "missing"
+}
+
 test "a name in common isn't enough" {
   expect paired("mara a b | mara c d | mara e f", "mara a b | mara x y | mara e f")
     == "0-0 missing 2-2"
