@@ -1,5 +1,8 @@
 // One learner in a story, and what they have to be told next.
+part lesson
+
 import ./alignment { Alignment }
+import ./edition { Edition }
 import ./refusal { Refusal }
 import ./spans { Position, Span, is_highlight_in }
 import ./story { Story }
@@ -79,26 +82,4 @@ fn notice_of(place: Size?, aligned: Alignment) -> Notice {
 
   sentence = place else return :waiting
   if aligned.highlights[sentence] is some(span) { :at(span) } else { :missing }
-}
-
-// **Never backward.** Whichever two places the tutor publishes, if the second isn't before the
-// first, then neither end of a learner's second highlight is before that of their first. Nothing
-// calls this. It's here for its claim.
-pub fn follows_forward(take story: Story, edition: Str, first: Position, second: Position) -> Bool {
-  claim if succeeds and first <= second { result }
-
-  var reader = Learner.join(story, edition)
-  story.go_to(first)
-  before = reader.catch_up(story) else return false
-  story.go_to(second)
-  after = reader.catch_up(story) else return false
-  :at(earlier) = before else return before is :missing
-  :at(later) = after else return after is :missing
-  spec text = reader.aligned.edition.text.bytes
-  prove if first <= second { earlier.from <= later.from and earlier.to <= later.to } by {
-    spans.reading_goes_forward(text, earlier.start, later.start)
-    spans.reading_goes_forward(text, earlier.end, later.end)
-  }
-
-  earlier.from <= later.from and earlier.to <= later.to
 }

@@ -19,6 +19,7 @@ pub type Story {
   // An edition is never replaced, since a new alignment could move its readers backward.
   claim every method {
     @number == old @number
+      and identical(@original, old @original)
       and every name, aligned in old @editions { identical(@editions.get(name), some(aligned)) }
   }
 
