@@ -16,25 +16,56 @@ fn Groups.visit_tables(edit self, edit visitor: Visitor) { @stories.visit(edit v
 pub fn new() -> SharedState<Groups> { shared_state.new(Groups {}, Groups.visit_tables) }
 
 // Replaces whatever the group was reading.
+fn Groups.begin_story(edit self, group: Str, name: Str, original: Frozen<Edition>) {
+  claim @is_same_except(old self, group)
+
+  // A new number is what tells the last story's learners that it has ended.
+  claim @stories.get(group) is some(begun)
+    and identical(begun.original, original)
+    and begun.place is none
+    and if (old self).stories.get(group) is some(earlier) { begun.number > earlier.number }
+
+  number = (@stories.get(group)?.number else 0) + 1
+  @stories.put(group, Story(number, name, original))
+}
+
+fn Groups.change_story(edit self, group: Str, change: pure fn(edit Story) fails Refusal) -> Story {
+  claim @is_same_except(old self, group)
+  claim if succeeds { identical(@stories.get(group), some(result)) }
+
+  edit current = @stories.get_to_edit(group) else fail Refusal.no_story
+  change(edit current)
+  current
+}
+
+spec fn Groups.is_same_except(self, before: Groups, group: Str) -> Bool {
+  every other: Text {
+    other == group or identical(@stories.get(other), before.stories.get(other))
+  }
+}
+
 pub fn begin_story(group: Str, name: Str, original: Frozen<Edition>) {
+  claim before Groups.begin_story(_, changed, _, _) { changed == group }
+
   shared_state.change(Shared, (groups, tx) => {
-    number = (groups.stories.get(group)?.number else 0) + 1
-    groups.stories.put(group, Story(number, name, original))
+    groups.begin_story(group, name, original)
     tx.wake_all(changes_to(group))
   })
 }
 
 pub fn story_of(group: Str) -> Story? {
+  claim never uses shared_state.change
+
   shared_state.read(Shared, groups => copy groups.stories.get(group))
 }
 
 // Changes a group's story, and returns it as that change left it.
 pub fn change_story(group: Str, change: pure fn(edit Story) fails Refusal) -> Story {
+  claim before Groups.change_story(_, changed, _) { changed == group } except [change]
+
   shared_state.change(Shared, (groups, tx) => {
-    edit current = groups.stories.get_to_edit(group) else fail Refusal.no_story
-    change(edit current)
     tx.wake_all(changes_to(group))
-    current
+    groups.change_story(group, change)
   })
 }
 

@@ -5,11 +5,24 @@
 import cli
 import net
 import tasks
+import server/auth_throttle
 import server/config
 import server/listener
 import ./groups { Shared }
 import ./protocol
 import ./talk
+
+// **Only the tutor.** A group's story or place changes only on a connection that has given the
+// token of that group's tutor.
+claim before groups.begin_story(group, _, _) inside talk.handle_connection {
+  last auth_throttle.verify_token_text returned :valid(tutor) and tutor == group
+}
+
+claim before groups.change_story(group, _) inside talk.handle_connection {
+  last auth_throttle.verify_token_text returned :valid(tutor) and tutor == group
+}
+
+claim never uses Shared except [groups.begin_story, groups.change_story, groups.story_of]
 
 data Options is cli.Cli {
   listen: net.Address,  // where tutors and learners connect

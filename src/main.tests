@@ -254,6 +254,23 @@ test "nobody else can load a story" with scenarios {
   })
 }
 
+test "a wrong token gets the same reply, however close it is" with scenarios {
+  with_server(() => {
+    load_editions("ann")
+    guess = each(
+      "ann",
+      "ann-0123456789abcde",
+      "ann-0123456789abcdeg",
+      "ann-0123456789abcdef0",
+      "ANN-0123456789ABCDEF",
+      "ann:ann-0123456789abcdef",
+      "bob-0123456789abcdef",
+    )
+    expect_last_reply("guesser", "TUTOR {guess}\nNEXT\n", "ERR bad_token\n")
+    expect join("simple") == "WAITING\n"
+  })
+}
+
 test "a request that can't be read closes the connection" with scenarios {
   with_server(() => {
     sign_in("ann")

@@ -16,6 +16,9 @@ pub const options: listener.Options = listener.Options {
 }
 
 pub fn handle_connection(edit connection: listener.Connection, tutors: config.Tokens) {
+  // `tutors` has only hashes. The tokens themselves are in the environment.
+  claim never uses Env
+
   connection.mark_idle()
   line = connection.read_line(protocol.max_line_size)
 
