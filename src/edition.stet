@@ -12,6 +12,10 @@ pub type Edition { pub readonly text: Text, pub readonly sentences: List<Span> }
   claim are_in_order(@sentences)
 
 pub fn Edition.parse(bytes: [u8]) -> Edition {
+  claim if succeeds and not bytes.has('\r') and not bytes.starts_with("\u{feff}") {
+    result.text.bytes == bytes
+  }
+
   raw = bytes.utf8() else fail Refusal.not_text
   text = raw.trim_prefix("\u{feff}").replace("\r\n", "\n")
   if text.chars.any(is_control) { fail Refusal.not_text }
@@ -32,6 +36,9 @@ pub fn Edition.page_count(self) -> Int { @sentences[@sentences.size - 1].to.page
 
 // Returns a page's text, or none if there's no such page. Pages count from 1.
 pub fn Edition.page(self, number: Int) -> Str? {
+  claim (result is not none) == (1 <= number <= @page_count())
+  claim if result is some(page) { page.bytes == @text.bytes.parts(spans.form_feed)[number - 1] }
+
   if not 1 <= number <= @page_count() { return none }
   @text.split('\u{c}').get(number - 1) else panic("the last sentence is on a page of the text")
 }
@@ -54,4 +61,9 @@ pub fn Edition.sentence_at(self, position: Position) -> Size? {
 pub fn Edition.text_of(self, span: Span) -> Str { @text[span.start..span.end] }
 
 // Returns a span's words on one line.
-pub fn Edition.words_of(self, span: Span) -> Text { @text_of(span).words().list().join(" ") }
+pub fn Edition.words_of(self, span: Span) -> Text {
+  claim result.bytes == @text.bytes[span.start..span.end].word_list().join(" ")
+  claim not result.bytes.has('\n')
+
+  @text_of(span).words().list().join(" ")
+}

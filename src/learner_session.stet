@@ -5,13 +5,32 @@ import ./groups
 import ./learner { Learner, Notice }
 import ./protocol
 import ./refusal { Refusal }
+import ./replies
+import ./spans { is_highlight_in }
 import ./story { Story }
 
 pub fn serve(edit connection: listener.Connection, group: Str, edition_name: Str) {
+  // **Own text.** A notice is the one that was just worked out from the learner's own group. It
+  // and a page are sent from the edition that they joined.
+  claim before groups.story_of(asked) { asked == group }
+  claim before send_notice(_, own, notice) {
+    (last Learner.catch_up returned some(due) and due == notice)
+      and (last Learner.join(_, name) returned joined
+        and name == edition_name
+        and identical(own, joined.aligned.edition.value))
+      and if notice is :at(span) { is_highlight_in(span, own.text.bytes) }
+  }
+
+  claim before send_page(_, own, _) {
+    last Learner.join(_, name) returned joined
+      and name == edition_name
+      and identical(own, joined.aligned.edition.value)
+  }
+
   var reader = Learner.join(groups.story_of(group) else fail Refusal.no_story, edition_name)
   loop {
     if reader.catch_up(current_story(group)) is some(notice) {
-      send_notice(edit connection, reader, notice)
+      send_notice(edit connection, reader.aligned.edition.value, notice)
       if notice is :ended { return }
     }
 
@@ -41,21 +60,25 @@ fn current_story(group: Str) -> Story {
   groups.story_of(group) else panic("a story is only ever replaced by another")
 }
 
-fn send_notice(edit connection: listener.Connection, reader: Learner, notice: Notice) {
-  match notice {
-    :waiting => connection.send("WAITING\n")
-    :missing => connection.send("MISSING\n")
-    :ended => connection.send("ENDED\n")
-    :at(span) => {
-      connection.reserve_memory(3 * (span.end - span.start))
-      connection.send("AT {span.from} {span.to} {reader.aligned.edition.words_of(span)}\n")
-    }
+fn send_notice(edit connection: listener.Connection, own: Edition, notice: Notice) {
+  claim before listener.Connection.send(_, bytes) {
+    bytes == replies.notice_line(notice, own).bytes
   }
+
+  if notice is :at(span) { connection.reserve_memory(3 * (span.end - span.start)) }
+  connection.send(replies.notice_line(notice, own))
 }
 
 fn send_page(edit connection: listener.Connection, own: Edition, number: Int) {
+  claim before listener.Connection.send(_, bytes) {
+    if own.page(number) is some(page) {
+      bytes == replies.page_reply(page).bytes
+    } else {
+      bytes == "ERR no_place\n".bytes
+    }
+  }
+
   page = own.page(number) else return connection.send("ERR no_place\n")
   connection.reserve_memory(2 * page.size)
-  ending = if page.is_empty() or page.ends_with("\n") { "" } else { "\n" }
-  connection.send("OK {page.count("\n") + ending.size}\n{page}{ending}")
+  connection.send(replies.page_reply(page))
 }

@@ -33,6 +33,32 @@ pub proof fn reading_goes_forward(text: [u8], earlier: Int, later: Int) {
   if earlier < later { reading_goes_forward(text, earlier, later - 1) }
 }
 
+// A position counts the same pages and lines that splitting the text at their ends gives.
+pub proof fn reached_counts_parts(passed: [u8]) {
+  spec pages = passed.parts(form_feed)
+  spec lines = pages[pages.size - 1].parts('\n')
+  claim reached(passed).0 == pages.size and reached(passed).1 == lines.size
+  claim reached(passed).2 == 1 + lines[lines.size - 1].count(byte => byte is not 0x80..=0xbf)
+
+  if passed.last() is some(last) {
+    before = passed[..passed.size - 1]
+    reached_counts_parts(before)
+    parts_with(before, last, form_feed)
+    parts_with(before.parts(form_feed)[before.parts(form_feed).size - 1], last, '\n')
+  }
+}
+
+proof fn parts_with(before: [u8], last: u8, separator: u8) {
+  spec parts = before.parts(separator)
+  claim parts.size >= 1
+  claim (before + [last]).parts(separator)
+    == if last == separator {
+      parts + [[]]
+    } else {
+      parts[..parts.size - 1] + [parts[parts.size - 1] + [last]]
+    }
+}
+
 pub spec fn is_position_of(position: Position, text: [u8], offset: Int) -> Bool {
   0 <= offset <= text.size
     and reached(text[..offset]) == (position.page, position.line, position.column)
