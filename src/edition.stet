@@ -52,7 +52,8 @@ pub fn Edition.sentence_at(self, position: Position) -> Size? {
       and every earlier in 0..index { @sentences[earlier].to <= position }
   }
 
-  lines = (try @page(position.page)).lines()
+  // `lines()` would drop a byte order mark, which takes up a column.
+  lines = (try @page(position.page)).split_inclusive('\n').map(line => line.trim_suffix("\n"))
   if not 1 <= position.line <= lines.size { return none }
   if not 1 <= position.column <= lines[position.line - 1].char_count() + 1 { return none }
   @sentences.find_where(sentence => position < sentence.to)

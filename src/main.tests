@@ -295,3 +295,97 @@ test "a shutdown doesn't wait for idle clients" with scenarios {
     expect checkpoint().at - since.at < 1000
   })
 }
+
+table Piece | text: Str {
+  word      | "ab"
+  name      | "É"
+  emoji     | "🙂"
+  stop      | ". "
+  hyphen    | "\u{2010}"
+  mark      | "\u{feff}"
+  space     | " "
+  tab       | "\t"
+  newline   | "\n"
+  crlf      | "\r\n"
+  page      | "\u{c}"
+}
+
+type Pieces = List<Piece> where it.size <= 24
+
+// Asks for each page until one is refused, and returns their lines.
+fn read_pages(learner: Str) -> List<List<Text>> {
+  var pages = List<List<Text>>()
+  loop {
+    reply = send(learner, "PAGE {pages.size + 1}\n")
+    if reply == "ERR no_place\n" { return pages }
+    parts = reply.split('\n').map(line => "{line}")
+    expect parts[0] == "OK {parts.size - 2}" and parts.last() == ""
+    pages.push(parts[1..parts.size - 1])
+  }
+}
+
+fn position_of(word: Str) -> (Int, Int, Int) {
+  [some(page), some(line), some(column)] =
+    word.split(':').map(part => part.to_int()) else panic("{word} isn't a position")
+  (page, line, column)
+}
+
+// The words that a reader finds between two positions.
+fn words_between(pages: [List<Text>], from: Str, to: Str) -> Text {
+  var seen = ""
+  for i, page in pages {
+    for j, line in page {
+      for k, c in line.char_list() {
+        here = (i + 1, j + 1, k + 1)
+        if position_of(from) <= here < position_of(to) { seen.push_char(c) }
+      }
+
+      seen.push(' ')
+    }
+  }
+
+  seen.words().list().join(" ")
+}
+
+// Reads a text through, as a learner who has only the replies to go by.
+fn expect_readable(text: Str) {
+  sign_in("ann")
+  expect send("ann", upload("STORY ordinary", text)).starts_with("OK")
+  _ = join("ordinary")
+  pages = read_pages("ordinary")
+  printed = text.replace("\r", "").split('\u{c}').map(page => "{page}")
+  for i, page in printed {
+    if i < pages.size {
+      expect pages[i].join("\n") == page.trim_suffix("\n")
+    } else {
+      expect page.is_blank()
+    }
+  }
+
+  var heard = List<Text>()
+  while send("ann", "NEXT\n") != "ERR no_place\n" {
+    notice = receive("ordinary")
+    ["AT", from, to, ..] = notice.words().list() else panic("{notice} isn't a highlight")
+    words = words_between(pages, from, to)
+    expect notice == "AT {from} {to} {words}\n"
+    heard.push(words)
+
+    // The tutor can go to any character of the sentence, such as its first or its last.
+    (page, line, column) = position_of(to)
+    for position in ["{from}", "{page}:{line}:{column - 1}"] {
+      expect send("ann", "PLACE {position}\n") == "OK {from} {to}\n"
+      expect receive("ordinary") == notice
+    }
+  }
+
+  expect heard.join(" ") == text.words().list().join(" ")
+}
+
+test "a highlight's words are at its position on the pages that are sent" (pieces: Pieces)
+    with scenarios {
+  with_server(() => expect_readable(" {pieces.map(piece => piece.text).join("")}end"))
+}
+
+test "a byte order mark inside an edition takes up a column" with scenarios {
+  with_server(() => expect_readable("One.\n\u{c}\u{feff}\u{feff}Two.\n\u{c}\u{feff}"))
+}
