@@ -118,6 +118,24 @@ test "of two editions that are loaded under one name at once, one is refused" wi
   })
 }
 
+test "an edition that races a new story is never kept with the old one's alignment" with scenarios {
+  with_server(() => {
+    load_editions("ann")
+    _ = send("desk", "TUTOR ann-0123456789abcdef\n")
+    requests = [
+      ("ann", upload("EDITION copy", ordinary)),
+      (
+        "desk",
+        upload("STORY ordinary", "Bread rose. Ovens cooled. Shops shut. Rain fell.") + "NEXT\n",
+      ),
+    ]
+    replies = simulate(only: [], () => tasks.map(requests, ((who, text)) => send(who, text)))
+    expect (replies[0], join("copy")) is ("OK pages 2 sentences 4 missing 0\n", "ERR no_edition\n")
+      | ("ERR story_changed\n", "ERR no_edition\n")
+      | ("OK pages 2 sentences 4 missing 4\n", "MISSING\n")
+  })
+}
+
 test "each learner gets the tutor's place in their own edition" with scenarios {
   with_server(() => {
     load_editions("ann")

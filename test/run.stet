@@ -61,6 +61,26 @@ fn read_to_a_full_room(port: net.Port, edit tutor: listener.Connection, sentence
       )
     }
   }
+
+  for line in 9_901..=10_000 {
+    missing = if line % 10 == 0 { " missing abridged" } else { "" }
+    expect_line(edit tutor, "OK 1:{line}:1 1:{line}:103{missing}")
+  }
+}
+
+// A reprint of the largest size, with the most words that fit, is matched to its last word.
+fn read_a_reprint(port: net.Port, edit tutor: listener.Connection) {
+  word_count = 1 << 19
+  tutor.send("STORY ordinary {1 << 20}\n{"a ".repeat(word_count)}")
+  expect_line(edit tutor, "OK pages 1 sentences 1")
+  tutor.send("EDITION capitals {1 << 20}\n{"A\n".repeat(word_count)}NEXT\n")
+  expect_line(edit tutor, "OK pages 1 sentences 1 missing 0")
+  expect_line(edit tutor, "OK 1:1:1 1:1:{1 << 20}")
+
+  socket = net.connect("127.0.0.1", port)
+  var learner = listener.wrap_outgoing(socket.id(), 120s)
+  learner.send("JOIN ann capitals\n")
+  expect_line(edit learner, "AT 1:1:1 1:{word_count}:2{" A".repeat(word_count)}")
 }
 
 fn main() {
@@ -84,5 +104,6 @@ fn main() {
   sentences = novel()
   load_novel(edit tutor, sentences)
   read_to_a_full_room(port, edit tutor, sentences)
+  read_a_reprint(port, edit tutor)
   if exec.stop(server, :term, 10s) is not :exited(0) { panic("the server didn't stop cleanly") }
 }
