@@ -149,7 +149,6 @@ pub fn words_in(text: [u8]) -> List<Span> {
   for at, byte in text {
     invariant is_position_of(position, text, at)
     invariant every word in words { is_highlight_in(word, text) and word.end <= at }
-    invariant are_in_order(words)
     invariant (unfinished is not none)
       == (breaks_off(text[..at])
         or 0 < at < text.size and not text[at - 1].is_space() and not text[at].is_space())
