@@ -5,20 +5,25 @@ SPEC.md is a brief, so these were decided without the owner.
 - **Should a story outlast a restart?** The spec doesn't ask for it, so nothing is saved. The tutor loads the editions again.
 - **Should learners sign in?** They don't. Anyone who can reach the port and knows a tutor's name can follow that tutor and read the editions. Tutors need a token.
 - **Is a sentence that was retold in wholly different words missing?** It's reported as missing, since the spec aligns by shared words. The server never guesses from a sentence's neighbors.
+- **Is one shared word enough?** Only for a short sentence, so that "The great lamp had gone out" finds "The lamp is out". Nothing tells a name from another word, so "Tom wept" can still match "Tom laughed" if Tom is seldom named. A longer sentence is reported as missing, even if that one word was a true match.
 - **Does a learner have to be sent every place?** One who keeps up is. One whose connection falls behind skips to the tutor's current place.
 
 ## Rules that must always hold
 1. When my tutor moves forward, I'm never moved backward.
 2. If my edition doesn't have the passage, I'm told that it's missing, and I'm not sent somewhere else.
-3. What's highlighted is in my own text, and never cuts a word.
+3. What's highlighted is in my own text, and never cuts a word, even one that's broken over a line or a page.
 4. The page and line that I'm given are where those words are in my copy.
 5. While I'm away rereading, nothing moves me. When I rejoin, I'm at the tutor's current place.
 6. Only my tutor can change my group's story or place.
+7. If my edition has the same words as my tutor's, in any layout, it has every sentence, whole.
 
 ## Other rules
 - The tutor's place is a whole sentence. A line that begins in mid-sentence means that sentence, and a position between two sentences means the later one.
 - If the tutor goes back, learners go back too. If they go back to a missing passage, the learner has no highlight, and the next one may be before their last. Publishing the same place again sends it again.
-- One sentence can match up to five in the other edition, in either direction, and two can match two. A longer retelling is matched only in part.
+- Unless the editions have the same words, one sentence can match up to five in the other, in either direction, and two can match two. A longer retelling is matched only in part.
+- Where an edition merges the tutor's sentences, words that one shares with the others don't count for it, unless it has several and all are there. If just one word counts, at most one may be absent.
+- A word that ends in a single hyphen is joined to the next, so a sentence never ends there. Two hyphens are a dash.
+- In double-spaced capitals, a heading with no more space after it than a line has is part of the next sentence.
 - A passage that an edition moves out of order is reported as missing, since following it would break rule 1.
 - An edition can't be replaced or removed, since a new alignment could break rule 1. To correct one, add it under another name, or begin the story again.
 - Capitals, punctuation, hyphens, regular English endings and common English words don't count in a match. Other languages that put spaces between words work, but less well.

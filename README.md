@@ -31,7 +31,7 @@ An edition is UTF-8 text, laid out as it's printed, with a form feed between pag
 
 A position is `page:line:column`, each counted from 1. Blank lines count, and a column is one Unicode character. A span is two positions: its first character, and the column just past its last.
 
-Aligning a short story takes milliseconds. Two editions of the largest size take about 4 s and 150 MB, or over a minute if all their sentences are alike. Lessons carry on meanwhile. Nothing is saved across a restart, and connections aren't encrypted.
+Aligning a short story takes milliseconds, and a reprint of any size, which has the same words in another layout, well under a second. Two other editions of the largest size take about 4 s and 150 MB, or up to a minute or so if all their sentences are alike. Lessons carry on meanwhile. Nothing is saved across a restart, and connections aren't encrypted.
 
 ## The protocol
 Requests and replies are lines. A connection's first line is one of these:
@@ -65,14 +65,20 @@ Requests and replies are lines. A connection's first line is one of these:
 A notice may come before a reply, but never inside one. A refused request gets `ERR reason` and changes nothing, and src/refusal.stet explains those reasons. The connection closes after a refused first line, and after `ERR bad_request`, `ERR too_long`, `ERR bad_token` or `ERR try_later`. It may close after `ERR full`.
 
 ## What's proved
-These hold of the notices that src/learner.stet works out, for any editions:
-- If the tutor moves forward, neither end of a learner's highlight moves backward.
-- A highlight lies within the learner's own text and covers whole words, where a word is what stands between spaces. Its pages, lines and columns are where those words are.
-- A highlight always shares a term with the tutor's sentence, so a sentence that shares none with an edition is missing there. A term is a word without its ending, and finding the terms is only tested.
-- A learner who is away is sent no place, and one who rejoins is due the tutor's current one.
+These hold for any editions, for calls that return. Nothing proves that the server never panics. A panic ends only its connection.
+
+- **Never backward.** Over any run of `PLACE`, `NEXT`, added editions, `AWAY`, `REJOIN` and late deliveries, neither end of a learner's highlight moves backward unless the tutor has gone back (src/lesson.stet).
+- **Rereading.** A learner who is away is due no place. One who is following is due the tutor's current place when they join or rejoin and when the tutor publishes one, and at no other time. That the connection then wakes and sends it is only tested.
+- **Whole words.** A highlight lies within the learner's own text and never cuts a word. A word is what stands between ASCII spaces, tabs, line ends or page breaks, and one that breaks off at a hyphen carries on after them (src/spans.stet lists the hyphens).
+- **What's sent.** A notice is worked out for the edition that the learner joined. `AT` gives the pages, lines and columns of the highlight, and exactly its words. `PAGE` gives exactly that page, by the same count of pages and lines, and says how many lines follow.
+- **Reprints.** An edition with the same words as the tutor's, in any layout, has every sentence from its first word to its last. Identical words are always the same. That words which differ only in capitals, punctuation or a break at a hyphen are too, and that no others are, is only tested.
+- **Missing passages.** In any other edition, a highlight has a term of the tutor's sentence, and at least two if the sentence has more than three. If several sentences get one highlight, each has a term in it that the others lack, or else has several terms and all are there. A term is a word without its ending, and finding the terms is only tested. These are only lower limits: they don't show that a highlight is the right passage, or that any passage is found.
+- **Only the tutor.** A group's story or place changes only on a connection whose token was accepted as that tutor's, and the change leaves the other groups alone. This trusts the library's check of the token. Connections can't read the environment, where the tokens are.
 
 ## What's only tested
-- That a passage which an edition has is found, and that one which merely shares a few words is reported as missing. Alignment is a best guess. It's tested on samples/, on generated editions, and against a search of every pairing.
-- Where sentences end, and which positions are on a page.
-- The protocol, sign-in, keeping each edition with the story that it was aligned to, delivering the notices, slow learners, and clients that act at the same time.
-- The built server, with the largest edition and 300 learners.
+- That a passage is found in an edition that isn't a reprint, and that one which merely shares a few words is reported as missing. Alignment is a best guess. It's tested on samples/, on generated editions, and against a search of every pairing.
+- Where sentences end, and which positions `PLACE` accepts.
+- That an edition with CR LF or a byte order mark is otherwise kept as it was loaded. For any other, that's proved.
+- Reading requests, the tutor's replies, accepting a right token and refusing a wrong one, and delivering the notices. Generated lessons with two groups and intruders are compared with a plain model, and generated editions are read through by `AT` and `PAGE`.
+- Keeping each edition with the story that it was aligned to, slow learners, and clients that act at the same time.
+- The built server, with the largest editions and 300 learners.
