@@ -100,6 +100,17 @@ test "a name doesn't get a highlight for a sentence that a merge left out" {
   ) == [merged, "missing", merged]
 }
 
+test "a sentence that's retold in the present tense is found" {
+  (told, retold) = each(
+    ("She died.", "She dies."),
+    ("He used it.", "He uses it."),
+    ("They replied.", "They reply."),
+    ("The families agreed.", "The family agrees."),
+    ("He was going.", "He goes."),
+  )
+  expect highlighted(told, retold) == [retold]
+}
+
 test "another story has none of this one's passages" {
   other = "The baker rose at four. He kneaded the dough, and his daughter swept the shop floor."
   expect highlighted(ordinary, other).all(words => words == "missing")
