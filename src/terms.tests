@@ -16,8 +16,47 @@ test "the forms of a word are one term" {
   expect terms_of(forms).size == 1
 }
 
+// How a verb ends, with the way that English spells its -s, -ed and -ing forms.
+table Conjugation | endings: Str {
+  hunt            | "nt nts nted nting"
+  hope            | "pe pes ped ping"
+  trim            | "m ms mmed mming"
+  bed             | "d ds dded dding"
+  need            | "ed eds eded eding"
+  wing            | "ng ngs nged nging"
+  fall            | "ll lls lled lling"
+  miss            | "ss sses ssed ssing"
+  wish            | "sh shes shed shing"
+  use             | "se ses sed sing"
+  play            | "y ys yed ying"
+  carry           | "rry rries rried rrying"
+  reply           | "ply plies plied plying"
+  agree           | "gree grees greed greeing"
+  untie           | "tie ties tied tying"
+  veto            | "to toes toed toing"
+}
+
+test "a made-up verb is one term in all of its regular forms" {
+  start = each("ze", "zi", "spla", "rezo")
+  forms = each(Conjugation.all).endings.words().map(ending => start + ending)
+  expect terms_of(forms.join(" ")).size == 1
+}
+
+test "a verb of two or three letters is one term in all of its regular forms" {
+  forms = each(
+    "go goes going",
+    "die dies died dying",
+    "use uses used using",
+    "eye eyes eyed eyeing",
+    "see sees seeing",
+    "cry cries cried crying",
+  )
+  expect terms_of(forms).size == 1
+}
+
 test "different words stay apart" {
   expect terms_of("bed bring ring red 100 1000 10000").size == 7
+  expect terms_of("see seed she'd shed fee feed sing thing lie lily").size == 9
 }
 
 test "a word that's broken over a line or a page is still one word" {
