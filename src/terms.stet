@@ -63,20 +63,37 @@ fn join_hyphenated(text: Str) -> Text {
 }
 
 // Strips the usual English endings. The result needn't be a word, so long as a word's forms agree.
+// A word may itself look like such a form, as "reply" and "speed" do, so it goes on until none is
+// left.
 fn stem(word: Str) -> Text {
-  var root = if word.ends_with("ss") { word } else { without_ending(word, "s") }
-  for ending in ["ly", "ing", "ed", "e"] { root = without_ending(root, ending) }
-
-  // As in "trimmed" and "carried".
-  last = root.last_bytes(1)
-  if root.ends_with("{last}{last}") and root.bytes.all(b => b.is_letter()) {
-    root = without_ending(root, last)
+  var root: Text = if word.ends_with("ss") { word } else { without_ending(word, "s") }
+  loop {
+    shorter = without_last_ending(root)
+    if shorter == root { return root }
+    root = shorter
   }
-
-  if root.strip_suffix("i") is some(rest) { "{rest}y" } else { root }
 }
 
-// Leaves at least three bytes, so that "bed" and "ring" stay as they are.
+fn without_last_ending(word: Str) -> Text {
+  for ending in ["ing", "ed", "e"] {
+    if word.strip_suffix(ending) is some(rest) and (rest.size >= 3 or is_short_root(rest)) {
+      return rest
+    }
+  }
+
+  // As in "carried" and "trimmed".
+  if word.strip_suffix("i") is some(rest) { return "{rest}y" }
+  last = word.last_bytes(1)
+  is_doubled = word.ends_with("{last}{last}") and word.bytes.all(b => b.is_letter())
+  without_ending(word, if is_doubled { last } else { "ly" })
+}
+
+// As in "going", "used" and "dying", but not "thing", "shed" or "seed".
+fn is_short_root(rest: Str) -> Bool {
+  rest.size == 2 and rest.bytes.any(b => "aeiouy".has(b)) and not rest.ends_with("e")
+}
+
+// Leaves at least three bytes, so that "gas" and "fly" stay as they are.
 fn without_ending(word: Str, ending: Str) -> Str {
   if word.strip_suffix(ending) is some(rest) and rest.size >= 3 { rest } else { word }
 }
