@@ -111,6 +111,20 @@ test "a sentence that's retold in the present tense is found" {
   expect highlighted(told, retold) == [retold]
 }
 
+test "no-break spaces between an edition's sentences don't make them one" {
+  sentences = [
+    "Mara woke.", "Gulls cried.", "Bread rose.", "Shops shut.", "Rain fell.", "Dogs ran.",
+  ]
+  typed = sentences.join("\u{a0} ") + each(endings)
+  expect highlighted(sentences.join(" "), typed) == sentences.map(sentence => "{sentence}")
+  expect highlighted(typed, "Mara woke. Dogs ran.")[1] == "missing"
+}
+
+test "a no-break space after a hyphen doesn't cut the word" {
+  typed = "An Anglo-\u{a0}\n\nSaxon king rode by."
+  expect highlighted(typed, typed) == ["An Anglo- Saxon king rode by."]
+}
+
 test "another story has none of this one's passages" {
   other = "The baker rose at four. He kneaded the dough, and his daughter swept the shop floor."
   expect highlighted(ordinary, other).all(words => words == "missing")
