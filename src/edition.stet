@@ -11,6 +11,10 @@ pub type Edition { pub readonly text: Text, pub readonly sentences: List<Span> }
   claim every sentence in @sentences { is_highlight_in(sentence, @text.bytes) }
   claim are_in_order(@sentences)
 
+  // Words are told apart by ASCII spaces, so a reader mustn't see a gap where there's none of
+  // those.
+  claim every c in @text.char_list() { not c.is_space() or Int(c) < 128 }
+
 pub fn Edition.parse(bytes: [u8]) -> Edition {
   claim if succeeds and not bytes.has('\r') and not bytes.starts_with("\u{feff}") {
     result.text.bytes == bytes

@@ -13,6 +13,30 @@ test "an edition has at most 10,000 sentences" {
   expect Edition.parse("Go! ".repeat(10_001)) fails :too_many_sentences
 }
 
+table Piece | text: Str {
+  word      | "ab"
+  name      | "É"
+  stop      | "."
+  hyphen    | "-"
+  space     | " "
+  newline   | "\n"
+  page      | "\u{c}"
+}
+
+// Unicode's space separators, after the plain one.
+const spaces = "\u{a0}\u{1680}\u{2000}\u{2001}\u{2002}\u{2003}\u{2004}\u{2005}\u{2006}\u{2007}\u{2008}\u{2009}\u{200a}\u{202f}\u{205f}\u{3000}"
+
+fn places_of_sentences(text: Str) -> List<(Position, Position)> {
+  Edition.parse(text).sentences.map(sentence => (sentence.from, sentence.to))
+}
+
+test "a reader sees the same sentences, whichever kind of space is used" (pieces: List<Piece>) {
+  plain = "One. {pieces.map(piece => piece.text).join("")}"
+  for space in spaces.chars {
+    expect places_of_sentences(plain.replace(" ", "{space}")) == places_of_sentences(plain)
+  }
+}
+
 fn sentence_at(page: Int, line: Int, column: Int) -> Size? {
   Edition.parse("One. Two\nmore.\n\nThree.\n\u{c}\u{c}Four.\n\n")
     .sentence_at(Position { page, line, column })
