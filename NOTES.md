@@ -27,7 +27,7 @@ SPEC.md is a brief, so these were decided without the owner.
 - A passage that an edition moves out of order is reported as missing, since following it would break rule 1.
 - An edition can't be replaced or removed, since a new alignment could break rule 1. To correct one, add it under another name, or begin the story again.
 - Capitals, punctuation, hyphens, regular English endings and common English words don't count in a match. A few words have forms that aren't recognized, such as "focus" and "focused". Other languages that put spaces between words work, but less well.
-- An edition with control characters, apart from tabs, line endings and form feeds, is refused. CR LF counts as one line ending, and a byte order mark is dropped.
+- An edition with control characters, apart from tabs, line endings and form feeds, is refused. CR LF counts as one line ending, and a byte order mark is dropped. A no-break space, or any other kind outside ASCII, is read and sent as a plain one.
 - A story and its place stay when the tutor disconnects, and a tutor may be connected more than once.
 - A tutor or a learner may be silent for any length of time. One who stops reading is dropped after about a minute of blocked output.
 - Empty lines after a connection's first are ignored.

@@ -69,7 +69,7 @@ These hold for any editions, for calls that return. Nothing proves that the serv
 
 - **Never backward.** Over any run of `PLACE`, `NEXT`, added editions, `AWAY`, `REJOIN` and late deliveries, neither end of a learner's highlight moves backward unless the tutor has gone back (src/lesson.stet).
 - **Rereading.** A learner who is away is due no place. One who is following is due the tutor's current place when they join or rejoin and when the tutor publishes one, and at no other time. That the connection then wakes and sends it is only tested.
-- **Whole words.** A highlight lies within the learner's own text and never cuts a word. A word is what stands between ASCII spaces, tabs, line ends or page breaks, and one that breaks off at a hyphen carries on after them (src/spans.stet lists the hyphens).
+- **Whole words.** A highlight lies within the learner's own text and never cuts a word. A word is what stands between spaces of any kind, tabs, line ends or page breaks, and one that breaks off at a hyphen carries on after them (src/spans.stet lists the hyphens).
 - **What's sent.** A notice is worked out for the edition that the learner joined. `AT` gives the pages, lines and columns of the highlight, and exactly its words. `PAGE` gives exactly that page, by the same count of pages and lines, and says how many lines follow.
 - **Reprints.** An edition with the same words as the tutor's, in any layout, has every sentence from its first word to its last. Identical words are always the same. That words which differ only in capitals, punctuation or a break at a hyphen are too, and that no others are, is only tested.
 - **Missing passages.** In any other edition, a highlight has a term of the tutor's sentence, and at least two if the sentence has more than three. If several sentences get one highlight, each has a term in it that the others lack, or else has several terms and all are there. A term is a word without its ending, and finding the terms is only tested. These are only lower limits: they don't show that a highlight is the right passage, or that any passage is found.
@@ -78,7 +78,7 @@ These hold for any editions, for calls that return. Nothing proves that the serv
 ## What's only tested
 - That a passage is found in an edition that isn't a reprint, and that one which merely shares a few words is reported as missing. Alignment is a best guess. It's tested on samples/, on generated editions, and against a search of every pairing.
 - Where sentences end, and which positions `PLACE` accepts.
-- That an edition with CR LF or a byte order mark is otherwise kept as it was loaded. For any other, that's proved.
+- That an edition with CR LF or a byte order mark is otherwise kept as it was loaded. Any other is proved to be, except that spaces outside ASCII become plain ones.
 - Reading requests, the tutor's replies, accepting a right token and refusing a wrong one, and delivering the notices. Generated lessons with two groups and intruders are compared with a plain model, and generated editions are read through by `AT` and `PAGE`.
 - Keeping each edition with the story that it was aligned to, slow learners, and clients that act at the same time.
 - The built server, with the largest editions and 300 learners.

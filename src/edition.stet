@@ -17,17 +17,30 @@ pub type Edition { pub readonly text: Text, pub readonly sentences: List<Span> }
 
 pub fn Edition.parse(bytes: [u8]) -> Edition {
   claim if succeeds and not bytes.has('\r') and not bytes.starts_with("\u{feff}") {
-    result.text.bytes == bytes
+    bytes.utf8() is some(loaded)
+      and is_same_but_for_spaces(result.text.char_list(), loaded.char_list())
   }
 
   raw = bytes.utf8() else fail Refusal.not_text
-  text = raw.trim_prefix("\u{feff}").replace("\r\n", "\n")
-  if text.chars.any(is_control) { fail Refusal.not_text }
+  printed = raw.trim_prefix("\u{feff}").replace("\r\n", "\n")
+  if printed.chars.any(is_control) { fail Refusal.not_text }
 
+  text = with_plain_spaces(printed)
   found = sentences.split(text)
   if found.is_empty() { fail Refusal.no_words }
   if found.size > max_sentences { fail Refusal.too_many_sentences }
   Edition { text, sentences: found }
+}
+
+spec fn is_same_but_for_spaces(kept: [Char], loaded: [Char]) -> Bool {
+  kept.size == loaded.size and every i, c in loaded {
+    kept[i] == c or kept[i] == ' ' and c.is_space() and Int(c) >= 128
+  }
+}
+
+// A no-break space, or any other outside ASCII, becomes a plain one in the same column.
+fn with_plain_spaces(text: Str) -> Text {
+  Text.from_chars(text.char_list().map(c => if c.is_space() and Int(c) >= 128 { ' ' } else { c }))
 }
 
 // The text is sent on to learners, so it mustn't be able to end a reply or drive a terminal.
