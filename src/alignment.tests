@@ -53,6 +53,14 @@ test "a reprint in capitals has exactly the tutor's sentences, and the other way
     == highlighted(capitals, capitals)
 }
 
+test "a reprint that breaks a line at a dash still has every sentence, whole" {
+  told = "Wind—cold wind—blew.\n\nAnd Then\n\nMara woke. \"Why?\" she asked."
+  expect highlighted(
+    told,
+    "WIND—\nCOLD WIND—BLEW.\n\u{c}AND THEN\n\u{c}MARA WOKE. \"WHY?\" SHE ASKED.",
+  ) == ["WIND— COLD WIND—BLEW.", "AND THEN", "MARA WOKE.", `"WHY?" SHE ASKED.`]
+}
+
 test "an edition with as many words, but other ones, isn't a reprint" {
   expect highlighted("Mara woke. Gulls cried.", "Mara woke. Bread rose.")
     == ["Mara woke.", "missing"]
