@@ -1,3 +1,5 @@
+import unicode
+
 const ordinary: [u8] = embed "../samples/ordinary.txt"
 const large_print: [u8] = embed "../samples/large-print.txt"
 const simplified: [u8] = embed "../samples/simplified.txt"
@@ -59,6 +61,59 @@ test "a reprint that breaks a line at a dash still has every sentence, whole" {
     told,
     "WIND—\nCOLD WIND—BLEW.\n\u{c}AND THEN\n\u{c}MARA WOKE. \"WHY?\" SHE ASKED.",
   ) == ["WIND— COLD WIND—BLEW.", "AND THEN", "MARA WOKE.", `"WHY?" SHE ASKED.`]
+}
+
+table Piece | text: Str {
+  word      | "ab"
+  name      | "É"
+  common    | "It"
+  stop      | "."
+  quote     | "”"
+  dash      | "—"
+  hyphens   | "--"
+  ellipsis  | "…"
+  slash     | "/"
+  star      | "*"
+}
+
+table Gap   | text: Str {
+  tight     | ""
+  space     | " "
+  line      | "\n"
+  paragraph | "\n\n"
+  page      | "\u{c}"
+}
+
+// A piece of a story, with what follows it in the tutor's edition and in the learner's.
+data Laid { piece: Piece, ours: Gap, theirs: Gap }
+
+// A letter's number stands for it, so that a highlight can't pass by having other words like it.
+fn numbers_in(span: Span, text: Str) -> List<Int> {
+  letters_before = text[..span.start].char_list().count(unicode.is_letter)
+  List.filled_by(
+    text[span.start..span.end].char_list().count(unicode.is_letter),
+    i => letters_before + i,
+  )
+}
+
+test "a reprint has all of each sentence, wherever either edition has gaps" (story: List<Laid>) {
+  ours = Edition.parse("{story.map(laid => laid.piece.text + laid.ours.text).join("")}end")
+  theirs = Edition.parse("{story.map(laid => laid.piece.text + laid.theirs.text).join("")}END")
+  aligned = Alignment(ours, Frozen.of(theirs))
+  for i, sentence in ours.sentences {
+    wanted = numbers_in(sentence, ours.text)
+    if wanted.is_empty() { continue }
+    span = aligned.highlights[i] else panic("sentence {i} is missing")
+    expect wanted.all(number => numbers_in(span, theirs.text).has(number))
+
+    // It has no word that's wholly another sentence's.
+    for word in words_in(theirs.text) {
+      letters = numbers_in(word, theirs.text)
+      if span.start <= word.start < span.end {
+        expect letters.is_empty() or letters.any(number => wanted.has(number))
+      }
+    }
+  }
 }
 
 test "an edition with as many words, but other ones, isn't a reprint" {
