@@ -22,6 +22,7 @@ SPEC.md is a brief, so these were decided without the owner.
 - If the tutor goes back, learners go back too. If they go back to a missing passage, the learner has no highlight, and the next one may be before their last. Publishing the same place again sends it again.
 - Unless the editions have the same words, one sentence can match up to five in the other, in either direction, and two can match two. A longer retelling is matched only in part.
 - Where an edition merges the tutor's sentences, words that one shares with the others don't count for it, unless it has several and all are there. If just one word counts, at most one may be absent.
+- Two editions have the same words if they have the same letters and digits in the same order, so a line may break at a dash. Where their spaces differ, punctuation that stands alone may be highlighted with the sentence beside it, or not at all.
 - A word that ends in a single hyphen is joined to the next, so a sentence never ends there. Two hyphens are a dash.
 - In double-spaced capitals, a heading with no more space after it than a line has is part of the next sentence.
 - A passage that an edition moves out of order is reported as missing, since following it would break rule 1.

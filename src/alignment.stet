@@ -1,8 +1,8 @@
 // An edition, with what to highlight in it for each sentence of the tutor's.
 import ./edition { Edition }
 import ./pairing
-import ./reprint { is_reprint, is_word_for_word }
-import ./spans { Span, is_highlight_in, words_in }
+import ./reprint { Words, holds_letters_of, is_reprint, is_word_for_word, letters_by_word }
+import ./spans { Span, is_highlight_in, never_goes_back, words_in }
 import ./terms
 
 pub type Alignment {
@@ -12,13 +12,7 @@ pub type Alignment {
   claim every highlight in @highlights {
     if highlight is some(span) { is_highlight_in(span, @edition.text.bytes) }
   }
-  claim every j in 0..@highlights.size {
-    every i in 0..j {
-      if @highlights[i] is some(earlier) and @highlights[j] is some(later) {
-        earlier.start <= later.start and earlier.end <= later.end
-      }
-    }
-  }
+  claim never_goes_back(@highlights)
 
 // For learners who have the same edition as the tutor.
 pub fn Alignment.with_itself(edition: Frozen<Edition>) -> Alignment {
@@ -32,8 +26,15 @@ pub fn Alignment.new(original: Edition, edition: Frozen<Edition>) -> Alignment {
   claim result.highlights.size == original.sentences.size
   claim identical(result.edition, edition)
 
-  // **Reprints.** An edition with the same words has every sentence, whole, whatever its layout.
+  // **Reprints.** An edition with the same letters has every sentence, whole, whatever its layout.
   claim if is_reprint(original, edition.value) {
+    every i, sentence in original.sentences {
+      holds_letters_of(sentence, Words(original), result.highlights[i], Words(edition.value))
+    }
+  }
+
+  // If its words are also divided as the tutor's are, that goes for words of punctuation too.
+  claim if letters_by_word(original) == letters_by_word(edition.value) {
     every i, sentence in original.sentences {
       result.highlights[i] is some(span)
         and is_word_for_word(sentence, words_in(original.text), span, words_in(edition.text))
@@ -58,8 +59,7 @@ pub fn Alignment.new(original: Edition, edition: Frozen<Edition>) -> Alignment {
   }
 
   if is_reprint(original, edition.value) {
-    found = reprint.sentences_in(edition.value, original)
-    return Alignment { edition, highlights: found.map(span => some(span)) }
+    return Alignment { edition, highlights: reprint.sentences_in(edition.value, original) }
   }
 
   highlights = pairing.pair(terms_by_sentence(original), terms_by_sentence(edition.value)).map(

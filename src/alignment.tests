@@ -116,6 +116,13 @@ test "a reprint has all of each sentence, wherever either edition has gaps" (sto
   }
 }
 
+test "a row of stars is missing only from a reprint that leaves it out" {
+  told = "Wind—rain.\n\n* * *\n\nMara woke."
+  expect highlighted(told, "Wind—\nrain. * * * Mara woke.")
+    == ["Wind— rain.", "* * *", "Mara woke."]
+  expect highlighted(told, "Wind—\nrain. Mara woke.") == ["Wind— rain.", "missing", "Mara woke."]
+}
+
 test "an edition with as many words, but other ones, isn't a reprint" {
   expect highlighted("Mara woke. Gulls cried.", "Mara woke. Bread rose.")
     == ["Mara woke.", "missing"]

@@ -113,6 +113,17 @@ pub spec fn are_in_order(spans: [Span]) -> Bool {
   }
 }
 
+// Neither end of a highlight is before that of an earlier one.
+pub spec fn never_goes_back(highlights: [Span?]) -> Bool {
+  every j in 0..highlights.size {
+    every i in 0..j {
+      if highlights[i] is some(earlier) and highlights[j] is some(later) {
+        earlier.start <= later.start and earlier.end <= later.end
+      }
+    }
+  }
+}
+
 pub fn Span.through(self, last: Span) -> Span { Span { ..self, end: last.end, to: last.to } }
 
 fn Position.after(self, byte: u8) -> Position {

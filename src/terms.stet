@@ -34,15 +34,10 @@ pub fn terms_of(sentence: Str) -> List<Text> {
   Set.of(terms).keys()
 }
 
-// Whether two words differ only in their capitals, their punctuation or where they're broken.
-pub fn is_same_word(word: Str, other: Str) -> Bool {
-  claim if word == other { result }
-
-  word == other or letters_of(word) == letters_of(other)
-}
-
-fn letters_of(word: Str) -> List<Char> {
-  fold(word).chars.filter(c => is_word_char(c) and c != '\u{ad}')
+// Returns a word's letters and digits, without regard to capitals, punctuation or where it's
+// broken.
+pub fn letters_of(word: Str) -> Text {
+  Text.from_chars(fold(word).chars.filter(c => is_word_char(c) and c != '\u{ad}'))
 }
 
 fn fold(text: Str) -> Text { unicode.fold_full(unicode.nfkc(text)) }

@@ -73,7 +73,9 @@ test "only a blank sentence has no terms" (sentence: Text) {
   expect terms_of(sentence).is_empty() == sentence.words().list().is_empty()
 }
 
-test is_same_word {
+fn has_same_letters(word: Str, other: Str) -> Bool { letters_of(word) == letters_of(other) }
+
+test has_same_letters {
   "Lighthouse,", "LIGHT-\n\nHOUSE,"     => true
   "Anglo-Saxon", "Anglo\u{2010}\nSaxon" => true
   "lighthouse", "light\u{ad}house"      => true
