@@ -170,6 +170,18 @@ test "a name doesn't get a highlight for a sentence that a merge left out" {
   ) == [merged, "missing", merged]
 }
 
+test "a name of several words doesn't get a highlight for a sentence that was left out" {
+  merged = "Mr. Okafor opened the heavy gate and the cows went out to the field."
+  left_out = "Mr. Okafor had been born in a distant city."
+  expect highlighted("He opened the heavy gate. {left_out} The cows went out to the field.", merged)
+    == [merged, "missing", merged]
+  expect highlighted("Mary Jane drowned in the river.", "Mary Jane baked a cake.") == ["missing"]
+}
+
+test "a name doesn't match two short sentences that say different things" {
+  expect highlighted("Then Tom wept.", "Then Tom laughed.") == ["missing"]
+}
+
 test "a sentence that's retold in the present tense is found" {
   (told, retold) = each(
     ("She died.", "She dies."),
