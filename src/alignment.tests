@@ -182,6 +182,22 @@ test "a name doesn't match two short sentences that say different things" {
   expect highlighted("Then Tom wept.", "Then Tom laughed.") == ["missing"]
 }
 
+test "names alone never match a sentence, though they do with what else it says" {
+  who = each("Tom", "Mr. Okafor", "Dr. Mary Jane Bell", "Tom and Éloïse", "Mara O’Neill’s")
+  deed = each("wept", "drowned in the river", "had been born in a distant city")
+  line_end = each(" ", "\n")
+  sentence = "Then {who} {deed}.".replace(" ", line_end)
+  expect highlighted(sentence, "Then {who} laughed.") == ["missing"]
+  expect highlighted("Then {who} laughed.", sentence.upper_ascii()) == ["missing"]
+  expect highlighted(sentence, "So {who} {deed} alone.") == ["So {who} {deed} alone."]
+
+  merged = "{who} opened the heavy iron gate and the brown cows went out to the field."
+  expect highlighted(
+    "She opened the heavy iron gate. {sentence} The brown cows went out to the field.",
+    merged,
+  ) == [merged, "missing", merged]
+}
+
 test "a sentence that's retold in the present tense is found" {
   (told, retold) = each(
     ("She died.", "She dies."),
