@@ -5,7 +5,8 @@ SPEC.md is a brief, so these were decided without the owner.
 - **Should a story outlast a restart?** The spec doesn't ask for it, so nothing is saved. The tutor loads the editions again.
 - **Should learners sign in?** They don't. Anyone who can reach the port and knows a tutor's name can follow that tutor and read the editions. Tutors need a token.
 - **Is a sentence that was retold in wholly different words missing?** It's reported as missing, since the spec aligns by shared words. The server never guesses from a sentence's neighbors.
-- **Is one shared word enough?** Only for a short sentence, so that "The great lamp had gone out" finds "The lamp is out". Nothing tells a name from another word, so "Tom wept" can still match "Tom laughed" if Tom is seldom named. A longer sentence is reported as missing, even if that one word was a true match.
+- **Is one shared word enough?** Only for a short sentence, so that "The great lamp had gone out" finds "The lamp is out". A longer sentence is reported as missing, even if that one word was a true match.
+- **Are shared names enough?** Only if the tutor's sentence has nothing else but common words. So "Mary Jane drowned" doesn't get "Mary Jane laughed", but nor does "Tom went to Paris" get "Tom goes to Paris". A name is a word that's never in lower case, and that somewhere has a capital in mid-sentence. One that only begins sentences can't be told from another word, so "Tom wept" can still get "Tom laughed" if Tom is hardly named elsewhere.
 - **Does a learner have to be sent every place?** One who keeps up is. One whose connection falls behind skips to the tutor's current place.
 
 ## Rules that must always hold

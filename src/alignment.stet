@@ -45,13 +45,14 @@ pub fn Alignment.new(original: Edition, edition: Frozen<Edition>) -> Alignment {
   // with the tutor's, and it shares enough terms with that.
   spec ours = terms_by_sentence(original)
   spec theirs = terms_by_sentence(edition.value)
+  spec all_names = names_in(original, edition.value)
   claim if not is_reprint(original, edition.value) {
-    every i, paired in pairing.pair(ours, theirs) {
+    every i, paired in pairing.pair(ours, theirs, all_names) {
       if paired is some(run) {
         result.highlights[i] is some(span)
           and span.start == edition.sentences[run.first].start
           and span.end == edition.sentences[run.last].end
-          and pairing.shares_enough(ours[i], theirs[run.first..run.last + 1])
+          and pairing.shares_enough(ours[i], theirs[run.first..run.last + 1], all_names)
       } else {
         result.highlights[i] is none
       }
@@ -62,7 +63,9 @@ pub fn Alignment.new(original: Edition, edition: Frozen<Edition>) -> Alignment {
     return Alignment { edition, highlights: reprint.sentences_in(edition.value, original) }
   }
 
-  highlights = pairing.pair(terms_by_sentence(original), terms_by_sentence(edition.value)).map(
+  names = names_in(original, edition.value)
+  runs = pairing.pair(terms_by_sentence(original), terms_by_sentence(edition.value), names)
+  highlights = runs.map(
     paired => paired.map(run => edition.sentences[run.first].through(edition.sentences[run.last]))
   )
   Alignment { edition, highlights }
@@ -77,4 +80,11 @@ fn terms_by_sentence(edition: Edition) -> List<List<Text>> {
   }
 
   edition.sentences.map(span => terms.terms_of(edition.text_of(span)))
+}
+
+fn names_in(original: Edition, other: Edition) -> Set<Text> {
+  terms.names_in(
+    original.sentences.map(span => original.text_of(span))
+      + other.sentences.map(span => other.text_of(span))
+  )
 }

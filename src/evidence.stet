@@ -13,7 +13,13 @@ pub spec fn shared_count(sentence: [Text], passage: [List<Text>]) -> Int {
   sentence.count(term => has_term(passage, term))
 }
 
-pub fn is_told(merged: [List<Text>], at: Size, passage: [List<Text>]) -> Bool {
+// The passage has all of the sentence's terms, or one that isn't a name.
+pub spec fn is_more_than_names(sentence: [Text], passage: [List<Text>], names: Set<Text>) -> Bool {
+  shared_count(sentence, passage) == sentence.size
+    or any term in sentence { has_term(passage, term) and not names.has(term) }
+}
+
+pub fn is_told(merged: [List<Text>], at: Size, passage: [List<Text>], names: Set<Text>) -> Bool {
   require at < merged.size
   spec sentence = merged[at]
   spec shared = shared_count(sentence, passage)
@@ -31,16 +37,21 @@ pub fn is_told(merged: [List<Text>], at: Size, passage: [List<Text>]) -> Bool {
     }
   }
 
+  // Names never stand for a sentence that says anything more.
+  claim if result { is_more_than_names(sentence, passage, names) }
+
   // A sentence of several terms is always told by a passage that has them all.
   claim if shared == sentence.size >= 2 { result }
 
   in_passage = all_terms(passage)
   (before, after) = (all_terms(merged[..at]), all_terms(merged[at + 1..]))
   absent = merged[at].count(term => not in_passage.has(term))
-  own = merged[at].count(
+  own = merged[at].filter(
     term => in_passage.has(term) and not before.has(term) and not after.has(term)
   )
-  match own {
+  prove shared + absent == sentence.size and own.size <= shared
+  if absent > 0 and own.all(term => names.has(term)) { return false }
+  match own.size {
     0 => absent == 0 and merged[at].size >= 2
     1 => absent <= if merged.size == 1 { 2 } else { 1 }
     else => true

@@ -3,7 +3,7 @@
 //
 // A pairing is a path through both editions, from their starts to their ends. Dynamic programming
 // finds the path whose steps gain the most, in time and bytes of about the product of their sizes.
-import ./evidence { has_term, shared_count }
+import ./evidence { has_term, is_more_than_names, shared_count }
 import ./passages { Index, Weights }
 
 // A step passes over this many sentences of each edition. One that takes from both pairs them, and
@@ -28,19 +28,20 @@ const longest_run = 5
 // The sentences from `first` to `last`, including both.
 pub data Run { first: Size, last: Size }
 
-// The run shares enough with the original's sentence `i` to be highlighted for it.
-// One term, such as a name, isn't enough for a sentence of more than three.
-pub spec fn shares_enough(sentence: [Text], passage: [List<Text>]) -> Bool {
-  shared_count(sentence, passage) >= if sentence.size > 3 { 2 } else { 1 }
+// The passage shares enough with the sentence to be highlighted for it. Names alone aren't enough,
+// and nor is one term for a sentence of more than three.
+pub spec fn shares_enough(sentence: [Text], passage: [List<Text>], names: Set<Text>) -> Bool {
+  is_more_than_names(sentence, passage, names)
+    and shared_count(sentence, passage) >= if sentence.size > 3 { 2 } else { 1 }
 }
 
 // Returns, for each of the original's sentences, the run of the other's that tells it, if any does.
-pub fn pair(original: [List<Text>], other: [List<Text>]) -> List<Run?> {
+pub fn pair(original: [List<Text>], other: [List<Text>], names: Set<Text>) -> List<Run?> {
   claim result.size == original.size
   claim every i, paired in result {
     if paired is some(run) {
       run.first <= run.last < other.size
-        and shares_enough(original[i], other[run.first..run.last + 1])
+        and shares_enough(original[i], other[run.first..run.last + 1], names)
     }
   }
 
@@ -83,7 +84,7 @@ pub fn pair(original: [List<Text>], other: [List<Text>]) -> List<Run?> {
         }
       }
 
-      if evidence.is_told(original[start..end], i - start, other[other_start..other_end]) {
+      if evidence.is_told(original[start..end], i - start, other[other_start..other_end], names) {
         runs[i] = Run { first: other_start, last: other_end - 1 }
       }
     }

@@ -4,7 +4,7 @@ fn sentences(text: Str) -> List<List<Text>> {
 }
 
 fn paired(original: Str, other: Str) -> Text {
-  pair(sentences(original), sentences(other))
+  pair(sentences(original), sentences(other), Set())
     .map(found => if found is some(run) { "{run.first}-{run.last}" } else { "missing" })
     .join(" ")
 }
@@ -83,7 +83,7 @@ fn from_drawn(drawn: [Drawn]) -> List<List<Text>> {
 
 test "editions with the same sentences are paired one for one" (drawn: List<Drawn>) {
   same = from_drawn(drawn)
-  for i, run in pair(same, same) { expect run == Run { first: i, last: i } }
+  for i, run in pair(same, same, Set.of(["a", "b"])) { expect run == Run { first: i, last: i } }
 }
 
 fn plain_gain(step: Step, original: [List<Text>], other: [List<Text>], weights: Weights) -> Int {

@@ -21,7 +21,7 @@ const common_words: Set<Text> = Set.of(
 // by those, so that it can still be found in another edition.
 pub fn terms_of(sentence: Str) -> List<Text> {
   folded = join_hyphenated(fold(sentence))
-  words = unicode.split_where(folded, c => not is_word_char(c)).filter(word => not word.is_empty())
+  words = split_words(folded)
   telling = words.filter(word => not common_words.has(word))
   terms = if not telling.is_empty() {
     telling.map(stem)
@@ -34,6 +34,50 @@ pub fn terms_of(sentence: Str) -> List<Text> {
   Set.of(terms).keys()
 }
 
+// Returns the terms that are names in these sentences. A name is never in lower case, and somewhere
+// it has a capital that isn't just the start of a sentence or a quotation.
+pub fn names_in(sentences: [Str]) -> Set<Text> {
+  var names = Set<Text>(), lower_case = Set<Text>()
+  for sentence in sentences {
+    for phrase in unicode.split_where(join_hyphenated(sentence), ends_phrase) {
+      words = split_words(phrase)
+      for at, word in words {
+        if starts_lower_case(word) {
+          lower_case.add(word)
+        } else if is_capitalized(word)
+            and (at > 0 or words.get(1) is some(next) and is_capitalized(next)) {
+          // A phrase's first word counts if it begins a longer name, as in "Mr. Bell".
+          names.add(word)
+        }
+      }
+    }
+  }
+
+  terms_of_words(names).difference(terms_of_words(lower_case))
+}
+
+fn terms_of_words(words: Set<Text>) -> Set<Text> {
+  Set.of(
+    words.map(word => fold(word)).filter(word => not common_words.has(word)).map(word => stem(word))
+  )
+}
+
+fn starts_lower_case(word: Str) -> Bool {
+  word.chars.first() is some(first) and unicode.is_lower(first)
+}
+
+// A word that's all in capitals shows nothing, since a whole edition may be. An initial counts.
+fn is_capitalized(word: Str) -> Bool {
+  word.chars.first() is some(first)
+    and unicode.is_upper(first)
+    and (word.char_count() == 1 and word != "I" or word.chars.any(unicode.is_lower))
+}
+
+// A name may have a dot or an apostrophe in it, as in "Dr. O'Neill".
+fn ends_phrase(c: Char) -> Bool {
+  c is not '.' | '\'' | '’' and unicode.is_punctuation_or_symbol(c)
+}
+
 // Returns a word's letters and digits, without regard to capitals, punctuation or where it's
 // broken.
 pub fn letters_of(word: Str) -> Text {
@@ -41,6 +85,10 @@ pub fn letters_of(word: Str) -> Text {
 }
 
 fn fold(text: Str) -> Text { unicode.fold_full(unicode.nfkc(text)) }
+
+fn split_words(text: Str) -> List<Str> {
+  unicode.split_where(text, c => not is_word_char(c)).filter(word => not word.is_empty())
+}
 
 fn is_word_char(c: Char) -> Bool { not c.is_space() and not unicode.is_punctuation_or_symbol(c) }
 

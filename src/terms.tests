@@ -73,6 +73,20 @@ test "only a blank sentence has no terms" (sentence: Text) {
   expect terms_of(sentence).is_empty() == sentence.words().list().is_empty()
 }
 
+fn names(sentence: Str) -> Text { names_in([sentence]).keys().sorted().join(" ") }
+
+test names {
+  "Then Tom met Mara’s son."          => "mara tom"
+  "Mr. Okafor wept."                  => "mr okafor"
+  "We saw Oka-\nfor and him—Okafor."  => "okafor"
+  "Dr. O'Neill wept."                 => "dr neil o"
+  "Gulls cried."                      => ""
+  "He said, “Stop!” and I did."       => ""
+  "Tomorrow I go."                    => ""
+  "THEN TOM WEPT."                    => ""
+  "We saw the Lamp, a lamp of brass." => ""
+}
+
 fn has_same_letters(word: Str, other: Str) -> Bool { letters_of(word) == letters_of(other) }
 
 test has_same_letters {
