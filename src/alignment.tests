@@ -198,6 +198,17 @@ test "names alone never match a sentence, though they do with what else it says"
   ) == [merged, "missing", merged]
 }
 
+test "two stray words don't get a highlight for a long sentence that a merge left out" {
+  left_out =
+    "Years before, in a distant city by the sea, a young man had sold her mother an old clock."
+  merged = "The old man opened the heavy iron gate and the brown cows went out to the field."
+  expect highlighted(left_out, merged) == ["missing"]
+  expect highlighted(
+    "She opened the heavy iron gate. {left_out} The brown cows went out to the field.",
+    merged,
+  ) == [merged, "missing", merged]
+}
+
 test "a sentence that's retold in the present tense is found" {
   (told, retold) = each(
     ("She died.", "She dies."),
