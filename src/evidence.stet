@@ -19,6 +19,11 @@ pub spec fn is_more_than_names(sentence: [Text], passage: [List<Text>], names: S
     or any term in sentence { has_term(passage, term) and not names.has(term) }
 }
 
+// They share at least a quarter of the sentence's terms, or of the passage's if that has fewer.
+pub spec fn is_fair_share(sentence: [Text], passage: [List<Text>]) -> Bool {
+  4 * shared_count(sentence, passage) >= min(sentence.size, passage.sum(terms => terms.size))
+}
+
 pub fn is_told(merged: [List<Text>], at: Size, passage: [List<Text>], names: Set<Text>) -> Bool {
   require at < merged.size
   spec sentence = merged[at]
@@ -39,6 +44,9 @@ pub fn is_told(merged: [List<Text>], at: Size, passage: [List<Text>], names: Set
 
   // Names never stand for a sentence that says anything more.
   claim if result { is_more_than_names(sentence, passage, names) }
+
+  // A few stray words never stand for a long sentence in a long passage.
+  claim if result { is_fair_share(sentence, passage) }
 
   // A sentence of several terms is always told by a passage that has them all.
   claim if shared == sentence.size >= 2 { result }

@@ -3,7 +3,7 @@
 //
 // A pairing is a path through both editions, from their starts to their ends. Dynamic programming
 // finds the path whose steps gain the most, in time and bytes of about the product of their sizes.
-import ./evidence { has_term, is_more_than_names, shared_count }
+import ./evidence { has_term, is_fair_share, is_more_than_names, shared_count }
 import ./passages { Index, Weights }
 
 // A step passes over this many sentences of each edition. One that takes from both pairs them, and
@@ -29,9 +29,10 @@ const longest_run = 5
 pub data Run { first: Size, last: Size }
 
 // The passage shares enough with the sentence to be highlighted for it. Names alone aren't enough,
-// and nor is one term for a sentence of more than three.
+// nor a small part of both, nor one term for a sentence of more than three.
 pub spec fn shares_enough(sentence: [Text], passage: [List<Text>], names: Set<Text>) -> Bool {
   is_more_than_names(sentence, passage, names)
+    and is_fair_share(sentence, passage)
     and shared_count(sentence, passage) >= if sentence.size > 3 { 2 } else { 1 }
 }
 

@@ -35,6 +35,13 @@ test "a sentence in a merge isn't matched on one term of three" {
   expect paired("a b c | mary x | d e f", "mary a b c d e f") == "0-0 0-0 0-0"
 }
 
+test "a long sentence in a merge needs a quarter of its own terms, or of the passage's" {
+  merged = "a b c d m n e f g h"
+  expect paired("a b c d | m n s t u v w x | e f g h", merged) == "0-0 0-0 0-0"
+  expect paired("a b c d | m n s t u v w x y | e f g h", merged) == "0-0 missing 0-0"
+  expect paired("a b c | m n s t u v w x y | e f g", "a b c m n e f g") == "0-0 0-0 0-0"
+}
+
 test "a sentence in a merge may repeat its neighbors' words" {
   expect paired("tom a dog | dog black | black dog b c", "tom a black dog b c") == "0-0 0-0 0-0"
   expect paired("tom a b stair | tom a b ladder", "tom a b stair ladder") == "0-0 0-0"
