@@ -72,7 +72,7 @@ These hold for any editions, for calls that return. Nothing proves that the serv
 - **Whole words.** A highlight lies within the learner's own text and never cuts a word. A word is what stands between spaces of any kind, tabs, line ends or page breaks, and one that breaks off at a hyphen carries on after them (src/spans.stet lists the hyphens).
 - **What's sent.** A notice is worked out for the edition that the learner joined. `AT` gives the pages, lines and columns of the highlight, and exactly its words. `PAGE` gives exactly that page, by the same count of pages and lines, and says how many lines follow.
 - **Reprints.** In an edition with the same letters and digits as the tutor's, in any layout, a highlight has every word that holds any of the sentence's, and no other word that has any. If its words are also divided in the same places, every sentence is there from its first word to its last, even a row of stars. Picking out a word's letters, whatever its capitals, punctuation or hyphens, is only tested.
-- **Missing passages.** In any other edition, a highlight has a term of the tutor's sentence, and at least two if the sentence has more than three. Unless it has all of them, one that it has isn't a name. If several sentences get one highlight, each has a term in it that the others lack, or else has several terms and all are there. A term is a word without its ending, and finding the terms and telling which are names is only tested. These are only lower limits: they don't show that a highlight is the right passage, or that any passage is found.
+- **Missing passages.** In any other edition, a highlight has a term of the tutor's sentence, and at least two if the sentence has more than three. It shares at least a quarter of the sentence's terms, or of its own if it has fewer. Unless it has all of the sentence's, one that it shares isn't a name. If several sentences get one highlight, each has a term in it that the others lack, or else has several terms and all are there. A term is a word without its ending, and finding the terms and telling which are names is only tested. These are only lower limits: they don't show that a highlight is the right passage, or that any passage is found.
 - **Only the tutor.** A group's story or place changes only on a connection whose token was accepted as that tutor's, and the change leaves the other groups alone. This trusts the library's check of the token. Connections can't read the environment, where the tokens are.
 
 ## What's only tested

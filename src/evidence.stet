@@ -62,7 +62,7 @@ pub fn is_told(merged: [List<Text>], at: Size, passage: [List<Text>], names: Set
   match own.size {
     0 => absent == 0 and merged[at].size >= 2
     1 => absent <= if merged.size == 1 { 2 } else { 1 }
-    else => true
+    else => 4 * (merged[at].size - absent) >= min(merged[at].size, passage.sum(terms => terms.size))
   }
 }
 
