@@ -54,6 +54,13 @@ test "a verb of two or three letters is one term in all of its regular forms" {
   expect terms_of(forms).size == 1
 }
 
+// This runs out of time if each ending costs a pass over the word.
+test "a word as long as an edition may be all endings" {
+  ending = each("b", "e", "ed", "ing", "ly")
+  expect terms_of("start{ending.repeat((1 << 20) / ending.size)}")
+    == terms_of("start{ending}{ending}")
+}
+
 test "different words stay apart" {
   expect terms_of("bed bring ring red 100 1000 10000").size == 7
   expect terms_of("see seed she'd shed fee feed sing thing lie lily").size == 9
