@@ -111,24 +111,28 @@ fn join_hyphenated(text: Str) -> Text {
 fn stem(word: Str) -> Text {
   var root: Text = if word.ends_with("ss") { word } else { without_ending(word, "s") }
   loop {
-    shorter = without_last_ending(root)
-    if shorter == root { return root }
-    root = shorter
+    // As in "carried".
+    if root.ends_with("i") {
+      root.truncate(root.size - 1)
+      root.push('y')
+    }
+
+    size = without_last_ending(root).size
+    if size == root.size { return root }
+    root.truncate(size)
   }
 }
 
-fn without_last_ending(word: Str) -> Text {
+fn without_last_ending(word: Str) -> Str {
   for ending in ["ing", "ed", "e"] {
     if word.strip_suffix(ending) is some(rest) and (rest.size >= 3 or is_short_root(rest)) {
       return rest
     }
   }
 
-  // As in "carried" and "trimmed".
-  if word.strip_suffix("i") is some(rest) { return "{rest}y" }
-  last = word.last_bytes(1)
-  is_doubled = word.ends_with("{last}{last}") and word.bytes.all(b => b.is_letter())
-  without_ending(word, if is_doubled { last } else { "ly" })
+  // As in "trimmed".
+  is_doubled = word.bytes.last_items(2) is [before, last] and before == last and last.is_letter()
+  without_ending(word, if is_doubled { word.last_bytes(1) } else { "ly" })
 }
 
 // As in "going", "used" and "dying", but not "thing", "shed" or "seed".
