@@ -3,10 +3,13 @@
 ## Open questions
 SPEC.md is a brief, so these were decided without the owner.
 - **Should a story outlast a restart?** The spec doesn't ask for it, so nothing is saved. The tutor loads the editions again.
-- **Should learners sign in?** They don't. Anyone who can reach the port and knows a tutor's name can follow that tutor and read the editions. Tutors need a token.
+- **Should learners sign in?** They don't. Anyone who can reach the port and knows a tutor's name can follow that tutor and read the editions. They can also take every connection that the server has room for, and then nobody else gets in, not even a tutor. One Internet address may take only half. Tutors need a token, and a code for each group would do the same for learners.
 - **Is a sentence that was retold in wholly different words missing?** It's reported as missing, since the spec aligns by shared words. The server never guesses from a sentence's neighbors.
 - **Is one shared word enough?** Only for a short sentence, so that "The great lamp had gone out" finds "The lamp is out". A longer sentence is reported as missing, even if that one word was a true match.
 - **Are shared names enough?** Only if the tutor's sentence has nothing else but common words. So "Mary Jane drowned" doesn't get "Mary Jane laughed", but nor does "Tom went to Paris" get "Tom goes to Paris". A name is a word that's never in lower case, and that somewhere has a capital in mid-sentence. One that only begins sentences can't be told from another word, so "Tom wept" can still get "Tom laughed" if Tom is hardly named elsewhere.
+- **Is a sentence of only common words found?** It's compared only with others of its kind. So "He was not there" is reported as missing if an edition joins it to its neighbor, and "It was over" can get "It was not her".
+- **Should an edition with its own title page count as having the same words?** It doesn't, so rule 7 holds only if the tutor leaves out such matter. Otherwise its sentences are paired like any other edition's, and a few may be missing or cut short.
+- **Where is a learner after the tutor goes back to a passage that they lack?** They have no highlight, so when the tutor moves on, their next one may be before their last. The alternative is to send them back to a nearby passage, which rule 2 forbids.
 - **Does a learner have to be sent every place?** One who keeps up is. One whose connection falls behind skips to the tutor's current place.
 
 ## Rules that must always hold
@@ -20,13 +23,13 @@ SPEC.md is a brief, so these were decided without the owner.
 
 ## Other rules
 - The tutor's place is a whole sentence. A line that begins in mid-sentence means that sentence, and a position between two sentences means the later one.
-- If the tutor goes back, learners go back too. If they go back to a missing passage, the learner has no highlight, and the next one may be before their last. Publishing the same place again sends it again.
+- If the tutor goes back, learners go back too. Publishing the same place again sends it again.
 - Unless the editions have the same words, one sentence can match up to five in the other, in either direction, and two can match two. A longer retelling is matched only in part.
 - Where an edition merges the tutor's sentences, words that one shares with the others don't count for it, unless it has several and all are there. If just one word counts, at most one may be absent.
 - Two editions have the same words if they have the same letters and digits in the same order, so a line may break at a dash. Where their spaces differ, punctuation that stands alone may be highlighted with the sentence beside it, or not at all.
 - A word that ends in a single hyphen is joined to the next, so a sentence never ends there. Two hyphens are a dash.
-- In double-spaced capitals, a heading with no more space after it than a line has is part of the next sentence.
-- A passage that an edition moves out of order is reported as missing, since following it would break rule 1.
+- A heading without a stop is part of the next sentence if it ends a page, or if it has no more space after it than a line has, as in double-spaced capitals.
+- A passage that an edition moves out of order is reported as missing, since following it would break rule 1. Two neighbors that are swapped may be highlighted together.
 - An edition can't be replaced or removed, since a new alignment could break rule 1. To correct one, add it under another name, or begin the story again.
 - Capitals, punctuation, hyphens, regular English endings and common English words don't count in a match. A few words have forms that aren't recognized, such as "focus" and "focused". Other languages that put spaces between words work, but less well.
 - An edition with control characters, apart from tabs, line endings and form feeds, is refused. CR LF counts as one line ending, and a byte order mark is dropped. A no-break space, or any other kind outside ASCII, is read and sent as a plain one.
