@@ -27,7 +27,9 @@ pub fn Alignment.new(original: Edition, edition: Frozen<Edition>) -> Alignment {
   claim identical(result.edition, edition)
 
   // **Reprints.** An edition with the same letters has every sentence, whole, whatever its layout.
-  claim if is_reprint(original, edition.value) {
+  spec has_same_letters =
+    letters_by_word(original).join("") == letters_by_word(edition.value).join("")
+  claim if has_same_letters {
     every i, sentence in original.sentences {
       holds_letters_of(sentence, Words(original), result.highlights[i], Words(edition.value))
     }
@@ -46,7 +48,7 @@ pub fn Alignment.new(original: Edition, edition: Frozen<Edition>) -> Alignment {
   spec ours = terms_by_sentence(original)
   spec theirs = terms_by_sentence(edition.value)
   spec all_names = names_in(original, edition.value)
-  claim if not is_reprint(original, edition.value) {
+  claim if not has_same_letters {
     every i, paired in pairing.pair(ours, theirs, all_names) {
       if paired is some(run) {
         result.highlights[i] is some(span)
