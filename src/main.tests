@@ -154,6 +154,59 @@ test "each learner gets the tutor's place in their own edition" with scenarios {
   })
 }
 
+// Loads a story and one more edition, which a learner joins. Returns the replies to both.
+fn begin_lesson(story: Str, edition: Str) -> List<Text> {
+  sign_in("ann")
+  replies = send("ann", upload("STORY ordinary", story) + upload("EDITION other", edition))
+  expect join("other") == "WAITING\n"
+  replies.lines().map(line => "{line}")
+}
+
+// Returns what that learner hears as the tutor publishes this many sentences.
+fn hear_next(count: Size) -> List<Text> {
+  _ = send("ann", "NEXT\n".repeat(count))
+  receive("other").lines().map(line => "{line}")
+}
+
+const past_tense = "We met Tom at the station. Tom went to Paris. He slept. He wrote to Anna.\n"
+
+const present_tense =
+  "We meet Tom at the station.\nTom goes to Paris.\nHe sleeps.\nHe writes to Anna.\n"
+
+test "an edition in the present tense has the sentences whose verbs are irregular" with scenarios {
+  with_server(() => {
+    expect begin_lesson(past_tense, present_tense)[1] == "OK pages 1 sentences 4 missing 0"
+    expect hear_next(4) == [
+      "AT 1:1:1 1:1:28 We meet Tom at the station.",
+      "AT 1:2:1 1:2:19 Tom goes to Paris.",
+      "AT 1:3:1 1:3:11 He sleeps.",
+      "AT 1:4:1 1:4:19 He writes to Anna.",
+    ]
+  })
+}
+
+test "so does an edition in the past tense" with scenarios {
+  with_server(() => {
+    expect begin_lesson(present_tense, past_tense)[1] == "OK pages 1 sentences 4 missing 0"
+    expect hear_next(3)[2] == "AT 1:1:47 1:1:56 He slept."
+  })
+}
+
+test "a sentence with the same names but another verb is still missing" with scenarios {
+  with_server(() => {
+    edition = present_tense.replace("goes to", "dreams of")
+    expect begin_lesson(past_tense, edition)[1] == "OK pages 1 sentences 4 missing 1"
+    expect hear_next(4).map(notice => notice == "MISSING") == [false, true, false, false]
+  })
+}
+
+test "an irregular plural finds its singular" with scenarios {
+  with_server(() => {
+    _ = begin_lesson("The bell rang. The children ran.\n", "The bell rings.\nThe child runs.\n")
+    expect hear_next(2)[1] == "AT 1:2:1 1:2:16 The child runs."
+  })
+}
+
 test "a latecomer starts at the tutor's place, and may be silent all lesson" with scenarios {
   with_server(() => {
     load_editions("ann")
