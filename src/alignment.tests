@@ -1,4 +1,6 @@
+import random
 import unicode
+import ./grammar
 
 const ordinary: [u8] = embed "../samples/ordinary.txt"
 const large_print: [u8] = embed "../samples/large-print.txt"
@@ -218,6 +220,64 @@ test "a sentence that's retold in the present tense is found" {
     ("He was going.", "He goes."),
   )
   expect highlighted(told, retold) == [retold]
+}
+
+// Says only that someone did this, in any tense.
+fn in_any_tense(verb: [Text], edit rng: random.Rng) -> Text {
+  form = rng.below(5)
+  "{["They will", "He", "She was", "I", "We have"][form]} {verb[form]}."
+}
+
+test "in any tenses, a story lacks just the sentences that were left out" (seed: u64) {
+  var rng = random.new(seed), verbs = grammar.irregular_verbs()
+  rng.shuffle(edit verbs)
+
+  var told = List<Text>(), retold = List<Text>(), expected = List<Text>()
+  for at, verb in verbs[..24] {
+    told.push(in_any_tense(verb, edit rng))
+    is_kept = rng.below(4) > 0
+    retold.push(in_any_tense(if is_kept { verb } else { verbs[24 + at] }, edit rng))
+    expected.push(if is_kept { retold[at] } else { "missing" })
+  }
+
+  expect highlighted(told.join(" "), retold.join(" ")) == expected
+}
+
+test "a sentence of only common words is found in another tense" {
+  (past, present) = each(
+    ("It was.", "It is."),
+    ("Was I?", "Am I?"),
+    ("I was.", "I’m."),
+    ("I wasn't.", "I am not."),
+    ("We weren't.", "We aren't."),
+    ("She did.", "She does."),
+    ("He didn't.", "He doesn't."),
+    ("She did it.", "She has done it."),
+    ("What did he do?", "What is he doing?"),
+    ("They had.", "They have."),
+    ("They hadn't.", "They haven't."),
+    ("They said so.", "They say so."),
+    ("Then Tom and I said no.", "Then Tom and I say no."),
+    ("I could.", "I can."),
+    ("I could not.", "I cannot."),
+    ("He couldn't.", "He can't."),
+    ("He wouldn’t.", "He won’t."),
+    ("I shouldn't.", "I shan't."),
+  )
+  (told, retold) = each((past, present), (present, past))
+  expect highlighted("Rain fell. {told} Dogs ran.", "Rain falls. {retold} Dogs run.")
+    == ["Rain falls.", retold, "Dogs run."]
+}
+
+test "a contraction isn't taken for the verb that it looks like" {
+  expect highlighted("He wins.", each("He won't.", "HE WON’T.")) == ["missing"]
+}
+
+test "a name isn't enough even if it's spelled like a verb of the story" {
+  who = each("Drew", "Rose")
+  others = "Smoke rises. Mara draws."
+  expect highlighted("Then {who} wept. {others}", "Then {who} laughed. {others}")
+    == ["missing", "Smoke rises.", "Mara draws."]
 }
 
 test "no-break spaces between an edition's sentences don't make them one" {

@@ -1,3 +1,5 @@
+import ./grammar
+
 expect terms_of("The lamp, the LAMP and Mara’s wick!") == ["lamp", "mara", "wick"]
 expect terms_of("Wind--cold wind—blew.") == ["wind", "cold", "blew"]
 
@@ -52,6 +54,57 @@ test "a verb of two or three letters is one term in all of its regular forms" {
     "cry cries cried crying",
   )
   expect terms_of(forms).size == 1
+}
+
+test "each irregular verb is a term of its own, in all of its forms" {
+  verbs = grammar.irregular_verbs()
+  expect verbs.filter(forms => terms_of(forms.join(" ")).size != 1).is_empty()
+  expect terms_of(verbs.map(forms => forms[0]).join(" ")).size == verbs.size
+}
+
+test "so is a verb that's a common word, or that has an odd spelling" {
+  forms = each(
+    "be am are is was were been being",
+    "have has had having",
+    "do does did done doing",
+    "say says said saying",
+    "can could cannot",
+    "will would",
+    "shall should",
+    "may might",
+    "lie lies lying lied lay lain",
+    "focus focuses focused focusing",
+    "panic panics panicked panicking",
+  )
+  expect forms.words().all(form => terms_of(form) == terms_of(forms))
+}
+
+test "an irregular plural is one term with its singular" {
+  forms = each(
+    "child children children’s",
+    "man men MEN",
+    "woman women",
+    "fisherman fishermen",
+    "person people",
+    "foot feet",
+    "tooth teeth",
+    "mouse mice",
+    "goose geese",
+    "ox oxen",
+    "wife wives",
+    "knife knives",
+    "wolf wolves",
+    "loaf loaves",
+    "shelf shelves",
+    "leaf leaves",
+    "life lives",
+  )
+  expect terms_of(forms).size == 1
+}
+
+test "a word that only looks like an irregular form is another term" {
+  words = each("mad made", "rod rode", "ranged rang", "wounded winds", "boring bears", "sawed sees")
+  expect terms_of(words).size == 2
 }
 
 // This runs out of time if each ending costs a pass over the word.
