@@ -6,7 +6,7 @@ SPEC.md is a brief, so these were decided without the owner.
 - **Should learners sign in?** They don't. Anyone who can reach the port and knows a tutor's name can follow that tutor and read the editions. They can also take every connection that the server has room for, and then nobody else gets in, not even a tutor. One Internet address may take only half. Tutors need a token, and a code for each group would do the same for learners.
 - **Is a sentence that was retold in wholly different words missing?** It's reported as missing, since the spec aligns by shared words. The server never guesses from a sentence's neighbors.
 - **Is one shared word enough?** Only for a short sentence, so that "The great lamp had gone out" finds "The lamp is out". A longer sentence is reported as missing, even if that one word was a true match.
-- **Are shared names enough?** Only if the tutor's sentence has nothing else but common words. So "Mary Jane drowned" doesn't get "Mary Jane laughed", but nor does "Tom went to Paris" get "Tom goes to Paris". A name is a word that's never in lower case, and that somewhere has a capital in mid-sentence. One that only begins sentences can't be told from another word, so "Tom wept" can still get "Tom laughed" if Tom is hardly named elsewhere.
+- **Are shared names enough?** Only if the tutor's sentence has nothing else but common words. So "Mary Jane drowned" doesn't get "Mary Jane laughed". A name is a word that's never in lower case, and that somewhere has a capital in mid-sentence. One that only begins sentences can't be told from another word, so "Tom wept" can still get "Tom laughed" if Tom is hardly named elsewhere.
 - **Is a sentence of only common words found?** It's compared only with others of its kind. So "He was not there" is reported as missing if an edition joins it to its neighbor, and "It was over" can get "It was not her".
 - **Should an edition with its own title page count as having the same words?** It doesn't, so rule 7 holds only if the tutor leaves out such matter. Otherwise its sentences are paired like any other edition's, and a few may be missing or cut short.
 - **Where is a learner after the tutor goes back to a passage that they lack?** They have no highlight, so when the tutor moves on, their next one may be before their last. The alternative is to send them back to a nearby passage, which rule 2 forbids.
@@ -20,6 +20,7 @@ SPEC.md is a brief, so these were decided without the owner.
 5. While I'm away rereading, nothing moves me. When I rejoin, I'm at the tutor's current place.
 6. Only my tutor can change my group's story or place.
 7. If my edition has the same words as my tutor's, in any layout, it has every sentence, whole.
+8. A sentence is never missing from my edition just because its common verbs are in another tense.
 
 ## Other rules
 - The tutor's place is a whole sentence. A line that begins in mid-sentence means that sentence, and a position between two sentences means the later one.
@@ -31,7 +32,8 @@ SPEC.md is a brief, so these were decided without the owner.
 - A heading without a stop is part of the next sentence if it ends a page, or if it has no more space after it than a line has, as in double-spaced capitals.
 - A passage that an edition moves out of order is reported as missing, since following it would break rule 1. Two neighbors that are swapped may be highlighted together.
 - An edition can't be replaced or removed, since a new alignment could break rule 1. To correct one, add it under another name, or begin the story again.
-- Capitals, punctuation, hyphens, regular English endings and common English words don't count in a match. A few words have forms that aren't recognized, such as "focus" and "focused". Other languages that put spaces between words work, but less well.
+- Capitals, punctuation, hyphens, regular English endings and common English words don't count in a match. Every form of "be", "have", "do" and "say" is a common word, and "could" is a form of "can", as "would", "should" and "might" are of theirs. A few regular words have forms that aren't recognized, such as "picnic" and "picnicked". Other languages that put spaces between words work, but less well.
+- A form that counts as an irregular verb doesn't count as its other word, so "rose" matches "rises" and not "roses". Irregular words that share a form count as one, as "lie" and "lay" do, or "leaf" and "leave". A name such as Drew is still a name in a story that has "draws", and then "draws" isn't enough for a match either.
 - An edition with control characters, apart from tabs, line endings and form feeds, is refused. CR LF counts as one line ending, and a byte order mark is dropped. A no-break space, or any other kind outside ASCII, is read and sent as a plain one.
 - A story and its place stay when the tutor disconnects, and a tutor may be connected more than once.
 - A tutor or a learner may be silent for any length of time. One who stops reading is dropped after about a minute of blocked output.

@@ -31,6 +31,8 @@ An edition is UTF-8 text, laid out as it's printed, with a form feed between pag
 
 A position is `page:line:column`, each counted from 1. Blank lines count, and a column is one Unicode character. A span is two positions: its first character, and the column just past its last.
 
+In a match, the forms of an English word count as one: climb and climbed, go and went, child and children. About 150 irregular verbs and the everyday irregular plurals are known (src/irregular.stet). Rarer forms aren't known. A form that's also another word, such as "saw" or "left", counts as the verb. Names alone aren't enough for a match.
+
 Aligning a short story takes milliseconds, and a reprint of any size, which has the same words in another layout, well under a second. Two other editions of the largest size take about 4 s and 150 MB, or up to a minute or so if all their sentences are alike. Lessons carry on meanwhile. Nothing is saved across a restart, and connections aren't encrypted.
 
 ## The protocol
@@ -72,11 +74,12 @@ These hold for any editions, for calls that return. Nothing proves that the serv
 - **Whole words.** A highlight lies within the learner's own text and never cuts a word. A word is what stands between spaces of any kind, tabs, line ends or page breaks, and one that breaks off at a hyphen carries on after them (src/spans.stet lists the hyphens).
 - **What's sent.** A notice is worked out for the edition that the learner joined. `AT` gives the pages, lines and columns of the highlight, and exactly its words. `PAGE` gives exactly that page, by the same count of pages and lines, and says how many lines follow.
 - **Reprints.** In an edition with the same letters and digits as the tutor's, in any layout, a highlight has every word that holds any of the sentence's, and no other word that has any. If its words are also divided in the same places, every sentence is there from its first word to its last, even a row of stars. Picking out a word's letters, whatever its capitals, punctuation or hyphens, is only tested.
-- **Missing passages.** In any other edition, a highlight has a term of the tutor's sentence, and at least two if the sentence has more than three. It shares at least a quarter of the sentence's terms, or of its own if it has fewer. Unless it has all of the sentence's, one that it shares isn't a name. If several sentences get one highlight, each has a term in it that the others lack, or else has several terms and all are there. A term is a word without its ending, and finding the terms and telling which are names is only tested. These are only lower limits: they don't show that a highlight is the right passage, or that any passage is found.
+- **Missing passages.** In any other edition, a highlight has a term of the tutor's sentence, and at least two if the sentence has more than three. It shares at least a quarter of the sentence's terms, or of its own if it has fewer. Unless it has all of the sentence's, one that it shares isn't a name. If several sentences get one highlight, each has a term in it that the others lack, or else has several terms and all are there. A term is what the forms of a word have in common, and finding the terms and telling which are names is only tested. These are only lower limits: they don't show that a highlight is the right passage, or that any passage is found.
 - **Only the tutor.** A group's story or place changes only on a connection whose token was accepted as that tutor's, and the change leaves the other groups alone. This trusts the library's check of the token. Connections can't read the environment, where the tokens are.
 
 ## What's only tested
 - That a passage is found in an edition that isn't a reprint, and that one which merely shares a few words is reported as missing. Alignment is a best guess. It's tested on samples/, on generated editions, and against a search of every pairing.
+- That a sentence is found in another tense. It's tested on every form of some 140 irregular verbs, and on generated stories that also leave sentences out.
 - Where sentences end, and which positions `PLACE` accepts.
 - That an edition with CR LF or a byte order mark is otherwise kept as it was loaded. Any other is proved to be, except that spaces outside ASCII become plain ones.
 - Reading requests, taking the right step of a lesson for each, the tutor's replies, accepting a right token and refusing a wrong one, and delivering the notices. Generated lessons with two groups and intruders are compared with a plain model, and generated editions are read through by `AT` and `PAGE`.

@@ -1,18 +1,17 @@
 // Reduces a sentence to its terms, which are the words that it's compared by. Capitals,
-// punctuation, word endings and layout make no difference to them.
+// punctuation, layout and which form a word is in make no difference to them.
 import unicode
+import ./irregular { plain_form, plain_forms_of }
 
-// Almost any two English sentences share one of these, so they say nothing about a match. The last
-// row is what's left of contractions, which are split at the apostrophe.
+// Almost any two English sentences share one of these, in some form, so they say nothing about a
+// match.
 const common_words: Set<Text> = Set.of(
   """
-    a about after again all also am an and any are as at be because been before being but by can
-    could did do does down for from had has have he her here hers herself him himself his how i if
-    in into is it its itself just may me might more most much must my no nor not now of off on once
-    only onto or our out over said says shall she should so some such than that the their them then
-    there these they this those to too until up upon us very was we were what when where which
-    while who whom whose why will with would you your
-    aren couldn d didn doesn don hadn hasn isn ll m re s shouldn t ve wasn weren wouldn
+    a about after again all also an and any as at be because before but by can do down for from
+    have he her here hers herself him himself his how i if in into it its itself just may me more
+    most much must my no nor not now of off on once only onto or our out over say shall she so
+    some such than that the their them then there these they this those to too until up upon us
+    very we what when where which while who whom whose why will with you your
     """.words()
     .map(word => "{word}")
 )
@@ -21,7 +20,7 @@ const common_words: Set<Text> = Set.of(
 // by those, so that it can still be found in another edition.
 pub fn terms_of(sentence: Str) -> List<Text> {
   folded = join_hyphenated(fold(sentence))
-  words = split_words(folded)
+  words = plain_forms_of(split_words(folded))
   telling = words.filter(word => not common_words.has(word))
   terms = if not telling.is_empty() {
     telling.map(stem)
@@ -53,13 +52,17 @@ pub fn names_in(sentences: [Str]) -> Set<Text> {
     }
   }
 
-  terms_of_words(names).difference(terms_of_words(lower_case))
+  // "Drew" is still a name in a story that has "draws", though they're one term.
+  in_lower_case = Set.of(telling_words(lower_case).map(word => stem(word)))
+  Set.of(
+    telling_words(names)
+      .filter(name => not in_lower_case.has(stem(name)))
+      .map(name => stem(plain_form(name)))
+  )
 }
 
-fn terms_of_words(words: Set<Text>) -> Set<Text> {
-  Set.of(
-    words.map(word => fold(word)).filter(word => not common_words.has(word)).map(word => stem(word))
-  )
+fn telling_words(words: Set<Text>) -> List<Text> {
+  words.map(word => fold(word)).filter(word => not common_words.has(plain_form(word)))
 }
 
 fn starts_lower_case(word: Str) -> Bool {

@@ -1,7 +1,7 @@
 import ./grammar
 
 expect terms_of("The lamp, the LAMP and Mara’s wick!") == ["lamp", "mara", "wick"]
-expect terms_of("Wind--cold wind—blew.") == ["wind", "cold", "blew"]
+expect terms_of("Wind--cold wind—blew.") == ["wind", "cold", "blow"]
 
 test "the forms of a word are one term" {
   forms = each(
@@ -12,6 +12,7 @@ test "the forms of a word are one term" {
     "glass glasses",
     "fall falls falling",
     "slow slowly",
+    "thought thoughts",
     "café CAFÉ cafe\u{301}",
     "fish ﬁsh",
   )
@@ -125,7 +126,7 @@ test "a word that's broken over a line or a page is still one word" {
 }
 
 test "a sentence of common words or of punctuation still has terms" {
-  expect terms_of("It was not.") == ["it", "was", "not"]
+  expect terms_of("It was not.") == ["it", "be", "not"]
   expect terms_of("* *\n*") == ["*"]
 }
 
