@@ -207,6 +207,45 @@ test "an irregular plural finds its singular" with scenarios {
   })
 }
 
+test "a learner's title page isn't highlighted with the first sentence" with scenarios {
+  with_server(() => {
+    edition = "Large Print Edition\n\u{c}The lamp went out.\nThe boat hit the rocks.\n"
+    expect begin_lesson("The lamp went out. The boat hit the rocks.\n", edition)[1]
+      == "OK pages 2 sentences 3 missing 0"
+    expect hear_next(1) == ["AT 2:1:1 2:1:19 The lamp went out."]
+  })
+}
+
+test "a short first sentence is found after a title page" with scenarios {
+  with_server(() => {
+    story = "\"No.\" She shut the door.\n"
+    _ = begin_lesson(story, "Large Print Edition\n\u{c}{story}")
+    expect hear_next(1) == [`AT 2:1:1 2:1:6 "No."`]
+  })
+}
+
+test "the tutor's title page isn't published with the first sentence" with scenarios {
+  with_server(() => {
+    story = "Night Watch\n\nby Ann Lee\n\u{c}The lamp went out. The boat hit the rocks.\n"
+    expect begin_lesson(story, "The lamp is out.\nThe boat hits the rocks.\n")[0]
+      == "OK pages 2 sentences 3"
+    expect send("ann", "PLACE 2:1\n") == "OK 2:1:1 2:1:19\n"
+    expect receive("other") == "AT 1:1:1 1:1:17 The lamp is out.\n"
+  })
+}
+
+test "a short page that ends in mid-sentence isn't a title" with scenarios {
+  with_server(() => {
+    sign_in("ann")
+    story = each(
+      "She gave the coat to\n\u{c}Mara and left.\n",
+      "Then she saw Mara\n\u{c}and waved.\n",
+      "She waved to Mr.\n\u{c}Okafor.\n",
+    )
+    expect send("ann", upload("STORY ordinary", story)) == "OK pages 2 sentences 1\n"
+  })
+}
+
 test "a latecomer starts at the tutor's place, and may be silent all lesson" with scenarios {
   with_server(() => {
     load_editions("ann")
