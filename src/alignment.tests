@@ -118,6 +118,14 @@ test "a reprint has all of each sentence, wherever either edition has gaps" (sto
   }
 }
 
+test "title pages and chapter headings in either edition change no other highlight" {
+  titles = "Night Watch\nby Ann Lee\n\u{c}\u{c}CHAPTER 1\n\u{c}"
+  other = each(large_print, simplified)
+  expected = highlighted(ordinary, other)
+  expect highlighted(ordinary, concat([titles, other])) == expected
+  expect highlighted(concat([titles, ordinary]), other) == ["missing", "missing"] + expected
+}
+
 test "a row of stars is missing only from a reprint that leaves it out" {
   told = "Wind—rain.\n\n* * *\n\nMara woke."
   expect highlighted(told, "Wind—\nrain. * * * Mara woke.")

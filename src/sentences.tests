@@ -46,6 +46,77 @@ test "a sentence doesn't end in the middle of a hyphenated word" {
   expect marked("But I--\n\nShe left.") == "But I--|She left."
 }
 
+table Word     | text: Str      | may_end_title: Bool | is_lower: Bool {
+  name         | "Mara"         | true                | false
+  capitals     | "ÉTÉ"          | true                | false
+  number       | "12"           | true                | false
+  possessive   | "Mara’s"       | true                | false
+  trademark    | "Print®"       | true                | false
+  broken       | "Edi-\n\ntion" | true                | false
+  lower        | "went"         | false               | true
+  compound     | "anti-\nRoman" | false               | true
+  quoted       | "“and"         | false               | true
+  opened       | "“Mara"        | false               | false
+  closed       | "Mara”"        | false               | false
+  comma        | "Mara,"        | false               | false
+  dash         | "Mara--"       | false               | false
+  stop         | "Mara."        | false               | false
+  abbreviation | "Mr."          | false               | false
+  dots         | "..."          | false               | false
+  star         | "*"            | false               | false
+}
+
+table Turn   | text: Str {
+  bare       | "\u{c}"
+  margins    | "\n\n\u{c}\n\n"
+  blank_page | "\n\u{c}\n\u{c}"
+}
+
+type PageSize = Int where 1 <= it <= 21
+data Page { size: PageSize, first: Word, middle: Word, last: Word, turn: Turn }
+
+fn Page.words(self) -> List<Word> {
+  if @size == 1 { [@last] } else { [@first] + List.filled(@size - 2, @middle) + [@last] }
+}
+
+test "a page break ends a sentence after a title, and is otherwise a space" (pages: List<Page>) {
+  var paged = "", unpaged = "", title_ends = List<Size>()
+  for at, page in pages {
+    printed = page.words().map(word => word.text).join(" ")
+    is_continued = pages.get(at + 1) is some(next) and next.words()[0].is_lower
+    if page.size <= 20 and page.last.may_end_title and not is_continued {
+      title_ends.push(paged.size + printed.size)
+    }
+
+    paged.add(printed + page.turn.text)
+    unpaged.add(printed + " ".repeat(page.turn.text.size))
+  }
+
+  expect Set.of(split(paged).map(sentence => sentence.end))
+    == Set.of(split(unpaged).map(sentence => sentence.end) + title_ends)
+}
+
+fn sentence_count(before: Str, size: Size) -> Int {
+  split("{before}{"Row ".repeat(size)}\u{c}Mara woke.").size
+}
+
+// A title may have 20 words, and one that's broken over a page counts on the page where it ends.
+test sentence_count {
+  "", 20                       => 2
+  "", 21                       => 1
+  "It was the end of\u{c}", 20 => 2
+  "It was the end of\u{c}", 21 => 1
+  "A light-\u{c}house ", 19    => 2
+  "A light-\u{c}house ", 20    => 1
+}
+
+test "a title may have a hyphen for a dash, but can't end in one" {
+  expect marked("Part 1 - Storm\n\u{c}Mara woke.") == "Part 1 - Storm|Mara woke."
+  text =
+    each("Part 1 - storm\n\u{c}Mara woke.", "An Anglo-\n\u{c}Saxon rode by.", "Part -\u{c}One.")
+  expect marked(text) == text
+}
+
 table Piece | text: Str {
   word      | "ab"
   name      | "É"
