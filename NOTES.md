@@ -21,6 +21,7 @@ SPEC.md is a brief, so these were decided without the owner.
 6. Only my tutor can change my group's story or place.
 7. If my edition has the same words as my tutor's, in any layout, it has every sentence, whole.
 8. A sentence is never missing from my edition just because its common verbs are in another tense.
+9. When the story begins on the page after a title, as README.md's rule tells one, the title isn't part of its first sentence.
 
 ## Other rules
 - The tutor's place is a whole sentence. A line that begins in mid-sentence means that sentence, and a position between two sentences means the later one.
@@ -29,7 +30,8 @@ SPEC.md is a brief, so these were decided without the owner.
 - Where an edition merges the tutor's sentences, words that one shares with the others don't count for it, unless it has several and all are there. If just one word counts, at most one may be absent.
 - Two editions have the same words if they have the same letters and digits in the same order, so a line may break at a dash. Where their spaces differ, punctuation that stands alone may be highlighted with the sentence beside it, or not at all.
 - A word that ends in a single hyphen is joined to the next, so a sentence never ends there. Two hyphens are a dash.
-- A heading without a stop is part of the next sentence if it ends a page, or if it has no more space after it than a line has, as in double-spaced capitals.
+- A heading without a stop is part of the next sentence if it ends a page that isn't a title, or if it has no more space after it than a line has, as in double-spaced capitals.
+- In the rule for titles, a word that's broken over a page counts on the page where it ends. A word that opens a quotation doesn't begin with a capital, and a symbol such as ® isn't punctuation. The rule also cuts a sentence that only looks like a title, as on short pages in capitals.
 - A passage that an edition moves out of order is reported as missing, since following it would break rule 1. Two neighbors that are swapped may be highlighted together.
 - An edition can't be replaced or removed, since a new alignment could break rule 1. To correct one, add it under another name, or begin the story again.
 - Capitals, punctuation, hyphens, regular English endings and common English words don't count in a match. Every form of "be", "have", "do" and "say" is a common word, and "could" is a form of "can", as "would", "should" and "might" are of theirs. A few regular words have forms that aren't recognized, such as "picnic" and "picnicked". Other languages that put spaces between words work, but less well.

@@ -29,6 +29,8 @@ The learner hears:
 ## Editions
 An edition is UTF-8 text, laid out as it's printed, with a form feed between pages. Leave out page numbers and running heads. A story may have 16 editions, each of up to 1 MiB and 10,000 sentences. Their names, and the tutors', are 1 to 64 ASCII letters, digits, `-` or `_`.
 
+A title page or a chapter heading on its own page is told by this rule. A page of at most 20 words ends its sentence if its last word begins with a capital or a digit and has no punctuation or hyphen after it, and the next word isn't in lower case. The title is then a sentence like any other. No other page break ends a sentence by itself.
+
 A position is `page:line:column`, each counted from 1. Blank lines count, and a column is one Unicode character. A span is two positions: its first character, and the column just past its last.
 
 In a match, the forms of an English word count as one: climb and climbed, go and went, child and children. About 150 irregular verbs and the everyday irregular plurals are known (src/irregular.stet). Rarer forms aren't known. A form that's also another word, such as "saw" or "left", counts as the verb. Names alone aren't enough for a match.
@@ -80,7 +82,7 @@ These hold for any editions, for calls that return. Nothing proves that the serv
 ## What's only tested
 - That a passage is found in an edition that isn't a reprint, and that one which merely shares a few words is reported as missing. Alignment is a best guess. It's tested on samples/, on generated editions, and against a search of every pairing.
 - That a sentence is found in another tense. It's tested on every form of some 140 irregular verbs, and on generated stories that also leave sentences out.
-- Where sentences end, and which positions `PLACE` accepts.
+- Where sentences end, including after a title, and which positions `PLACE` accepts.
 - That an edition with CR LF or a byte order mark is otherwise kept as it was loaded. Any other is proved to be, except that spaces outside ASCII become plain ones.
 - Reading requests, taking the right step of a lesson for each, the tutor's replies, accepting a right token and refusing a wrong one, and delivering the notices. Generated lessons with two groups and intruders are compared with a plain model, and generated editions are read through by `AT` and `PAGE`.
 - Keeping each edition with the story that it was aligned to, slow learners, and clients that act at the same time.

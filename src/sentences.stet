@@ -1,11 +1,14 @@
 // Groups a text's words into sentences. Where a sentence ends is a guess, but it's always between
-// two words, and a line or a page that ends in mid-sentence doesn't end it.
+// two words, and a line or a page that ends in mid-sentence doesn't end it, unless it looks like a
+// title.
 import unicode
 import ./spans { Span, are_in_order, is_highlight_in }
 
 const abbreviations: List<Text> = [
   "Capt", "Dr", "Jr", "Mr", "Mrs", "Ms", "Mt", "Prof", "Rev", "Sr", "St", "etc", "vs",
 ]
+
+const max_title_words = 20
 
 pub fn split(text: Str) -> List<Span> {
   claim every sentence in result { is_highlight_in(sentence, text.bytes) }
@@ -21,6 +24,7 @@ pub fn split(text: Str) -> List<Span> {
 
     sentence = words[first].through(word)
     if words.get(at + 1) is some(next)
+        and not ends_title(text, words, at)
         and not is_break(
           text[sentence.start..sentence.end],
           text[word.end..next.start],
@@ -35,6 +39,25 @@ pub fn split(text: Str) -> List<Span> {
   }
 
   sentences
+}
+
+// Whether the word at `at`, which isn't the text's last, ends a page that's taken for a title.
+fn ends_title(text: Str, words: [Span], at: Size) -> Bool {
+  (last, next) = (words[at], words[at + 1])
+  page = last.to.page
+  next.from.page > page
+    and (at < max_title_words or words[at - max_title_words].to.page < page)
+    and may_end_title(text[last.start..last.end])
+    and not is_lower_case(text[next.start..next.end])
+}
+
+fn may_end_title(word: Str) -> Bool {
+  // A hyphen that stands for a dash, as in "Part 1 - Storm", is joined to the word after it.
+  unjoined = word.words().first_where(part => part != "-") else return false
+  unjoined.chars.first() is some(first)
+    and (unicode.is_upper(first) or unicode.is_digit(first))
+    and word.chars.last() is some(last)
+    and not unicode.category(last).label.starts_with("P")
 }
 
 // Returns how many line feeds end an ordinary line, going by those that break a sentence. Large
