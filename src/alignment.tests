@@ -134,6 +134,13 @@ test "title pages and chapter headings in either edition change no other highlig
   expect highlighted(concat([titles, ordinary]), other) == ["missing", "missing"] + expected
 }
 
+test "a title doesn't take the place of a first sentence that has the same terms" {
+  story = "The storm was over. Mara woke."
+  expect highlighted(story, "The Storm\n\u{c}{story}") == ["The storm was over.", "Mara woke."]
+  expect highlighted("The Storm\n\u{c}{story}", story)
+    == ["missing", "The storm was over.", "Mara woke."]
+}
+
 test "a row of stars is missing only from a reprint that leaves it out" {
   told = "Wind—rain.\n\n* * *\n\nMara woke."
   expect highlighted(told, "Wind—\nrain. * * * Mara woke.")
