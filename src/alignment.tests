@@ -141,6 +141,54 @@ test "a title doesn't take the place of a first sentence that has the same terms
     == ["missing", "The storm was over.", "Mara woke."]
 }
 
+table Title | text: Str {
+  echo      | "The Storm\n\u{c}"
+  part      | "Mara\n\u{c}"
+  whole     | "Mara In A Storm\n\u{c}"
+  stacked   | "Storms\n\u{c}Chapter 1\n\u{c}"
+}
+
+table Opening | past: Str                       | present: Str {
+  storm       | "The storm was over."           | "The storm is over."
+  name        | "It was Mara."                  | "It is Mara."
+  both        | "Mara was in the storm."        | "Mara is in the storm."
+  longer      | "Mara slept through the storm." | "Mara sleeps through the storm."
+}
+
+// Either edition may leave a chapter's title out, or have a page of its own before it.
+type Printing = untitled | titled | with_notice
+data Chapter { title: Title, opening: Opening, ours: Printing, theirs: Printing }
+type Chapters = List<Chapter> where 1 <= it.size <= 4
+
+fn Printing.pages(self, title: Title, notice: Str) -> Text {
+  match self {
+    :untitled => ""
+    :titled => title.text
+    :with_notice => "{notice}\n\u{c}{title.text}"
+  }
+}
+
+test "a chapter's first sentence is found alone, whatever it shares with a title" (
+  chapters: Chapters,
+) {
+  var told = "", retold = ""
+  for at, chapter in chapters {
+    // The rest of the chapter is long enough to keep it from being paired with another.
+    rest = List.filled_by(5, i => "Boat{at}x{i} met ship{at}x{i}.").join(" ")
+    told.add(chapter.ours.pages(chapter.title, "Night Watch"))
+    told.add("{chapter.opening.past} {rest}\n\u{c}")
+    retold.add(chapter.theirs.pages(chapter.title, "Large Print"))
+    retold.add("{chapter.opening.present} {rest}\n\u{c}")
+  }
+
+  found = highlighted(told, retold)
+  for i, sentence in highlighted(told, told) {
+    if Opening.all.first_where(opening => opening.past == sentence) is some(opening) {
+      expect found[i] == opening.present
+    }
+  }
+}
+
 test "a row of stars is missing only from a reprint that leaves it out" {
   told = "Wind—rain.\n\n* * *\n\nMara woke."
   expect highlighted(told, "Wind—\nrain. * * * Mara woke.")
