@@ -2,6 +2,7 @@
 import ./edition { Edition }
 import ./pairing
 import ./reprint { Words, holds_letters_of, is_reprint, is_word_for_word, letters_by_word }
+import ./sentences
 import ./spans { Span, is_highlight_in, never_goes_back, words_in }
 import ./terms
 
@@ -49,7 +50,7 @@ pub fn Alignment.new(original: Edition, edition: Frozen<Edition>) -> Alignment {
   spec theirs = terms_by_sentence(edition.value)
   spec all_names = names_in(original, edition.value)
   claim if not has_same_letters {
-    every i, paired in pairing.pair(ours, theirs, all_names) {
+    every i, paired in pairing.pair(ours, theirs, all_names, titles_in(original, edition.value)) {
       if paired is some(run) {
         result.highlights[i] is some(span)
           and span.start == edition.sentences[run.first].start
@@ -66,7 +67,8 @@ pub fn Alignment.new(original: Edition, edition: Frozen<Edition>) -> Alignment {
   }
 
   names = names_in(original, edition.value)
-  runs = pairing.pair(terms_by_sentence(original), terms_by_sentence(edition.value), names)
+  titles = titles_in(original, edition.value)
+  runs = pairing.pair(terms_by_sentence(original), terms_by_sentence(edition.value), names, titles)
   highlights = runs.map(
     paired => paired.map(run => edition.sentences[run.first].through(edition.sentences[run.last]))
   )
@@ -82,6 +84,13 @@ fn terms_by_sentence(edition: Edition) -> List<List<Text>> {
   }
 
   edition.sentences.map(span => terms.terms_of(edition.text_of(span)))
+}
+
+fn titles_in(original: Edition, other: Edition) -> pairing.Titles {
+  pairing.Titles {
+    original: sentences.titles_among(original.sentences, original.text),
+    other: sentences.titles_among(other.sentences, other.text),
+  }
 }
 
 fn names_in(original: Edition, other: Edition) -> Set<Text> {

@@ -28,6 +28,9 @@ const longest_run = 5
 // The sentences from `first` to `last`, including both.
 pub data Run { first: Size, last: Size }
 
+// The indexes of each edition's sentences that are titles.
+pub data Titles { original: Set<Int> = Set(), other: Set<Int> = Set() }
+
 // The passage shares enough with the sentence to be highlighted for it. Names alone aren't enough,
 // nor a small part of both, nor one term for a sentence of more than three.
 pub spec fn shares_enough(sentence: [Text], passage: [List<Text>], names: Set<Text>) -> Bool {
@@ -37,7 +40,12 @@ pub spec fn shares_enough(sentence: [Text], passage: [List<Text>], names: Set<Te
 }
 
 // Returns, for each of the original's sentences, the run of the other's that tells it, if any does.
-pub fn pair(original: [List<Text>], other: [List<Text>], names: Set<Text>) -> List<Run?> {
+pub fn pair(
+  original: [List<Text>],
+  other: [List<Text>],
+  names: Set<Text>,
+  titles: Titles = Titles {},
+) -> List<Run?> {
   claim result.size == original.size
   claim every i, paired in result {
     if paired is some(run) {
@@ -61,7 +69,7 @@ pub fn pair(original: [List<Text>], other: [List<Text>], names: Set<Text>) -> Li
 
   claim never_goes_back(result)
 
-  steps = best_steps(original, other)
+  steps = best_steps(original, other, titles)
   var runs: List<Run?> = List.filled(original.size, none)
   var end: Size = original.size, other_end: Size = other.size
   while end > 0 {
@@ -130,9 +138,10 @@ fn Step.least_shared(self, weight: Size) -> Int {
 
 // Item [i][j] is the last step of the best path through i of the original's sentences and j of the
 // other's.
-fn best_steps(original: [List<Text>], other: [List<Text>]) -> List<List<Step>> {
+fn best_steps(original: [List<Text>], other: [List<Text>], titles: Titles) -> List<List<Step>> {
   weights = Weights(original, other)
   indexes = List.filled_by(longest_run, i => Index(other, i + 1, weights))
+  is_other_title = List.filled_by(other.size, i => titles.other.has(i))
   var steps = List<List<Step>>(), recent_totals = Deque<List<Int>>()
   steps.push(List.filled(other.size + 1, Step.added))
   recent_totals.push_front(List.filled(other.size + 1, 0))
@@ -144,9 +153,13 @@ fn best_steps(original: [List<Text>], other: [List<Text>]) -> List<List<Step>> {
       index = indexes[step.other - 1]
       totals_before = recent_totals[step.original - 1]
       least_shared = step.least_shared(passage.weight)
+      is_title = titles.original.has(end - step.original)
       for first, shared in index.shared_with(passage) {
         if shared < least_shared { continue }
-        total = totals_before[first] + step.gain(shared, passage.weight, index.weights[first])
+
+        // A title may have the very terms of the sentence after it, and mustn't win that tie.
+        gain = step.gain(shared, passage.weight, index.weights[first])
+        total = totals_before[first] + gain - Int(is_title != is_other_title[first])
         if total > totals[first + step.other] {
           totals[first + step.other] = total
           last_steps[first + step.other] = step

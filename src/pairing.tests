@@ -116,7 +116,7 @@ fn plain_best(original: [List<Text>], other: [List<Text>], weights: Weights) -> 
 test "no path gains more than the one that's found" (left: Few, right: Few) {
   (original, other) = (from_drawn(left), from_drawn(right))
   weights = Weights(original, other)
-  steps = best_steps(original, other)
+  steps = best_steps(original, other, Titles {})
   var total = 0, i = original.size, j = other.size
   while i > 0 {
     step = steps[i][j]

@@ -56,8 +56,25 @@ fn may_end_title(word: Str) -> Bool {
   unjoined = word.words().first_where(part => part != "-") else return false
   unjoined.chars.first() is some(first)
     and (unicode.is_upper(first) or unicode.is_digit(first))
-    and word.chars.last() is some(last)
-    and not unicode.category(last).label.starts_with("P")
+    and not ends_in_punctuation(word)
+}
+
+fn ends_in_punctuation(words: Str) -> Bool {
+  words.chars.last() is some(last) and unicode.category(last).label.starts_with("P")
+}
+
+// Returns the indexes of the sentences that are titles. No other ends a page without punctuation.
+pub fn titles_among(sentences: [Span], text: Str) -> Set<Int> {
+  var titles = Set<Int>()
+  for at, sentence in sentences {
+    if sentences.get(at + 1) is some(next)
+        and next.from.page > sentence.to.page
+        and not ends_in_punctuation(text[sentence.start..sentence.end]) {
+      titles.add(at)
+    }
+  }
+
+  titles
 }
 
 // Returns how many line feeds end an ordinary line, going by those that break a sentence. Large
