@@ -1,16 +1,7 @@
 # Notes
 
 ## Open questions
-SPEC.md is a brief, so these were decided without the owner.
-- **Should a story outlast a restart?** The spec doesn't ask for it, so nothing is saved. The tutor loads the editions again.
-- **Should learners sign in?** They don't. Anyone who can reach the port and knows a tutor's name can follow that tutor and read the editions. They can also take every connection that the server has room for, and then nobody else gets in, not even a tutor. One Internet address may take only half. Tutors need a token, and a code for each group would do the same for learners.
-- **Is a sentence that was retold in wholly different words missing?** It's reported as missing, since the spec aligns by shared words. The server never guesses from a sentence's neighbors.
-- **Is one shared word enough?** Only for a short sentence, so that "The great lamp had gone out" finds "The lamp is out". A longer sentence is reported as missing, even if that one word was a true match.
-- **Are shared names enough?** Only if the tutor's sentence has nothing else but common words. So "Mary Jane drowned" doesn't get "Mary Jane laughed". A name is a word that's never in lower case, and that somewhere has a capital in mid-sentence. One that only begins sentences can't be told from another word, so "Tom wept" can still get "Tom laughed" if Tom is hardly named elsewhere.
-- **Is a sentence of only common words found?** It's compared only with others of its kind. So "He was not there" is reported as missing if an edition joins it to its neighbor, and "It was over" can get "It was not her".
-- **Should an edition with its own title page count as having the same words?** It doesn't, so rule 7 holds only if the tutor leaves out such matter. Otherwise its sentences are paired like any other edition's, and a few may be missing or cut short.
-- **Where is a learner after the tutor goes back to a passage that they lack?** They have no highlight, so when the tutor moves on, their next one may be before their last. The alternative is to send them back to a nearby passage, which rule 2 forbids.
-- **Does a learner have to be sent every place?** One who keeps up is. One whose connection falls behind skips to the tutor's current place.
+- **Should a title ever be matched with the story's own sentences?** It's a sentence like any other, so it can be, where the editions differ and it shares their words. "Mara climbed the lighthouse stairs" gets a title page "The Lighthouse" along with "Mara climbs the stairs", and a tutor's title "The Lamp" takes "The lamp is out" from "The lamp went out" if the learner has no such title. Forbidding that would cut short the sentences that only look like titles.
 
 ## Rules that must always hold
 1. When my tutor moves forward, I'm never moved backward.
@@ -24,9 +15,21 @@ SPEC.md is a brief, so these were decided without the owner.
 9. When the story begins on the page after a title, as README.md's rule tells one, the title isn't part of its first sentence.
 
 ## Other rules
+The owner has decided these:
+- Nothing is saved across a restart. The tutor loads the editions again.
+- A learner who keeps up is sent every place. One whose connection falls behind skips to the tutor's current place.
+- Learners don't sign in, since the broker is for a classroom's own network. One Internet address may take only half of the connections.
+- An edition with its own title page isn't a reprint, so rule 7 doesn't cover it. Its sentences are paired like any other edition's, and a few may be missing or cut short.
+- A sentence that's retold in other words is missing. The server never guesses from a sentence's neighbors.
+- One shared word is enough only for a short sentence, so "The great lamp had gone out" finds "The lamp is out". A longer one is missing.
+- Shared names are enough only if the tutor's sentence has nothing else but common words. A name is a word that's never in lower case, and that somewhere has a capital in mid-sentence. So "Tom wept" may get "Tom laughed" if Tom only begins sentences and is hardly named elsewhere.
+- A sentence of only common words is compared only with others of its kind. So "He was not there" is missing if an edition joins it to its neighbor, and "It was over" may get "It was not her".
+- Unless the editions have the same words, one sentence can match up to five in the other, in either direction, and two can match two. A longer retelling is matched only in part.
+- Once the tutor has gone back, even to a missing passage, a learner's next highlight may be before their last.
+
+The program also has these:
 - The tutor's place is a whole sentence. A line that begins in mid-sentence means that sentence, and a position between two sentences means the later one.
 - If the tutor goes back, learners go back too. Publishing the same place again sends it again.
-- Unless the editions have the same words, one sentence can match up to five in the other, in either direction, and two can match two. A longer retelling is matched only in part.
 - Where an edition merges the tutor's sentences, words that one shares with the others don't count for it, unless it has several and all are there. If just one word counts, at most one may be absent.
 - Two editions have the same words if they have the same letters and digits in the same order, so a line may break at a dash. Where their spaces differ, punctuation that stands alone may be highlighted with the sentence beside it, or not at all.
 - A word that ends in a single hyphen is joined to the next, so a sentence never ends there. Two hyphens are a dash.

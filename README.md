@@ -2,6 +2,8 @@
 
 In a reading group, page four means something different in every copy. This TCP server aligns the sentences of a story's editions by the words that they share. When the tutor publishes a place, each learner gets the page, line and span of the same passage in their own edition, or is told that it's missing.
 
+It's for a classroom's own network, so learners don't sign in. Anyone who can reach it can read the editions, or take every connection and so keep even a tutor out.
+
 ## Try it
 Build it, and start it with a token for each tutor. Use 16 random bytes in hex for a real one.
 
@@ -30,6 +32,8 @@ The learner hears:
 An edition is UTF-8 text, laid out as it's printed, with a form feed between pages. Leave out page numbers and running heads. A story may have 16 editions, each of up to 1 MiB and 10,000 sentences. Their names, and the tutors', are 1 to 64 ASCII letters, digits, `-` or `_`.
 
 A title page or a chapter heading on its own page is told by this rule. A page of at most 20 words ends its sentence if its last word begins with a capital or a digit and has no punctuation or hyphen after it, and the next word isn't in lower case. The title is then a sentence like any other. No other page break ends a sentence by itself.
+
+An edition with its own title page isn't a reprint of yours, so a few of its sentences may be missing or cut short. If the rest has the same words as yours, leave that page empty, keeping its form feed, to have every sentence found. The same goes for a title page that only your edition has.
 
 A position is `page:line:column`, each counted from 1. Blank lines count, and a column is one Unicode character. A span is two positions: its first character, and the column just past its last.
 

@@ -234,6 +234,13 @@ test "the tutor's title page isn't published with the first sentence" with scena
   })
 }
 
+test "a title page that's left empty still counts as a page" with scenarios {
+  with_server(() => {
+    expect begin_lesson(ordinary, "\u{c}{large_print}")[1] == "OK pages 5 sentences 4 missing 0"
+    expect hear_next(1) == ["AT 2:1:1 2:2:14 Mara climbed the light- house stairs."]
+  })
+}
+
 test "a short page that ends in mid-sentence isn't a title" with scenarios {
   with_server(() => {
     sign_in("ann")
