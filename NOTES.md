@@ -35,7 +35,7 @@ The program also has these:
 - A word that ends in a single hyphen is joined to the next, so a sentence never ends there. Two hyphens are a dash.
 - A heading without a stop is part of the next sentence if it ends a page that isn't a title, or if it has no more space after it than a line has, as in double-spaced capitals.
 - In the rule for titles, a word that's broken over a page counts on the page where it ends. A word that opens a quotation doesn't begin with a capital, and a symbol such as ® isn't punctuation. The rule also cuts a sentence that only looks like a title, as on short pages in capitals.
-- If a title and another sentence match equally well, a title gets the title and any other sentence gets the other.
+- Where two matches are equally good, a title goes with a title, and any other sentence with one that isn't.
 - A passage that an edition moves out of order is reported as missing, since following it would break rule 1. Two neighbors that are swapped may be highlighted together.
 - An edition can't be replaced or removed, since a new alignment could break rule 1. To correct one, add it under another name, or begin the story again.
 - Capitals, punctuation, hyphens, regular English endings and common English words don't count in a match. Every form of "be", "have", "do" and "say" is a common word, and "could" is a form of "can", as "would", "should" and "might" are of theirs. A few regular words have forms that aren't recognized, such as "picnic" and "picnicked". Other languages that put spaces between words work, but less well.

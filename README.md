@@ -85,7 +85,7 @@ These hold for any editions, for calls that return. Nothing proves that the serv
 
 ## What's only tested
 - That a passage is found in an edition that isn't a reprint, and that one which merely shares a few words is reported as missing. Alignment is a best guess. It's tested on samples/, on generated editions, and against a search of every pairing.
-- That a sentence is found in another tense. It's tested on every form of some 140 irregular verbs, and on generated stories that also leave sentences out.
+- That a sentence is found in another tense. It's tested on every form of over 130 irregular verbs, and on generated stories that also leave sentences out.
 - Where sentences end, including after a title, and which positions `PLACE` accepts.
 - That an edition with CR LF or a byte order mark is otherwise kept as it was loaded. Any other is proved to be, except that spaces outside ASCII become plain ones.
 - Reading requests, taking the right step of a lesson for each, the tutor's replies, accepting a right token and refusing a wrong one, and delivering the notices. Generated lessons with two groups and intruders are compared with a plain model, and generated editions are read through by `AT` and `PAGE`.
