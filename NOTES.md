@@ -1,7 +1,7 @@
 # Notes
 
 ## Open questions
-- **Should a title ever be matched with the story's own sentences?** It's a sentence like any other, so it can be, where the editions differ and it shares their words. "Mara climbed the lighthouse stairs" gets a title page "The Lighthouse" along with "Mara climbs the stairs", and a tutor's title "The Lamp" takes "The lamp is out" from "The lamp went out" if the learner has no such title. Forbidding that would cut short the sentences that only look like titles.
+- **How does a tutor go back before the first sentence?** Once they've published a place, the first sentence is always already read, so a wrong highlight of it can be moved on, but never moved back or taken away. That's often a title. For now the tutor checks it before they begin, or loads the story again.
 
 ## Rules that must always hold
 1. When my tutor moves forward, I'm never moved backward.
@@ -13,6 +13,10 @@
 7. If my edition has the same words as my tutor's, in any layout, it has every sentence, whole.
 8. A sentence is never missing from my edition just because its common verbs are in another tense.
 9. When the story begins on the page after a title, as README.md's rule tells one, the title isn't part of its first sentence.
+10. What my tutor sees when they check is exactly what I'm sent.
+11. A correction changes only that sentence's highlight, in that edition. A refused one changes nothing.
+
+Rules 1, 3, 4, 5 and 7 hold whatever the tutor corrects. Rules 2 and 8 are about the automatic matching, since a correction is the tutor's word on whether an edition has a passage.
 
 ## Other rules
 The owner has decided these:
@@ -20,12 +24,15 @@ The owner has decided these:
 - A learner who keeps up is sent every place. One whose connection falls behind skips to the tutor's current place.
 - Learners don't sign in, since the broker is for a classroom's own network. One Internet address may take only half of the connections.
 - An edition with its own title page isn't a reprint, so rule 7 doesn't cover it. Its sentences are paired like any other edition's, and a few may be missing or cut short.
-- A sentence that's retold in other words is missing. The server never guesses from a sentence's neighbors.
+- A sentence that's retold in other words is missing until the tutor matches it. The server never guesses from a sentence's neighbors.
 - One shared word is enough only for a short sentence, so "The great lamp had gone out" finds "The lamp is out". A longer one is missing.
 - Shared names are enough only if the tutor's sentence has nothing else but common words. A name is a word that's never in lower case, and that somewhere has a capital in mid-sentence. So "Tom wept" may get "Tom laughed" if Tom only begins sentences and is hardly named elsewhere.
 - A sentence of only common words is compared only with others of its kind. So "He was not there" is missing if an edition joins it to its neighbor, and "It was over" may get "It was not her".
 - Unless the editions have the same words, one sentence can match up to five in the other, in either direction, and two can match two. A longer retelling is matched only in part.
 - Once the tutor has gone back, even to a missing passage, a learner's next highlight may be before their last.
+- A title is a sentence like any other, so it can be matched with one of the story's own that shares its words, as "The Lamp" is with "The lamp is out". The tutor can correct that.
+- A correction counts at once. If it changes the highlight of the tutor's current sentence, that edition's following learners are sent the new notice, and otherwise nobody is sent anything. It lasts as long as the story.
+- The tutor's own edition and a reprint can't be corrected. A highlight at or before the tutor's place can't be taken away or have either end moved back, and no correction may put highlights out of order.
 
 The program also has these:
 - The tutor's place is a whole sentence. A line that begins in mid-sentence means that sentence, and a position between two sentences means the later one.
@@ -37,7 +44,11 @@ The program also has these:
 - In the rule for titles, a word that's broken over a page counts on the page where it ends. A word that opens a quotation doesn't begin with a capital, and a symbol such as ® isn't punctuation. The rule also cuts a sentence that only looks like a title, as on short pages in capitals.
 - Where two matches are equally good, a title goes with a title, and any other sentence with one that isn't.
 - A passage that an edition moves out of order is reported as missing, since following it would break rule 1. Two neighbors that are swapped may be highlighted together.
-- An edition can't be replaced or removed, since a new alignment could break rule 1. To correct one, add it under another name, or begin the story again.
+- An edition can't be replaced or removed, since a new alignment could break rule 1. To correct its text, add it under another name, or begin the story again.
+- The spaces and line ends inside a word that's broken at a hyphen aren't characters of it, so a `MATCH` of only those is `no_place`.
+- A blank page has no lines for `MATCH`, and `CHECK` gives `OK 0` for it. Blank pages at the end aren't in the edition at all.
+- In a check or a correction, a name that no edition could have is `no_edition`, as it is in `JOIN`.
+- A reply to `CHECK` or `GAPS` shows the matches as they were when it began, even if another connection corrects them while it's being sent.
 - Capitals, punctuation, hyphens, regular English endings and common English words don't count in a match. Every form of "be", "have", "do" and "say" is a common word, and "could" is a form of "can", as "would", "should" and "might" are of theirs. A few regular words have forms that aren't recognized, such as "picnic" and "picnicked". Other languages that put spaces between words work, but less well.
 - A form that counts as an irregular verb doesn't count as its other word, so "rose" matches "rises" and not "roses". Irregular words that share a form count as one, as "lie" and "lay" do, or "leaf" and "leave". A name such as Drew is still a name in a story that has "draws", and then "draws" isn't enough for a match either.
 - An edition with control characters, apart from tabs, line endings and form feeds, is refused. CR LF counts as one line ending, and a byte order mark is dropped. A no-break space, or any other kind outside ASCII, is read and sent as a plain one.
