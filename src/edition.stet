@@ -60,6 +60,17 @@ pub fn Edition.page(self, number: Int) -> Str? {
   @text.split('\u{c}').get(number - 1) else panic("the last sentence is on a page of the text")
 }
 
+// Returns the indexes of the sentences that begin on a page, or none if there's no such page.
+pub fn Edition.sentences_on(self, page: Int) -> List<Size>? {
+  if not 1 <= page <= @page_count() { return none }
+  var found = List<Size>()
+  for i, sentence in @sentences {
+    if sentence.from.page == page { found.push(i) }
+  }
+
+  found
+}
+
 // Returns the index of the sentence at a position, or of the next one if it's between sentences.
 // Returns none if the position is off the page, or past the last sentence.
 pub fn Edition.sentence_at(self, position: Position) -> Size? {

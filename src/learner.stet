@@ -3,7 +3,6 @@ part lesson
 
 import ./alignment { Alignment }
 import ./edition { Edition }
-import ./refusal { Refusal }
 import ./spans { Position, Span, is_highlight_in }
 import ./story { Story }
 
@@ -29,8 +28,7 @@ pub fn Learner.join(story: Story, edition: Str) -> Learner {
     identical(story.editions.get(edition), some(result.aligned)) and result.has_news(story)
   }
 
-  aligned = story.editions.get(edition) else fail Refusal.no_edition
-  Learner { aligned, story_number: story.number }
+  Learner { aligned: story.aligned(edition), story_number: story.number }
 }
 
 pub fn Learner.step_away(edit self) {
@@ -72,7 +70,7 @@ pub fn Learner.catch_up(edit self, story: Story) -> Notice? {
   notice_of(story.place, @aligned.value)
 }
 
-fn notice_of(place: Size?, aligned: Alignment) -> Notice {
+pub fn notice_of(place: Size?, aligned: Alignment) -> Notice {
   claim (result is :missing) == (place is some(sentence) and aligned.highlights[sentence] is none)
   claim if result is :at(span) {
     place is some(sentence) and aligned.highlights[sentence] == span

@@ -396,6 +396,8 @@ test "a request that can't be read closes the connection" with scenarios {
       ("PLACE 1", "bad_request"),
       ("PLACE 1:99999999999999999999", "bad_request"),
       ("STORY a/b 1", "bad_request"),
+      ("CHECK ordinary", "bad_request"),
+      ("CHECK ordinary 1:1", "bad_request"),
       ("STORY ordinary 1048577", "too_long"),
     )
     expect_last_reply("ann", "{request}\n", "ERR {error}\n")
@@ -410,6 +412,89 @@ test "a shutdown doesn't wait for idle clients" with scenarios {
     send_sigterm()
     expect since.exit_codes() == [0]
     expect checkpoint().at - since.at < 1000
+  })
+}
+
+const letter_story = """
+  Rosa opened the letter.
+  She was frightened.
+  A boy ate an orange.
+  \u{c}Lucia read the letter twice.
+  She laughed.
+
+  """
+
+const letter_easy = """
+  Rosa opens the letter.
+  She is afraid.
+  \u{c}Lucia reads the let-
+  ter twice.
+  It is good news.
+  She laughs.
+
+  """
+
+const letter_big = """
+  Rosa opened the letter. She was
+  \u{c}frightened. A boy ate an orange. Lucia read the letter twice. She laughed.
+
+  """
+
+// Loads a story with a retelling and a reprint. A learner follows the retelling.
+fn with_letter(scenario: fn()) {
+  with_server(() => {
+    sign_in("ann")
+    expect send("ann", upload("STORY own", letter_story)) == "OK pages 2 sentences 5\n"
+    expect send("ann", upload("EDITION easy", letter_easy)) == "OK pages 2 sentences 5 missing 2\n"
+    expect send("ann", upload("EDITION big", letter_big)) == "OK pages 2 sentences 5 missing 0\n"
+    expect join("easy") == "WAITING\n"
+    scenario()
+  })
+}
+
+// Sends a request as the tutor, and returns the lines of the reply.
+fn ask(request: Str) -> List<Text> {
+  reply = send("ann", "{request}\n")
+  expect reply.ends_with("\n")
+  reply.lines().map(line => "{line}")
+}
+
+const first_page_of_easy: List<Text> = [
+  "OK 6",
+  "SENTENCE 1:1:1 1:1:24 Rosa opened the letter.",
+  "AT 1:1:1 1:1:23 Rosa opens the letter.",
+  "SENTENCE 1:2:1 1:2:20 She was frightened.",
+  "MISSING",
+  "SENTENCE 1:3:1 1:3:21 A boy ate an orange.",
+  "MISSING",
+]
+
+test "the tutor checks a page's matches, and publishes nothing" with scenarios {
+  with_letter(() => {
+    expect ask("CHECK easy 1") == first_page_of_easy
+    expect ask("CHECK big 1")[4] == "AT 1:1:25 2:1:12 She was frightened."
+    expect ask("CHECK own 2")[4] == "AT 2:2:1 2:2:13 She laughed."
+    expect receive("easy") == ""
+    expect ask("NEXT") == ["OK 1:1:1 1:1:24"]
+  })
+}
+
+test "a sentence is checked with the page where it begins" with scenarios {
+  with_server(() => {
+    sign_in("ann")
+    _ = send("ann", upload("STORY own", "Rain\n\u{c}\u{c}fell.\n\u{c} \n"))
+    expect ask("CHECK own 1")
+      == ["OK 2", "SENTENCE 1:1:1 3:1:6 Rain fell.", "AT 1:1:1 3:1:6 Rain fell."]
+    expect ask("CHECK own 2\nCHECK own 3\nCHECK own 4") == ["OK 0", "OK 0", "ERR no_place"]
+  })
+}
+
+test "a check needs a story, an edition and a page" with scenarios {
+  with_letter(() => {
+    sign_in("raj")
+    expect send("raj", "CHECK easy 1\n") == "ERR no_story\n"
+    expect ask("CHECK tiny 3\nCHECK a/b 1") == ["ERR no_edition", "ERR no_edition"]
+    expect ask("CHECK easy 3\nCHECK easy 0") == ["ERR no_place", "ERR no_place"]
   })
 }
 

@@ -16,6 +16,7 @@ pub type TutorRequest =
   | edition(name: Name, size: Int)
   | place(Position)
   | next
+  | check(edition: Text, page: Int)
 
 pub type LearnerRequest = away | rejoin | page(Int)
 
@@ -38,6 +39,7 @@ pub fn parse_tutor_request(line: [u8]) -> TutorRequest? {
     ["EDITION", name, size] => :edition(try Name.of(name), try size.parse_digits(10))
     ["PLACE", position] => :place(try parse_position(position))
     ["NEXT"] => :next
+    ["CHECK", name, page] => :check(name, try page.parse_digits(10))
     else => none
   }
 }

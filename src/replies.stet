@@ -1,6 +1,8 @@
-// What a learner is sent. README.md describes it.
+// What a learner is sent, and what a tutor sees when they check it. README.md describes both.
+import ./alignment { Alignment }
 import ./edition { Edition }
-import ./learner { Notice }
+import ./learner { Notice, notice_of }
+import ./spans { Span }
 
 pub fn notice_line(notice: Notice, own: Edition) -> Text {
   claim if notice is :at(span) {
@@ -15,8 +17,18 @@ pub fn notice_line(notice: Notice, own: Edition) -> Text {
     :waiting => "WAITING\n"
     :missing => "MISSING\n"
     :ended => "ENDED\n"
-    :at(span) => "AT {span.from} {span.to} {own.words_of(span)}\n"
+    :at(span) => span_line("AT", span, own)
   }
+}
+
+// One of the tutor's sentences, and then the notice of it for a learner of the aligned edition.
+pub fn check_lines(original: Edition, aligned: Alignment, sentence: Size) -> Text {
+  span_line("SENTENCE", original.sentences[sentence], original)
+    + notice_line(notice_of(sentence, aligned), aligned.edition.value)
+}
+
+fn span_line(label: Str, span: Span, edition: Edition) -> Text {
+  "{label} {span.from} {span.to} {edition.words_of(span)}\n"
 }
 
 // The reply says how many lines follow, and then has the page's text with its last line ended.

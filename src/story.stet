@@ -29,6 +29,10 @@ pub fn Story.new(number: Int, name: Str, original: Frozen<Edition>) -> Story {
   Story { number, original, editions }
 }
 
+pub fn Story.aligned(self, name: Str) -> Frozen<Alignment> {
+  @editions.get(name) else fail Refusal.no_edition
+}
+
 pub fn Story.check_can_add(self, name: Str) {
   if @editions.has(name) { fail Refusal.name_taken }
   if @editions.size >= max_editions { fail Refusal.too_many_editions }

@@ -8,6 +8,7 @@ import ./edition { Edition }
 import ./groups
 import ./protocol { UploadSize }
 import ./refusal { Refusal }
+import ./replies
 import ./story { Story }
 
 pub fn serve(edit connection: listener.Connection, group: Str) {
@@ -17,16 +18,17 @@ pub fn serve(edit connection: listener.Connection, group: Str) {
     line = connection.read_line(protocol.max_line_size)
     if line.is_empty() { continue }
     request = protocol.parse_tutor_request(line) else return connection.send("ERR bad_request\n")
-    reply = run(edit connection, group, request) catch Refusal(why) { "ERR {why.name}" }
-    connection.send("{reply}\n")
+    answer(edit connection, group, request) catch Refusal(why) {
+      connection.send("ERR {why.name}\n")
+    }
 
     // In a burst, let the learners have this place before the next one replaces it.
     _ = tasks.sleep(0s)
   }
 }
 
-fn run(edit connection: listener.Connection, group: Str, request: protocol.TutorRequest) -> Text {
-  match request {
+fn answer(edit connection: listener.Connection, group: Str, request: protocol.TutorRequest) {
+  reply = match request {
     :story(name, size) => {
       original = read_edition(edit connection, size)
       groups.begin_story(group, name, original)
@@ -35,12 +37,28 @@ fn run(edit connection: listener.Connection, group: Str, request: protocol.Tutor
     :edition(name, size) => add_edition(edit connection, group, name, size)
     :place(position) => describe_place(groups.change_story(group, story => story.go_to(position)))
     :next => describe_place(groups.change_story(group, story => story.go_to_next()))
+    :check(name, page) => return send_check(edit connection, story_of(group), name, page)
+  }
+
+  connection.send("{reply}\n")
+}
+
+fn story_of(group: Str) -> Story { groups.story_of(group) else fail Refusal.no_story }
+
+// Thousands of sentences may share one long highlight, so the reply is never built whole.
+fn send_check(edit connection: listener.Connection, story: Story, name: Str, page: Int) {
+  aligned = story.aligned(name)
+  sentences = story.original.sentences_on(page) else fail Refusal.no_place
+  connection.send("OK {2 * sentences.size}\n")
+  for sentence in sentences {
+    connection.send(replies.check_lines(story.original.value, aligned.value, sentence))
+    if not tasks.yield_now() { fail listener.EndReason.aborted }
   }
 }
 
 fn add_edition(edit connection: listener.Connection, group: Str, name: Str, size: Int) -> Text {
   loaded = read_edition(edit connection, size)
-  current = groups.story_of(group) else fail Refusal.no_story
+  current = story_of(group)
   current.check_can_add(name)
 
   // Aligning a novel takes seconds, and the lessons carry on meanwhile.
