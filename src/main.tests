@@ -398,6 +398,7 @@ test "a request that can't be read closes the connection" with scenarios {
       ("STORY a/b 1", "bad_request"),
       ("CHECK ordinary", "bad_request"),
       ("CHECK ordinary 1:1", "bad_request"),
+      ("GAPS ordinary 1", "bad_request"),
       ("STORY ordinary 1048577", "too_long"),
     )
     expect_last_reply("ann", "{request}\n", "ERR {error}\n")
@@ -495,6 +496,25 @@ test "a check needs a story, an edition and a page" with scenarios {
     expect send("raj", "CHECK easy 1\n") == "ERR no_story\n"
     expect ask("CHECK tiny 3\nCHECK a/b 1") == ["ERR no_edition", "ERR no_edition"]
     expect ask("CHECK easy 3\nCHECK easy 0") == ["ERR no_place", "ERR no_place"]
+  })
+}
+
+const gaps_in_easy: List<Text> = [
+  "OK 4",
+  "MISSING 1:2:1 1:2:20 She was frightened.",
+  "MISSING 1:3:1 1:3:21 A boy ate an orange.",
+  "SPARE 1:2:1 1:2:15 She is afraid.",
+  "SPARE 2:3:1 2:3:17 It is good news.",
+]
+
+test "the tutor lists an edition's gaps, and publishes nothing" with scenarios {
+  with_letter(() => {
+    expect ask("GAPS easy") == gaps_in_easy
+    expect ask("GAPS big\nGAPS own") == ["OK 0", "OK 0"]
+    expect ask("GAPS tiny") == ["ERR no_edition"]
+    expect receive("easy") == ""
+    sign_in("raj")
+    expect send("raj", "GAPS easy\n") == "ERR no_story\n"
   })
 }
 

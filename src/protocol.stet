@@ -17,6 +17,7 @@ pub type TutorRequest =
   | place(Position)
   | next
   | check(edition: Text, page: Int)
+  | gaps(edition: Text)
 
 pub type LearnerRequest = away | rejoin | page(Int)
 
@@ -40,6 +41,7 @@ pub fn parse_tutor_request(line: [u8]) -> TutorRequest? {
     ["PLACE", position] => :place(try parse_position(position))
     ["NEXT"] => :next
     ["CHECK", name, page] => :check(name, try page.parse_digits(10))
+    ["GAPS", name] => :gaps(name)
     else => none
   }
 }

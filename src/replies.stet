@@ -1,6 +1,7 @@
 // What a learner is sent, and what a tutor sees when they check it. README.md describes both.
 import ./alignment { Alignment }
 import ./edition { Edition }
+import ./gaps { Gap }
 import ./learner { Notice, notice_of }
 import ./spans { Span }
 
@@ -25,6 +26,13 @@ pub fn notice_line(notice: Notice, own: Edition) -> Text {
 pub fn check_lines(original: Edition, aligned: Alignment, sentence: Size) -> Text {
   span_line("SENTENCE", original.sentences[sentence], original)
     + notice_line(notice_of(sentence, aligned), aligned.edition.value)
+}
+
+pub fn gap_line(gap: Gap, original: Edition, other: Edition) -> Text {
+  match gap {
+    :missing(sentence) => span_line("MISSING", original.sentences[sentence], original)
+    :spare(sentence) => span_line("SPARE", other.sentences[sentence], other)
+  }
 }
 
 fn span_line(label: Str, span: Span, edition: Edition) -> Text {

@@ -5,6 +5,7 @@ import server/config
 import server/listener
 import ./alignment { Alignment }
 import ./edition { Edition }
+import ./gaps { gaps_in }
 import ./groups
 import ./protocol { UploadSize }
 import ./refusal { Refusal }
@@ -38,6 +39,7 @@ fn answer(edit connection: listener.Connection, group: Str, request: protocol.Tu
     :place(position) => describe_place(groups.change_story(group, story => story.go_to(position)))
     :next => describe_place(groups.change_story(group, story => story.go_to_next()))
     :check(name, page) => return send_check(edit connection, story_of(group), name, page)
+    :gaps(name) => return send_gaps(edit connection, story_of(group), name)
   }
 
   connection.send("{reply}\n")
@@ -54,6 +56,13 @@ fn send_check(edit connection: listener.Connection, story: Story, name: Str, pag
     connection.send(replies.check_lines(story.original.value, aligned.value, sentence))
     if not tasks.yield_now() { fail listener.EndReason.aborted }
   }
+}
+
+fn send_gaps(edit connection: listener.Connection, story: Story, name: Str) {
+  aligned = story.aligned(name)
+  gaps = gaps_in(aligned.value)
+  lines = gaps.map(gap => replies.gap_line(gap, story.original.value, aligned.edition.value))
+  connection.send("OK {lines.size}\n{lines.join("")}")
 }
 
 fn add_edition(edit connection: listener.Connection, group: Str, name: Str, size: Int) -> Text {
