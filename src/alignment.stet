@@ -9,6 +9,7 @@ import ./terms
 pub type Alignment {
   pub readonly edition: Frozen<Edition>,
   pub readonly highlights: List<Span?>,  // none where this edition lacks the tutor's sentence
+  pub readonly has_same_words: Bool,  // whether it's the tutor's own edition, or a reprint of that
 }
   claim every highlight in @highlights {
     if highlight is some(span) { is_highlight_in(span, @edition.text.bytes) }
@@ -20,7 +21,8 @@ pub fn Alignment.with_itself(edition: Frozen<Edition>) -> Alignment {
   claim result.highlights.size == edition.sentences.size
   claim every i, sentence in edition.sentences { result.highlights[i] == sentence }
 
-  Alignment { edition, highlights: edition.sentences.map(sentence => some(sentence)) }
+  highlights = edition.sentences.map(sentence => some(sentence))
+  Alignment { edition, highlights, has_same_words: true }
 }
 
 pub fn Alignment.new(original: Edition, edition: Frozen<Edition>) -> Alignment {
@@ -63,7 +65,8 @@ pub fn Alignment.new(original: Edition, edition: Frozen<Edition>) -> Alignment {
   }
 
   if is_reprint(original, edition.value) {
-    return Alignment { edition, highlights: reprint.sentences_in(edition.value, original) }
+    found = reprint.sentences_in(edition.value, original)
+    return Alignment { edition, highlights: found, has_same_words: true }
   }
 
   names = names_in(original, edition.value)
@@ -72,7 +75,14 @@ pub fn Alignment.new(original: Edition, edition: Frozen<Edition>) -> Alignment {
   highlights = runs.map(
     paired => paired.map(run => edition.sentences[run.first].through(edition.sentences[run.last]))
   )
-  Alignment { edition, highlights }
+  Alignment { edition, highlights, has_same_words: false }
+}
+
+// Returns this alignment with one sentence's highlight replaced.
+pub fn Alignment.corrected(self, sentence: Size, highlight: Span?) -> Alignment {
+  var highlights = @highlights
+  highlights[sentence] = highlight
+  Alignment { ..self, highlights }
 }
 
 pub fn Alignment.missing_count(self) -> Size { @highlights.count(highlight => highlight is none) }

@@ -13,13 +13,14 @@ pub type Notice =
   | ended     // The tutor has begun another story.
 
 pub type Learner {
-  pub readonly aligned: Frozen<Alignment>,
+  pub readonly aligned: Frozen<Alignment>,  // as it was at the last notice
   pub readonly is_away: Bool = false,
   story_number: Int,
+  edition_name: Text,
   moves_seen: Int? = none,  // the story's moves at the last notice, or none if one is due
 }
   claim every method {
-    identical(@aligned, old @aligned) and @story_number == old @story_number
+    @edition_name == old @edition_name and @story_number == old @story_number
   }
 
 pub fn Learner.join(story: Story, edition: Str) -> Learner {
@@ -28,7 +29,7 @@ pub fn Learner.join(story: Story, edition: Str) -> Learner {
     identical(story.editions.get(edition), some(result.aligned)) and result.has_news(story)
   }
 
-  Learner { aligned: story.aligned(edition), story_number: story.number }
+  Learner { aligned: story.aligned(edition), story_number: story.number, edition_name: edition }
 }
 
 pub fn Learner.step_away(edit self) {
@@ -67,7 +68,13 @@ pub fn Learner.catch_up(edit self, story: Story) -> Notice? {
   if not @has_news(story) { return none }
   if story.number != @story_number { return :ended }
   @moves_seen = story.moves
+  @aligned = @aligned_in(story)
   notice_of(story.place, @aligned.value)
+}
+
+// The learner's edition, with the tutor's latest corrections.
+fn Learner.aligned_in(self, story: Story) -> Frozen<Alignment> {
+  story.editions.get(@edition_name) else panic("a story never loses an edition")
 }
 
 pub fn notice_of(place: Size?, aligned: Alignment) -> Notice {

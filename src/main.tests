@@ -399,6 +399,7 @@ test "a request that can't be read closes the connection" with scenarios {
       ("CHECK ordinary", "bad_request"),
       ("CHECK ordinary 1:1", "bad_request"),
       ("GAPS ordinary 1", "bad_request"),
+      ("UNMATCH ordinary 1", "bad_request"),
       ("STORY ordinary 1048577", "too_long"),
     )
     expect_last_reply("ann", "{request}\n", "ERR {error}\n")
@@ -515,6 +516,55 @@ test "the tutor lists an edition's gaps, and publishes nothing" with scenarios {
     expect receive("easy") == ""
     sign_in("raj")
     expect send("raj", "GAPS easy\n") == "ERR no_story\n"
+  })
+}
+
+test "an unmatched sentence is missing for a learner who has already joined" with scenarios {
+  with_letter(() => {
+    expect ask("UNMATCH easy 2:1\nUNMATCH easy 2:1") == ["OK", "OK"]
+    expect receive("easy") == ""
+    expect ask("CHECK easy 2")[2] == "MISSING"
+    expect ask("GAPS easy").has("SPARE 2:1:1 2:2:11 Lucia reads the let- ter twice.")
+    expect ask("PLACE 2:1") == ["OK 2:1:1 2:1:29 missing easy"]
+    expect receive("easy") == "MISSING\n"
+    expect_last_reply("visitor", "EDITIONS ann\n", "OK own easy big\n")
+  })
+}
+
+test "a sentence that has been read is unmatched only from before it" with scenarios {
+  with_letter(() => {
+    _ = ask("PLACE 2:2")
+    expect ask("UNMATCH easy 2:2\nUNMATCH easy 2:1") == ["ERR already_read", "ERR already_read"]
+    expect ask("UNMATCH easy 1:2") == ["OK"]
+    _ = ask("PLACE 2:1")
+    expect ask("UNMATCH easy 2:2\nNEXT") == ["OK", "OK 2:2:1 2:2:13 missing easy"]
+  })
+}
+
+test "unmatching needs a story, an edition in other words and a place" with scenarios {
+  with_letter(() => {
+    sign_in("raj")
+    expect send("raj", "UNMATCH easy 1:1\n") == "ERR no_story\n"
+    expect ask("UNMATCH tiny 9:1") == ["ERR no_edition"]
+    expect ask("UNMATCH big 1:1\nUNMATCH own 9:1") == ["ERR same_words", "ERR same_words"]
+    expect ask("UNMATCH easy 9:1\nUNMATCH easy 2:2:13") == ["ERR no_place", "ERR no_place"]
+    expect ask("GAPS easy") == gaps_in_easy
+  })
+}
+
+test "corrections end with their story" with scenarios {
+  with_letter(() => {
+    expect ask("UNMATCH easy 1:1") == ["OK"]
+    _ = send("ann", upload("STORY own", letter_story) + upload("EDITION easy", letter_easy))
+    expect ask("CHECK easy 1") == first_page_of_easy
+  })
+}
+
+test "a learner can't check or correct" with scenarios {
+  with_letter(() => {
+    request = each("CHECK easy 1", "GAPS easy", "UNMATCH easy 1:1")
+    expect_last_reply("easy", "{request}\n", "ERR bad_request\n")
+    expect ask("CHECK easy 1") == first_page_of_easy
   })
 }
 

@@ -18,6 +18,7 @@ pub type TutorRequest =
   | next
   | check(edition: Text, page: Int)
   | gaps(edition: Text)
+  | unmatch(edition: Text, place: Position)
 
 pub type LearnerRequest = away | rejoin | page(Int)
 
@@ -42,6 +43,7 @@ pub fn parse_tutor_request(line: [u8]) -> TutorRequest? {
     ["NEXT"] => :next
     ["CHECK", name, page] => :check(name, try page.parse_digits(10))
     ["GAPS", name] => :gaps(name)
+    ["UNMATCH", name, place] => :unmatch(name, try parse_position(place))
     else => none
   }
 }

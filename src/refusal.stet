@@ -9,4 +9,6 @@ pub type Refusal =
   | no_story            // The tutor hasn't loaded a story.
   | no_edition          // The story has no edition of that name.
   | no_place            // The edition has no such page, line or column, or no more sentences.
+  | same_words          // The tutor's own edition and its reprints can't be corrected.
+  | already_read        // Learners may have seen the highlight, so it can only move forward.
   | full                // The server is short of memory.

@@ -16,11 +16,16 @@ pub type Story {
   claim if @place is some(place) { place < @original.sentences.size }
   claim every _, aligned in @editions { aligned.highlights.size == @original.sentences.size }
 
-  // An edition is never replaced, since a new alignment could move its readers backward.
+  // An edition is never replaced, since a new alignment could move its readers backward. Only its
+  // highlights can be corrected, and not even those if it has the tutor's words.
   claim every method {
     @number == old @number
       and identical(@original, old @original)
-      and every name, aligned in old @editions { identical(@editions.get(name), some(aligned)) }
+      and every name, before in old @editions {
+        @editions.get(name) is some(aligned)
+          and identical(aligned.edition, before.edition)
+          and if before.has_same_words { identical(aligned, before) }
+      }
   }
 
 pub fn Story.new(number: Int, name: Str, original: Frozen<Edition>) -> Story {
@@ -81,3 +86,17 @@ pub fn Story.go_to_next(edit self) {
   @place = next
   @moves += 1
 }
+
+// Makes the tutor's sentence at `position` missing in an edition.
+pub fn Story.correct(edit self, name: Str, position: Position) {
+  aligned = @aligned(name)
+  if aligned.has_same_words { fail Refusal.same_words }
+  sentence = @original.sentence_at(position) else fail Refusal.no_place
+  if @has_reached(sentence) and aligned.highlights[sentence] is not none {
+    fail Refusal.already_read
+  }
+
+  @editions[name] = Frozen.of(aligned.corrected(sentence, none))
+}
+
+fn Story.has_reached(self, sentence: Size) -> Bool { @place is some(place) and sentence <= place }

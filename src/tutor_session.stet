@@ -40,6 +40,10 @@ fn answer(edit connection: listener.Connection, group: Str, request: protocol.Tu
     :next => describe_place(groups.change_story(group, story => story.go_to_next()))
     :check(name, page) => return send_check(edit connection, story_of(group), name, page)
     :gaps(name) => return send_gaps(edit connection, story_of(group), name)
+    :unmatch(name, place) => {
+      _ = groups.change_story(group, story => story.correct(name, place))
+      "OK"
+    }
   }
 
   connection.send("{reply}\n")
