@@ -15,6 +15,10 @@ pub type Edition { pub readonly text: Text, pub readonly sentences: List<Span> }
   // those.
   claim every c in @text.char_list() { not c.is_space() or Int(c) < 128 }
 
+// A stretch of an edition as a tutor gives it, which may begin or end anywhere in a word.
+pub data Selection { from: Position, to: SelectionEnd }
+pub type SelectionEnd = before(Position) | line_end(page: Int, line: Int)
+
 pub fn Edition.parse(bytes: [u8]) -> Edition {
   claim if succeeds and not bytes.has('\r') and not bytes.starts_with("\u{feff}") {
     bytes.utf8() is some(loaded)
@@ -80,11 +84,32 @@ pub fn Edition.sentence_at(self, position: Position) -> Size? {
       and every earlier in 0..index { @sentences[earlier].to <= position }
   }
 
-  // `lines()` would drop a byte order mark, which takes up a column.
-  lines = (try @page(position.page)).split_inclusive('\n').map(line => line.trim_suffix("\n"))
-  if not 1 <= position.line <= lines.size { return none }
-  if not 1 <= position.column <= lines[position.line - 1].char_count() + 1 { return none }
+  if not @has(position) { return none }
   @sentences.find_where(sentence => position < sentence.to)
+}
+
+// Returns the whole words that a selection touches, or none if it touches none or is off the page.
+pub fn Edition.highlight_of(self, selection: Selection) -> Span? {
+  to = match selection.to {
+    :before(position) => position
+    :line_end(page, line) => try @end_of_line(page, line)
+  }
+
+  if not @has(selection.from) or not @has(to) { return none }
+  spans.whole_words_between(@text.bytes, selection.from, to)
+}
+
+// The column just past a line's end is in the edition too.
+fn Edition.has(self, position: Position) -> Bool {
+  @end_of_line(position.page, position.line) is some(end) and 1 <= position.column <= end.column
+}
+
+fn Edition.end_of_line(self, page: Int, line: Int) -> Position? {
+  if line < 1 { return none }
+
+  // `lines()` would drop a byte order mark, which takes up a column.
+  printed = try (try @page(page)).split_inclusive('\n').get(line - 1)
+  Position { page, line, column: printed.trim_suffix("\n").char_count() + 1 }
 }
 
 pub fn Edition.text_of(self, span: Span) -> Str { @text[span.start..span.end] }

@@ -66,3 +66,72 @@ test "a position off the page, or after the story, has no sentence" {
   )
   expect sentence_at(page, line, column) is none
 }
+
+fn selected(from: (Int, Int, Int), to: SelectionEnd) -> Text? {
+  edition = Edition.parse("Un café, a light-\n\u{c}  house.\n\nEnd.\n\u{c}\n")
+  start = Position { page: from.0, line: from.1, column: from.2 }
+  edition.highlight_of(Selection { from: start, to }).map(span => edition.words_of(span))
+}
+
+fn before(page: Int, line: Int, column: Int) -> SelectionEnd {
+  :before(Position { page, line, column })
+}
+
+test "a selection grows to whole words, and leaves out the spaces at its ends" {
+  expect selected((1, 1, 2), before(1, 1, 5)) == "Un café,"
+  expect selected((1, 1, 3), before(1, 1, 10)) == "café,"
+  expect selected((1, 1, 10), :line_end(1, 1)) == "a light- house."
+  expect selected((1, 1, 18), before(2, 1, 4)) == "light- house."
+  expect selected((2, 2, 1), before(2, 3, 5)) == "End."
+}
+
+test "a selection with no character of a word has no highlight" {
+  expect selected((1, 1, 3), before(1, 1, 4)) is none
+  expect selected((1, 1, 5), before(1, 1, 5)) is none
+  expect selected((1, 1, 6), before(1, 1, 5)) is none
+  expect selected((1, 1, 18), before(2, 1, 3)) is none
+  expect selected((2, 2, 1), :line_end(2, 2)) is none
+}
+
+test "nor has one with either end off the page" {
+  most = Int.max_value()
+  (page, line) = each((0, 1), (1, 0), (1, 2), (2, 4), (3, 1), (most, 1), (1, most))
+  expect selected((page, line, 1), :line_end(2, 3)) is none
+  expect selected((1, 1, 1), :line_end(page, line)) is none
+  expect selected((1, 1, 1), before(page, line, 1)) is none
+  for column in [0, 19, most] {
+    expect selected((1, 1, column), :line_end(2, 3)) is none
+    expect selected((1, 1, 1), before(1, 1, column)) is none
+  }
+}
+
+// Every position in a text, with the character there. The end of a line counts as a space.
+fn characters_of(text: Str) -> List<(Position, Char)> {
+  var found = List<(Position, Char)>()
+  for i, page in text.split('\u{c}').list() {
+    for j, line in page.lines() {
+      for k, c in "{line} ".char_list() {
+        found.push((Position { page: i + 1, line: j + 1, column: k + 1 }, c))
+      }
+    }
+  }
+
+  found
+}
+
+type Pieces = List<Piece> where it.size <= 12
+
+test "a highlight has just the words that have a selected character" (pieces: Pieces) {
+  edition = Edition.parse("{pieces.map(piece => piece.text).join("")}end")
+  words = spans.words_in(edition.text)
+  characters = characters_of(edition.text)
+  for (from, _) in characters {
+    for (to, _) in characters {
+      chosen = characters.filter(((at, c)) => from <= at < to and c != ' ')
+      touched = words.filter(word => chosen.any(((at, _)) => word.from <= at < word.to))
+      expect edition.highlight_of(Selection { from, to: :before(to) })
+        == touched.last()
+          .map(last => Span { ..last, start: touched[0].start, from: touched[0].from })
+    }
+  }
+}

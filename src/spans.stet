@@ -203,3 +203,24 @@ pub fn words_in(text: [u8]) -> List<Span> {
   if unfinished is some(word) { words.push(word) }
   words
 }
+
+// Returns the span from the first to the last word that has a character at or after `from` and
+// before `to`, or none if no word has.
+pub fn whole_words_between(text: [u8], from: Position, to: Position) -> Span? {
+  words = words_in(text)
+  first = try words.first_where(word => has_character_between(word, text, from, to))
+  last = try words.last_where(word => has_character_between(word, text, from, to))
+  first.through(last)
+}
+
+// The spaces inside a word that breaks off at a hyphen aren't characters of it.
+fn has_character_between(word: Span, text: [u8], from: Position, to: Position) -> Bool {
+  var position = word.from
+  for at in word.start..word.end {
+    byte = text[at]
+    if from <= position < to and not byte.is_space() and byte is not 0x80..=0xbf { return true }
+    position = position.after(byte)
+  }
+
+  false
+}
