@@ -78,6 +78,20 @@ pub fn Alignment.new(original: Edition, edition: Frozen<Edition>) -> Alignment {
   Alignment { edition, highlights, has_same_words: false }
 }
 
+// Returns the nearest sentence whose highlight would be out of order with this one, looking among
+// the earlier sentences first.
+pub fn Alignment.clash_with(self, sentence: Size, span: Span) -> Size? {
+  for earlier in reverse 0..sentence {
+    if @highlights[earlier] is some(other) and span.is_behind(other) { return earlier }
+  }
+
+  for later in sentence + 1..@highlights.size {
+    if @highlights[later] is some(other) and other.is_behind(span) { return later }
+  }
+
+  none
+}
+
 // Returns this alignment with one sentence's highlight replaced.
 pub fn Alignment.corrected(self, sentence: Size, highlight: Span?) -> Alignment {
   var highlights = @highlights

@@ -2,7 +2,7 @@
 part lesson
 
 import ./alignment { Alignment }
-import ./edition { Edition }
+import ./edition { Edition, Selection }
 import ./spans { Position, Span, is_highlight_in }
 import ./story { Story }
 

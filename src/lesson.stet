@@ -6,7 +6,7 @@ pub type Event =
   | place(Position)
   | next
   | edition(story_number: Int, name: Text, aligned: Frozen<Alignment>)
-  | correct(name: Text, place: Position)
+  | correct(name: Text, place: Position, selection: Selection?)
   | away
   | rejoin
   | catch_up  // The learner's connection gets its turn, which may be after any number of places.
@@ -53,7 +53,7 @@ pub fn never_moves_backward(take story: Story, edition: Str, events: [Event]) ->
         published = story.original.sentences[story.place else return false].from
       }
       :edition(story_number, name, aligned) => story.add(story_number, name, aligned) catch _ {}
-      :correct(name, place) => story.correct(name, place) catch _ {}
+      :correct(name, place, selection) => story.correct(name, place, selection) catch _ {}
       :away => reader.step_away()
       :rejoin => reader.rejoin()
       :catch_up => if reader.catch_up(story) is some(:at(span)) {
@@ -94,7 +94,7 @@ pub fn is_told_when_due(take story: Story, edition: Str, events: [Event]) -> Boo
         is_due = true
       }
       :edition(story_number, name, aligned) => story.add(story_number, name, aligned) catch _ {}
-      :correct(name, place) => story.correct(name, place) catch _ {}
+      :correct(name, place, selection) => story.correct(name, place, selection) catch _ {}
       :away => {
         reader.step_away()
         is_following = false

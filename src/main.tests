@@ -400,6 +400,8 @@ test "a request that can't be read closes the connection" with scenarios {
       ("CHECK ordinary 1:1", "bad_request"),
       ("GAPS ordinary 1", "bad_request"),
       ("UNMATCH ordinary 1", "bad_request"),
+      ("MATCH ordinary 1:1 1:1", "bad_request"),
+      ("MATCH ordinary 1:1 1:1 1:1:", "bad_request"),
       ("STORY ordinary 1048577", "too_long"),
     )
     expect_last_reply("ann", "{request}\n", "ERR {error}\n")
@@ -552,6 +554,91 @@ test "unmatching needs a story, an edition in other words and a place" with scen
   })
 }
 
+const afraid = "1:2:1 1:2:15 She is afraid."
+
+test "a sentence that's matched before the lesson is sent in its turn" with scenarios {
+  with_letter(() => {
+    expect ask("MATCH easy 1:2 1:2 1:2") == ["OK {afraid}"]
+    expect receive("easy") == ""
+    expect ask("GAPS easy") == [
+      "OK 2",
+      "MISSING 1:3:1 1:3:21 A boy ate an orange.",
+      "SPARE 2:3:1 2:3:17 It is good news.",
+    ]
+    expect ask("NEXT\nNEXT")[1] == "OK 1:2:1 1:2:20"
+    expect receive("easy") == "AT 1:1:1 1:1:23 Rosa opens the letter.\nAT {afraid}\n"
+  })
+}
+
+test "a match is whole words, and a sentence that it touches isn't spare" with scenarios {
+  with_letter(() => {
+    expect ask("MATCH easy 2:1 2:2:2 2:2:6") == ["OK 2:1:17 2:2:11 let- ter twice."]
+    expect ask("MATCH easy 2:1 2:1:6 2:1:13") == ["OK 2:1:7 2:1:12 reads"]
+    expect ask("GAPS easy") == gaps_in_easy
+  })
+}
+
+test "matches stay in order, but may overlap" with scenarios {
+  with_letter(() => {
+    expect ask("MATCH easy 1:2 2:3 2:3") == ["ERR out_of_order 2:1:1"]
+    expect ask("MATCH easy 2:2 1:2 1:2") == ["ERR out_of_order 2:1:1"]
+    expect ask("MATCH easy 1:2 1:1 1:2")
+      == ["OK 1:1:1 1:2:15 Rosa opens the letter. She is afraid."]
+    expect ask("UNMATCH easy 2:1") == ["OK"]
+    expect ask("MATCH easy 1:2 2:3 2:3") == ["OK 2:3:1 2:3:17 It is good news."]
+    expect ask("PLACE 2:1") == ["OK 2:1:1 2:1:29 missing easy"]
+    expect receive("easy") == "MISSING\n"
+  })
+}
+
+test "a match that's out of order both ways names the earlier sentence" with scenarios {
+  with_letter(() => {
+    expect ask("MATCH easy 1:2 1:2 1:2") == ["OK {afraid}"]
+    expect ask("MATCH easy 1:3 1:1 2:4") == ["ERR out_of_order 1:2:1"]
+    expect ask("MATCH easy 1:3 1:2 2:4") == ["ERR out_of_order 2:1:1"]
+    expect ask("MATCH easy 1:3 1:2 1:2") == ["OK {afraid}"]
+  })
+}
+
+test "a highlight that has been read can only move forward" with scenarios {
+  with_letter(() => {
+    _ = ask("PLACE 2:2") + [receive("easy")]
+    expect ask("UNMATCH easy 2:2") == ["ERR already_read"]
+    expect ask("MATCH easy 2:2 2:3 2:4") == ["ERR already_read"]
+    expect ask("MATCH easy 2:1 2:1:1 2:1:6") == ["ERR already_read"]
+    expect ask("MATCH easy 2:2 1:1 1:1") == ["ERR already_read"]
+    expect ask("MATCH easy 1:2 1:2 1:2") == ["OK {afraid}"]
+    expect ask("MATCH easy 1:3 2:3 2:3") == ["ERR out_of_order 2:1:1"]
+    expect ask("MATCH easy 2:1 2:2:5 2:2") == ["OK 2:2:5 2:2:11 twice."]
+    expect receive("easy") == ""
+
+    _ = ask("PLACE 2:1") + [receive("easy")]
+    expect ask("MATCH easy 2:2 2:3 2:4") == ["OK 2:3:1 2:4:12 It is good news. She laughs."]
+    _ = ask("NEXT")
+    expect receive("easy") == "AT 2:3:1 2:4:12 It is good news. She laughs.\n"
+  })
+}
+
+test "a match that's refused changes nothing" with scenarios {
+  with_letter(() => {
+    (request, error) = each(
+      ("MATCH tiny 9:1 1:1 1:1", "no_edition"),
+      ("MATCH own 9:1 1:1 1:1", "same_words"),
+      ("MATCH big 1:1 1:1:1 1:1:24", "same_words"),
+      ("MATCH easy 9:1 1:2 1:2", "no_place"),
+      ("MATCH easy 1:2 1:3 1:3", "no_place"),
+      ("MATCH easy 1:2 1:2 1:2:16", "no_place"),
+      ("MATCH easy 1:2 1:2:4 1:2:5", "no_place"),
+      ("MATCH easy 1:2 1:2:8 1:2:2", "no_place"),
+      ("MATCH easy 1:1 1:2:8 1:2:2", "no_place"),
+    )
+    _ = ask("NEXT") + [receive("easy")]
+    expect ask(request) == ["ERR {error}"]
+    expect ask("CHECK easy 1") == first_page_of_easy
+    expect receive("easy") == ""
+  })
+}
+
 test "corrections end with their story" with scenarios {
   with_letter(() => {
     expect ask("UNMATCH easy 1:1") == ["OK"]
@@ -562,7 +649,7 @@ test "corrections end with their story" with scenarios {
 
 test "a learner can't check or correct" with scenarios {
   with_letter(() => {
-    request = each("CHECK easy 1", "GAPS easy", "UNMATCH easy 1:1")
+    request = each("CHECK easy 1", "GAPS easy", "MATCH easy 1:2 1:2 1:2", "UNMATCH easy 1:1")
     expect_last_reply("easy", "{request}\n", "ERR bad_request\n")
     expect ask("CHECK easy 1") == first_page_of_easy
   })

@@ -1,5 +1,5 @@
 // The lines that clients send. README.md describes them.
-import ./edition
+import ./edition { Selection, SelectionEnd }
 import ./spans { Position }
 
 pub const max_line_size = 512
@@ -18,7 +18,7 @@ pub type TutorRequest =
   | next
   | check(edition: Text, page: Int)
   | gaps(edition: Text)
-  | unmatch(edition: Text, place: Position)
+  | correct(edition: Text, place: Position, selection: Selection?)  // none for UNMATCH
 
 pub type LearnerRequest = away | rejoin | page(Int)
 
@@ -43,7 +43,11 @@ pub fn parse_tutor_request(line: [u8]) -> TutorRequest? {
     ["NEXT"] => :next
     ["CHECK", name, page] => :check(name, try page.parse_digits(10))
     ["GAPS", name] => :gaps(name)
-    ["UNMATCH", name, place] => :unmatch(name, try parse_position(place))
+    ["MATCH", name, place, from, to] => {
+      selection = Selection { from: try parse_position(from), to: try parse_selection_end(to) }
+      :correct(name, try parse_position(place), selection)
+    }
+    ["UNMATCH", name, place] => :correct(name, try parse_position(place), none)
     else => none
   }
 }
@@ -64,4 +68,10 @@ fn parse_position(word: Str) -> Position? {
     [some(page), some(line), some(column)] => Position { page, line, column }
     else => none
   }
+}
+
+// Here page:line is the end of the line.
+fn parse_selection_end(word: Str) -> SelectionEnd? {
+  position = try parse_position(word)
+  if word.count(":") == 1 { :line_end(position.page, position.line) } else { :before(position) }
 }

@@ -126,6 +126,9 @@ pub spec fn never_goes_back(highlights: [Span?]) -> Bool {
 
 pub fn Span.through(self, last: Span) -> Span { Span { ..self, end: last.end, to: last.to } }
 
+// Whether going from `other` to this span would move either end back.
+pub fn Span.is_behind(self, other: Span) -> Bool { @start < other.start or @end < other.end }
+
 fn Position.after(self, byte: u8) -> Position {
   if byte == form_feed { return Position { page: @page + 1, line: 1, column: 1 } }
   if byte == '\n' { return Position { page: @page, line: @line + 1, column: 1 } }

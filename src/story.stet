@@ -1,8 +1,8 @@
 // What one group is reading, and where its tutor is.
 import ./alignment { Alignment }
-import ./edition { Edition }
+import ./edition { Edition, Selection }
 import ./refusal { Refusal }
-import ./spans { Position }
+import ./spans { Position, Span }
 
 const max_editions = 16
 
@@ -87,16 +87,33 @@ pub fn Story.go_to_next(edit self) {
   @moves += 1
 }
 
-// Makes the tutor's sentence at `position` missing in an edition.
-pub fn Story.correct(edit self, name: Str, position: Position) {
+// Sets an edition's highlight for the tutor's sentence at `position`. With no selection, the
+// sentence becomes missing.
+pub fn Story.correct(edit self, name: Str, position: Position, selection: Selection?) {
   aligned = @aligned(name)
   if aligned.has_same_words { fail Refusal.same_words }
   sentence = @original.sentence_at(position) else fail Refusal.no_place
-  if @has_reached(sentence) and aligned.highlights[sentence] is not none {
+  highlight: Span? = if selection is some(selected) {
+    some(aligned.edition.highlight_of(selected) else fail Refusal.no_place)
+  } else {
+    none
+  }
+
+  if @has_reached(sentence) and takes_back(aligned.highlights[sentence], highlight) {
     fail Refusal.already_read
   }
 
-  @editions[name] = Frozen.of(aligned.corrected(sentence, none))
+  if highlight is some(span) and aligned.clash_with(sentence, span) is some(other) {
+    fail Refusal.out_of_order(@original.sentences[other].from)
+  }
+
+  @editions[name] = Frozen.of(aligned.corrected(sentence, highlight))
 }
 
 fn Story.has_reached(self, sentence: Size) -> Bool { @place is some(place) and sentence <= place }
+
+// Whether a correction takes a highlight away, or moves either end of it back.
+fn takes_back(before: Span?, after: Span?) -> Bool {
+  shown = before else return false
+  if after is some(span) { span.is_behind(shown) } else { true }
+}

@@ -38,7 +38,7 @@ pub fn handle_connection(edit connection: listener.Connection, tutors: config.To
       group,
       edition,
     ) catch Refusal(why) {
-      connection.send("ERR {why.name}\n")
+      connection.send(why.reply())
     }
     :editions(group) => {
       story = groups.story_of(group) else return connection.send("ERR no_story\n")

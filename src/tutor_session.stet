@@ -10,6 +10,7 @@ import ./groups
 import ./protocol { UploadSize }
 import ./refusal { Refusal }
 import ./replies
+import ./spans { Position }
 import ./story { Story }
 
 pub fn serve(edit connection: listener.Connection, group: Str) {
@@ -19,9 +20,7 @@ pub fn serve(edit connection: listener.Connection, group: Str) {
     line = connection.read_line(protocol.max_line_size)
     if line.is_empty() { continue }
     request = protocol.parse_tutor_request(line) else return connection.send("ERR bad_request\n")
-    answer(edit connection, group, request) catch Refusal(why) {
-      connection.send("ERR {why.name}\n")
-    }
+    answer(edit connection, group, request) catch Refusal(why) { connection.send(why.reply()) }
 
     // In a burst, let the learners have this place before the next one replaces it.
     _ = tasks.sleep(0s)
@@ -40,10 +39,11 @@ fn answer(edit connection: listener.Connection, group: Str, request: protocol.Tu
     :next => describe_place(groups.change_story(group, story => story.go_to_next()))
     :check(name, page) => return send_check(edit connection, story_of(group), name, page)
     :gaps(name) => return send_gaps(edit connection, story_of(group), name)
-    :unmatch(name, place) => {
-      _ = groups.change_story(group, story => story.correct(name, place))
-      "OK"
-    }
+    :correct(name, place, selection) => describe_correction(
+      groups.change_story(group, story => story.correct(name, place, selection)),
+      name,
+      place,
+    )
   }
 
   connection.send("{reply}\n")
@@ -92,6 +92,13 @@ fn describe_place(story: Story) -> Text {
   span = story.original.sentences[place]
   missing = story.editions_missing(place)
   "OK {span.from} {span.to}" + if missing.is_empty() { "" } else { " missing {missing.join(" ")}" }
+}
+
+fn describe_correction(story: Story, name: Str, place: Position) -> Text {
+  aligned = story.aligned(name)
+  sentence = story.original.sentence_at(place) else panic("the tutor has just corrected it")
+  span = aligned.highlights[sentence] else return "OK"
+  "OK {span.from} {span.to} {aligned.edition.words_of(span)}"
 }
 
 fn read_edition(edit connection: listener.Connection, size: Int) -> Frozen<Edition> {
