@@ -47,7 +47,13 @@ pub fn Learner.rejoin(edit self) {
 }
 
 pub fn Learner.has_news(self, story: Story) -> Bool {
-  story.number != @story_number or (not @is_away and @moves_seen != story.moves)
+  story.number != @story_number
+    or (not @is_away and (@moves_seen != story.moves or @has_missed_correction(story)))
+}
+
+// Whether the highlight of the tutor's current sentence has changed since the last notice.
+fn Learner.has_missed_correction(self, story: Story) -> Bool {
+  story.place is some(place) and @aligned_in(story).highlights[place] != @aligned.highlights[place]
 }
 
 // Returns what the learner hasn't been told yet. One who has fallen behind gets just the latest.

@@ -619,6 +619,65 @@ test "a highlight that has been read can only move forward" with scenarios {
   })
 }
 
+test "correcting the current sentence tells just that edition's followers, once" with scenarios {
+  with_letter(() => {
+    _ = send("ann", upload("EDITION twin", letter_easy))
+    _ = send("away", "JOIN ann easy\nAWAY\n") + join("big") + join("twin")
+    _ = ask("PLACE 1:2") + [receive("big"), receive("twin")]
+    expect receive("easy") == "MISSING\n"
+    expect ask("UNMATCH easy 1:2") == ["OK"]
+    expect receive("easy") == ""
+
+    for notice in ["AT {afraid}\n", ""] {
+      expect ask("MATCH easy 1:2 1:2 1:2") == ["OK {afraid}"]
+      expect receive("easy") == notice
+      expect receive("away") + receive("big") + receive("twin") == ""
+    }
+
+    expect send("away", "REJOIN\n") == "OK\nAT {afraid}\n"
+    expect send("latecomer", "JOIN ann easy\n") == "AT {afraid}\n"
+    expect send("twin", "REJOIN\n") == "OK\nMISSING\n"
+  })
+}
+
+test "a learner who keeps up gets every correction of a burst" with scenarios {
+  with_letter(() => {
+    _ = ask("PLACE 1:2\nMATCH easy 1:2 1:2:1 1:2:2\nMATCH easy 1:2 1:2 1:2\nNEXT")
+    expect receive("easy") == "MISSING\nAT 1:2:1 1:2:4 She\nAT {afraid}\nMISSING\n"
+  })
+}
+
+test "of two corrections at once that would cross, one is refused" with scenarios {
+  with_letter(() => {
+    _ = send("desk", "TUTOR ann-0123456789abcdef\n")
+    requests = [("ann", "MATCH easy 1:2 1:2 1:2\n"), ("desk", "MATCH easy 1:3 1:1 1:1\n")]
+    replies = simulate(only: [], () => tasks.map(requests, ((who, text)) => send(who, text)))
+    expect (replies[0], replies[1]) is (
+      "OK 1:2:1 1:2:15 She is afraid.\n",
+      "ERR out_of_order 1:2:1\n",
+    ) | ("ERR out_of_order 1:3:1\n", "OK 1:1:1 1:1:23 Rosa opens the letter.\n")
+  })
+}
+
+test "a correction that races the tutor's move is either in time or refused" with scenarios {
+  with_letter(() => {
+    _ = send("desk", "TUTOR ann-0123456789abcdef\n") + send("away", "JOIN ann easy\nAWAY\n")
+    _ = ask("PLACE 1:3") + [receive("easy")]
+    requests = [("desk", "MATCH easy 2:1 1:2 1:2\n"), ("ann", "NEXT\n"), ("away", "REJOIN\n")]
+    replies = simulate(only: [], () => tasks.map(requests, ((who, text)) => send(who, text)))
+    expect replies[0] == "OK {afraid}\n" or replies[0] == "ERR already_read\n"
+    notice = if replies[0].starts_with("OK") {
+      "AT {afraid}\n"
+    } else {
+      "AT 2:1:1 2:2:11 Lucia reads the let- ter twice.\n"
+    }
+
+    expect receive("easy") == notice
+    expect (replies[2] + receive("away")).replace("MISSING\n", "") == "OK\n{notice}"
+    expect "{ask("CHECK easy 2")[2]}\n" == notice
+  })
+}
+
 test "a match that's refused changes nothing" with scenarios {
   with_letter(() => {
     (request, error) = each(
