@@ -90,13 +90,21 @@ pub fn Edition.sentence_at(self, position: Position) -> Size? {
 
 // Returns the whole words that a selection touches, or none if it touches none or is off the page.
 pub fn Edition.highlight_of(self, selection: Selection) -> Span? {
+  claim if result is some(span) { is_highlight_in(span, @text.bytes) }
+
   to = match selection.to {
     :before(position) => position
     :line_end(page, line) => try @end_of_line(page, line)
   }
 
-  if not @has(selection.from) or not @has(to) { return none }
-  spans.whole_words_between(@text.bytes, selection.from, to)
+  from = selection.from
+  if not @has(from) or not @has(to) { return none }
+
+  // Every word is in a sentence, so only these have to be read.
+  first = try @sentences.find_where(sentence => from < sentence.to)
+  last = try @sentences.find_last_where(sentence => sentence.from < to)
+  if last < first { return none }
+  spans.whole_words_between(@text.bytes, @sentences[first].through(@sentences[last]), from, to)
 }
 
 // The column just past a line's end is in the edition too.

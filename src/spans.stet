@@ -158,9 +158,31 @@ pub fn words_in(text: [u8]) -> List<Span> {
       }
   }
 
-  var words = List<Span>(), position = Position { page: 1, line: 1, column: 1 }
+  words_within(text, 0, text.size, Position { page: 1, line: 1, column: 1 })
+}
+
+// Returns the words between two offsets, given the position of the first.
+fn words_within(text: [u8], start: Size, end: Size, opening: Position) -> List<Span> {
+  proved require start <= end <= text.size and is_position_of(opening, text, start)
+  proved require start == 0 or is_word_start(text, start)
+  proved require end == text.size or is_word_end(text, end)
+  claim every word in result { is_highlight_in(word, text) }
+  claim are_in_order(result)
+  claim every at in start..end {
+    if is_word_start(text, at) {
+      any word in result { word.start == at }
+    }
+  }
+
+  claim every at in start + 1..=end {
+    if is_word_end(text, at) {
+      any word in result { word.end == at }
+    }
+  }
+
+  var words = List<Span>(), position = opening
   var unfinished: Span? = none
-  for at, byte in text {
+  for at in start..end {
     invariant is_position_of(position, text, at)
     invariant every word in words { is_highlight_in(word, text) and word.end <= at }
     invariant (unfinished is not none)
@@ -176,18 +198,19 @@ pub fn words_in(text: [u8]) -> List<Span> {
         and every earlier in words { earlier.end < word.start }
     }
 
-    invariant every i in 0..at {
+    invariant every i in start..at {
       if is_word_start(text, i) {
         (any word in words { word.start == i }) or unfinished is some(word) and word.start == i
       }
     }
 
-    invariant every i in 0..=at {
+    invariant every i in start + 1..=at {
       if is_word_end(text, i) {
         (any word in words { word.end == i }) or unfinished is some(word) and word.end == i
       }
     }
 
+    byte = text[at]
     from = position
     position = position.after(byte)
     if byte.is_space() { continue }
@@ -207,10 +230,13 @@ pub fn words_in(text: [u8]) -> List<Span> {
   words
 }
 
-// Returns the span from the first to the last word that has a character at or after `from` and
-// before `to`, or none if no word has.
-pub fn whole_words_between(text: [u8], from: Position, to: Position) -> Span? {
-  words = words_in(text)
+// Returns the span from the first to the last of a passage's words that has a character at or after
+// `from` and before `to`, or none if no word has.
+pub fn whole_words_between(text: [u8], passage: Span, from: Position, to: Position) -> Span? {
+  proved require is_highlight_in(passage, text)
+  claim if result is some(span) { is_highlight_in(span, text) }
+
+  words = words_within(text, passage.start, passage.end, passage.from)
   first = try words.first_where(word => has_character_between(word, text, from, to))
   last = try words.last_where(word => has_character_between(word, text, from, to))
   first.through(last)
