@@ -66,6 +66,39 @@ fn read_to_a_full_room(port: net.Port, edit tutor: listener.Connection, sentence
     missing = if line % 10 == 0 { " missing abridged" } else { "" }
     expect_line(edit tutor, "OK 1:{line}:1 1:{line}:103{missing}")
   }
+
+  // The last sentence is missing, and they all get it once it's matched.
+  highlight = "9000:1:1 9000:1:103 {sentences[9_998]}"
+  tutor.send("MATCH abridged 1:10000 9000:1 9000:1\n")
+  expect_line(edit tutor, "OK {highlight}")
+  for edit learner in learners { expect_line(edit learner, "AT {highlight}") }
+}
+
+// The tutor matches each of the other missing sentences with the one before it, in one burst, and
+// then checks all 10,000.
+fn fill_the_gaps(edit tutor: listener.Connection, sentences: [Text]) {
+  page_of = List.filled_by(10_000, i => i - (i + 1) / 10 + 1)
+  own = List.filled_by(10_000, i => "1:{i + 1}:1 1:{i + 1}:103 {sentences[i]}")
+  matched = List.filled_by(10_000, i => {
+    "{page_of[i]}:1:1 {page_of[i]}:1:103 {sentences[if i % 10 == 9 { i - 1 } else { i }]}"
+  })
+
+  missing = List.filled_by(999, k => 10 * k + 9)
+
+  tutor.send("GAPS abridged\n")
+  expect_line(edit tutor, "OK 999")
+  for i in missing { expect_line(edit tutor, "MISSING {own[i]}") }
+
+  tutor.send(missing.map(i => "MATCH abridged 1:{i + 1} {page_of[i]}:1 {page_of[i]}:1\n").join(""))
+  for i in missing { expect_line(edit tutor, "OK {matched[i]}") }
+
+  tutor.send("GAPS abridged\nCHECK abridged 1\n")
+  expect_line(edit tutor, "OK 0")
+  expect_line(edit tutor, "OK 20000")
+  for i in 0..10_000 {
+    expect_line(edit tutor, "SENTENCE {own[i]}")
+    expect_line(edit tutor, "AT {matched[i]}")
+  }
 }
 
 // A reprint of the largest size, with the most words that fit, is matched to its last word.
@@ -81,6 +114,15 @@ fn read_a_reprint(port: net.Port, edit tutor: listener.Connection) {
   var learner = listener.wrap_outgoing(socket.id(), 120s)
   learner.send("JOIN ann capitals\n")
   expect_line(edit learner, "AT 1:1:1 1:{word_count}:2{" A".repeat(word_count)}")
+}
+
+// An edition that shares nothing with that story is matched with it from end to end.
+fn match_the_most_words(edit tutor: listener.Connection) {
+  word_count = 1 << 19
+  tutor.send("EDITION other {1 << 20}\n{"b\n".repeat(word_count)}")
+  expect_line(edit tutor, "OK pages 1 sentences 1 missing 1")
+  tutor.send("MATCH other 1:1 1:1 1:{word_count}\n")
+  expect_line(edit tutor, "OK 1:1:1 1:{word_count}:2{" b".repeat(word_count)}")
 }
 
 fn main() {
@@ -104,6 +146,8 @@ fn main() {
   sentences = novel()
   load_novel(edit tutor, sentences)
   read_to_a_full_room(port, edit tutor, sentences)
+  fill_the_gaps(edit tutor, sentences)
   read_a_reprint(port, edit tutor)
+  match_the_most_words(edit tutor)
   if exec.stop(server, :term, 10s) is not :exited(0) { panic("the server didn't stop cleanly") }
 }
