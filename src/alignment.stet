@@ -78,9 +78,21 @@ pub fn Alignment.new(original: Edition, edition: Frozen<Edition>) -> Alignment {
   Alignment { edition, highlights, has_same_words: false }
 }
 
+// With `span` as this sentence's highlight, a learner would go backward between it and the other.
+pub spec fn Alignment.crosses(self, sentence: Int, span: Span, other: Int) -> Bool {
+  0 <= other < @highlights.size
+    and @highlights[other] is some(theirs)
+    and (other < sentence and (span.start < theirs.start or span.end < theirs.end)
+      or other > sentence and (span.start > theirs.start or span.end > theirs.end))
+}
+
 // Returns the nearest sentence whose highlight would be out of order with this one, looking among
 // the earlier sentences first.
 pub fn Alignment.clash_with(self, sentence: Size, span: Span) -> Size? {
+  require sentence < @highlights.size
+  claim (result is none)
+    == every other in 0..@highlights.size { not @crosses(sentence, span, other) }
+
   for earlier in reverse 0..sentence {
     if @highlights[earlier] is some(other) and span.is_behind(other) { return earlier }
   }
@@ -94,6 +106,12 @@ pub fn Alignment.clash_with(self, sentence: Size, span: Span) -> Size? {
 
 // Returns this alignment with one sentence's highlight replaced.
 pub fn Alignment.corrected(self, sentence: Size, highlight: Span?) -> Alignment {
+  proved require sentence < @highlights.size
+  proved require if highlight is some(span) {
+    is_highlight_in(span, @edition.text.bytes)
+      and every other in 0..@highlights.size { not @crosses(sentence, span, other) }
+  }
+
   var highlights = @highlights
   highlights[sentence] = highlight
   Alignment { ..self, highlights }

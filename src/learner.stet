@@ -64,6 +64,12 @@ pub fn Learner.catch_up(edit self, story: Story) -> Notice? {
       == if story.number == @story_number { notice_of(story.place, @aligned.value) } else { :ended }
   }
 
+  claim if result is some(notice) and notice is not :ended {
+    identical(story.editions.get(@edition_name), some(@aligned))
+  } else {
+    identical(@aligned, old @aligned)
+  }
+
   // **Rereading.** Nothing moves a learner who is away.
   claim @is_away == old @is_away
   claim if @is_away { result is none or result is some(:ended) }

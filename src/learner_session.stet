@@ -10,14 +10,16 @@ import ./spans { is_highlight_in }
 import ./story { Story }
 
 pub fn serve(edit connection: listener.Connection, group: Str, edition_name: Str) {
-  // **Own text.** A notice is the one that was just worked out from the learner's own group. It
-  // and a page are sent from the edition that they joined.
+  // **Own text.** A notice is the one that was just worked out from the learner's own group, and is
+  // sent from that story's edition of the name that they joined. A page is sent from the edition as
+  // they joined it. A story never changes an edition's text.
   claim before groups.story_of(asked) { asked == group }
   claim before send_notice(_, own, notice) {
     (last Learner.catch_up returned some(due) and due == notice)
-      and (last Learner.join(_, name) returned joined
-        and name == edition_name
-        and identical(own, joined.aligned.edition.value))
+      and (last groups.story_of returned some(story)
+        and (notice is :ended
+          or story.editions.get(edition_name) is some(aligned)
+            and identical(own, aligned.edition.value)))
       and if notice is :at(span) { is_highlight_in(span, own.text.bytes) }
   }
 
@@ -28,6 +30,7 @@ pub fn serve(edit connection: listener.Connection, group: Str, edition_name: Str
   }
 
   var reader = Learner.join(groups.story_of(group) else fail Refusal.no_story, edition_name)
+  joined_edition = reader.aligned.edition
   loop {
     if reader.catch_up(current_story(group)) is some(notice) {
       send_notice(edit connection, reader.aligned.edition.value, notice)
@@ -51,7 +54,7 @@ pub fn serve(edit connection: listener.Connection, group: Str, edition_name: Str
         reader.rejoin()
         connection.send("OK\n")
       }
-      :page(number) => send_page(edit connection, reader.aligned.edition.value, number)
+      :page(number) => send_page(edit connection, joined_edition.value, number)
     }
   }
 }

@@ -28,18 +28,23 @@ pub fn never_moves_backward(take story: Story, edition: Str, events: [Event]) ->
   var last: Span? = none
   spec var last_place = 0
   spec sentences = story.original.sentences
-  spec highlights = reader.aligned.highlights
+  spec own = reader.aligned.edition
   proof sentences_go_forward(story.original.value)
-  proof highlights_go_forward(reader.aligned.value)
   for event in events {
-    invariant story.original.sentences == sentences and reader.aligned.highlights == highlights
+    invariant story.original.sentences == sentences
+    invariant reader.story_number == story.number and reader.edition_name == edition
+    invariant story.editions.get(edition) is some(aligned) and identical(aligned.edition, own)
     invariant (published is none) == (story.place is none)
     invariant if story.place is some(place) and published is some(position) {
       every earlier in 0..place { sentences[earlier].to <= position }
     }
 
     invariant if last is some(span) {
-      story.place is some(place) and 0 <= last_place <= place and highlights[last_place] == span
+      is_highlight_in(span, own.text.bytes)
+        and story.place is some(place)
+        and 0 <= last_place <= place
+        and story.editions[edition].highlights[last_place] is some(now)
+        and not now.is_behind(span)
     }
 
     match event {
@@ -57,6 +62,7 @@ pub fn never_moves_backward(take story: Story, edition: Str, events: [Event]) ->
       :away => reader.step_away()
       :rejoin => reader.rejoin()
       :catch_up => if reader.catch_up(story) is some(:at(span)) {
+        proof if last is some(before) { highlight_goes_forward(own.text.bytes, before, span) }
         if last is some(before) and (span.from < before.from or span.to < before.to) {
           return false
         }
@@ -71,8 +77,8 @@ pub fn never_moves_backward(take story: Story, edition: Str, events: [Event]) ->
 }
 
 // **Rereading and rejoining.** A learner is sent a notice just when they're following, and have
-// joined or rejoined or the tutor has published a place since their last one. The notice is for
-// the tutor's current place.
+// joined or rejoined since their last one, or the tutor has published a place or changed its
+// highlight in their edition. The notice is for the tutor's current place, as last corrected.
 pub fn is_told_when_due(take story: Story, edition: Str, events: [Event]) -> Bool {
   claim if succeeds { result }
   claim succeeds == (old story).editions.has(edition)
@@ -80,8 +86,22 @@ pub fn is_told_when_due(take story: Story, edition: Str, events: [Event]) -> Boo
   var reader = Learner.join(story, edition), is_following = true, is_due = true
   for event in events {
     invariant reader.story_number == story.number and reader.is_away == not is_following
-    invariant identical(story.editions.get(edition), some(reader.aligned))
-    invariant is_due == (reader.moves_seen != story.moves)
+    invariant reader.edition_name == edition
+    invariant story.editions.get(edition) is some(own)
+      and identical(own.edition, reader.aligned.edition)
+      and own.highlights.size == reader.aligned.highlights.size
+    invariant is_due
+      == (reader.moves_seen != story.moves
+        or story.place is some(place)
+          and story.editions[edition].highlights[place] != reader.aligned.highlights[place])
+
+    // The current highlight only moves forward, so one correction can't undo another.
+    invariant if reader.moves_seen == story.moves
+        and story.place is some(place)
+        and reader.aligned.highlights[place] is some(told) {
+      story.editions[edition].highlights[place] is some(now) and not now.is_behind(told)
+    }
+
     invariant if reader.moves_seen is some(seen) { seen <= story.moves }
 
     match event {
@@ -94,7 +114,11 @@ pub fn is_told_when_due(take story: Story, edition: Str, events: [Event]) -> Boo
         is_due = true
       }
       :edition(story_number, name, aligned) => story.add(story_number, name, aligned) catch _ {}
-      :correct(name, place, selection) => story.correct(name, place, selection) catch _ {}
+      :correct(name, place, selection) => {
+        before = current_highlight(story, edition)
+        story.correct(name, place, selection) catch _ { continue }
+        if current_highlight(story, edition) != before { is_due = true }
+      }
       :away => {
         reader.step_away()
         is_following = false
@@ -121,6 +145,10 @@ pub fn is_told_when_due(take story: Story, edition: Str, events: [Event]) -> Boo
   true
 }
 
+fn current_highlight(story: Story, edition: Str) -> Span? {
+  story.editions[edition].highlights[try story.place]
+}
+
 proof fn sentences_go_forward(own: Edition) {
   claim every j in 0..own.sentences.size {
     every i in 0..j { own.sentences[i].to <= own.sentences[j].from }
@@ -129,17 +157,11 @@ proof fn sentences_go_forward(own: Edition) {
   }
 }
 
-proof fn highlights_go_forward(aligned: Alignment) {
-  claim every j in 0..aligned.highlights.size {
-    every i in 0..j {
-      if aligned.highlights[i] is some(earlier) and aligned.highlights[j] is some(later) {
-        earlier.from <= later.from and earlier.to <= later.to
-      }
-    }
-  } by {
-    if aligned.highlights[i] is some(earlier) and aligned.highlights[j] is some(later) {
-      spans.reading_goes_forward(aligned.edition.text.bytes, earlier.start, later.start)
-      spans.reading_goes_forward(aligned.edition.text.bytes, earlier.end, later.end)
-    }
-  }
+proof fn highlight_goes_forward(text: [u8], earlier: Span, later: Span) {
+  require is_highlight_in(earlier, text) and is_highlight_in(later, text)
+  require earlier.start <= later.start and earlier.end <= later.end
+  claim earlier.from <= later.from and earlier.to <= later.to
+
+  spans.reading_goes_forward(text, earlier.start, later.start)
+  spans.reading_goes_forward(text, earlier.end, later.end)
 }

@@ -48,6 +48,7 @@ pub fn Story.add(edit self, story_number: Int, name: Str, aligned: Frozen<Alignm
   require story_number != @number or aligned.highlights.size == @original.sentences.size
   claim @place == old @place
   claim if succeeds { identical(@editions.get(name), some(aligned)) }
+  claim every other, before in old @editions { identical(@editions.get(other), some(before)) }
 
   if story_number != @number { fail Refusal.story_changed }
   @check_can_add(name)
@@ -90,6 +91,35 @@ pub fn Story.go_to_next(edit self) {
 // Sets an edition's highlight for the tutor's sentence at `position`. With no selection, the
 // sentence becomes missing.
 pub fn Story.correct(edit self, name: Str, position: Position, selection: Selection?) {
+  // **One highlight.** Nothing else changes, and a refused correction changes nothing.
+  claim if fails { identical(self, old self) }
+  claim @place == old @place and @moves == old @moves
+  claim every other: Text {
+    other == name or identical(@editions.get(other), (old @editions).get(other))
+  }
+
+  claim if succeeds {
+    (old @editions).get(name) is some(before)
+      and @editions.get(name) is some(after)
+      and @original.sentence_at(position) is some(sentence)
+      and after.highlights[sentence]
+        == (if selection is some(selected) { before.edition.highlight_of(selected) } else { none })
+      and every other in 0..@original.sentences.size {
+        other == sentence or after.highlights[other] == before.highlights[other]
+      }
+  }
+
+  // **Already read.** A highlight that learners may have seen stays, and neither end moves back.
+  claim if @place is some(place) and (old @editions).get(name) is some(before) {
+    every read in 0..=place {
+      if before.highlights[read] is some(shown) {
+        @editions[name].highlights[read] is some(now)
+          and shown.start <= now.start
+          and shown.end <= now.end
+      }
+    }
+  }
+
   aligned = @aligned(name)
   if aligned.has_same_words { fail Refusal.same_words }
   sentence = @original.sentence_at(position) else fail Refusal.no_place
