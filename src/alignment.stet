@@ -20,6 +20,7 @@ pub type Alignment {
 pub fn Alignment.with_itself(edition: Frozen<Edition>) -> Alignment {
   claim result.highlights.size == edition.sentences.size
   claim every i, sentence in edition.sentences { result.highlights[i] == sentence }
+  claim result.has_same_words
 
   highlights = edition.sentences.map(sentence => some(sentence))
   Alignment { edition, highlights, has_same_words: true }
@@ -32,6 +33,7 @@ pub fn Alignment.new(original: Edition, edition: Frozen<Edition>) -> Alignment {
   // **Reprints.** An edition with the same letters has every sentence, whole, whatever its layout.
   spec has_same_letters =
     letters_by_word(original).join("") == letters_by_word(edition.value).join("")
+  claim result.has_same_words == has_same_letters
   claim if has_same_letters {
     every i, sentence in original.sentences {
       holds_letters_of(sentence, Words(original), result.highlights[i], Words(edition.value))

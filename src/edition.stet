@@ -66,6 +66,11 @@ pub fn Edition.page(self, number: Int) -> Str? {
 
 // Returns the indexes of the sentences that begin on a page, or none if there's no such page.
 pub fn Edition.sentences_on(self, page: Int) -> List<Size>? {
+  claim (result is not none) == (1 <= page <= @page_count())
+  claim if result is some(found) {
+    every i, sentence in @sentences { found.has(i) == (sentence.from.page == page) }
+  }
+
   if not 1 <= page <= @page_count() { return none }
   var found = List<Size>()
   for i, sentence in @sentences {

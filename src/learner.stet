@@ -3,6 +3,7 @@ part lesson
 
 import ./alignment { Alignment }
 import ./edition { Edition, Selection }
+import ./replies
 import ./spans { Position, Span, is_highlight_in }
 import ./story { Story }
 

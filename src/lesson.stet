@@ -145,6 +145,22 @@ pub fn is_told_when_due(take story: Story, edition: Str, events: [Event]) -> Boo
   true
 }
 
+// **Checking.** A notice of a place is, byte for byte, what `CHECK` shows after that sentence.
+pub fn is_sent_as_checked(take reader: Learner, story: Story) -> Bool {
+  claim result
+
+  name = copy reader.edition_name
+  notice = reader.catch_up(story) else return true
+  if notice is :waiting | :ended { return true }
+
+  place = story.place else return false
+  aligned = story.editions.get(name) else return false
+  own = story.original.sentences[place]
+  replies.check_lines(story.original.value, aligned.value, place)
+    == "SENTENCE {own.from} {own.to} {story.original.words_of(own)}\n"
+      + replies.notice_line(notice, reader.aligned.edition.value)
+}
+
 fn current_highlight(story: Story, edition: Str) -> Span? {
   story.editions[edition].highlights[try story.place]
 }

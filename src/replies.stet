@@ -24,6 +24,11 @@ pub fn notice_line(notice: Notice, own: Edition) -> Text {
 
 // One of the tutor's sentences, and then the notice of it for a learner of the aligned edition.
 pub fn check_lines(original: Edition, aligned: Alignment, sentence: Size) -> Text {
+  spec own = original.sentences[sentence]
+  claim result
+    == "SENTENCE {own.from} {own.to} {original.words_of(own)}\n"
+      + notice_line(notice_of(sentence, aligned), aligned.edition.value)
+
   span_line("SENTENCE", original.sentences[sentence], original)
     + notice_line(notice_of(sentence, aligned), aligned.edition.value)
 }

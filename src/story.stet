@@ -120,6 +120,9 @@ pub fn Story.correct(edit self, name: Str, position: Position, selection: Select
     }
   }
 
+  // It's refused only for the reasons that README.md gives.
+  claim succeeds == (old self).allows(name, position, selection)
+
   aligned = @aligned(name)
   if aligned.has_same_words { fail Refusal.same_words }
   sentence = @original.sentence_at(position) else fail Refusal.no_place
@@ -138,6 +141,23 @@ pub fn Story.correct(edit self, name: Str, position: Position, selection: Select
   }
 
   @editions[name] = Frozen.of(aligned.corrected(sentence, highlight))
+}
+
+spec fn Story.allows(self, name: Str, position: Position, selection: Selection?) -> Bool {
+  aligned = @editions.get(name) else return false
+  sentence = @original.sentence_at(position) else return false
+  if aligned.has_same_words { return false }
+
+  read = if @place is some(place) and sentence <= place {
+    aligned.highlights[sentence]
+  } else {
+    none
+  }
+
+  selected = selection else return read is none
+  span = aligned.edition.highlight_of(selected) else return false
+  (if read is some(shown) { shown.start <= span.start and shown.end <= span.end })
+    and every other in 0..aligned.highlights.size { not aligned.crosses(sentence, span, other) }
 }
 
 fn Story.has_reached(self, sentence: Size) -> Bool { @place is some(place) and sentence <= place }

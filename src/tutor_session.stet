@@ -53,6 +53,12 @@ fn story_of(group: Str) -> Story { groups.story_of(group) else fail Refusal.no_s
 
 // Thousands of sentences may share one long highlight, so the reply is never built whole.
 fn send_check(edit connection: listener.Connection, story: Story, name: Str, page: Int) {
+  claim before replies.check_lines(original, shown, _) {
+    identical(original, story.original.value)
+      and story.editions.get(name) is some(aligned)
+      and identical(shown, aligned.value)
+  }
+
   aligned = story.aligned(name)
   sentences = story.original.sentences_on(page) else fail Refusal.no_place
   connection.send("OK {2 * sentences.size}\n")
