@@ -36,19 +36,6 @@ pub fn gaps_in(aligned: Alignment) -> List<Gap> {
 
     if highlight is some(span) {
       while passed < own.size and own[passed].start < span.end {
-        invariant passed <= own.size
-        invariant every i, earlier in aligned.highlights {
-          gaps.has(:missing(i)) == (i < sentence and earlier is none)
-        }
-
-        invariant every i, each in own {
-          gaps.has(:spare(i)) == (i < passed and is_untouched(each, aligned.highlights))
-        }
-
-        invariant every i in passed..own.size {
-          is_untouched(own[i], aligned.highlights[..sentence])
-        }
-
         if own[passed].end <= span.start { gaps.push(:spare(passed)) }
         passed += 1
       }

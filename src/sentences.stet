@@ -34,6 +34,7 @@ pub fn split(text: Str) -> List<Span> {
       continue
     }
 
+    // The proof takes several times as long without this step.
     prove every earlier in sentences { earlier.end < word.end }
     sentences.push(sentence)
     first = at + 1
