@@ -1,7 +1,7 @@
 # Notes
 
 ## Open questions
-- **How does a tutor go back before the first sentence?** Once they've published a place, the first sentence is always already read, so a wrong highlight of it can be moved on, but never moved back or taken away. That's often a title. For now the tutor checks it before they begin, or loads the story again.
+- **Is `already_read` the right answer to a reset in mid-lesson?** The ticket doesn't say when a reset can't be carried out, and one that always went through could move a learner backward, against rule 1. So it keeps to the rule for corrections: it's refused whole if a highlight at or before the tutor's place would be taken away or have either end moved back. That includes a match for a sentence that was missing, once the tutor has reached it, even where dropping it would move nobody back. The tutor goes back before that sentence first, and after `PLACE start` a reset is never `already_read`.
 
 ## Rules that must always hold
 1. When my tutor moves forward, I'm never moved backward.
@@ -15,8 +15,10 @@
 9. When the story begins on the page after a title, as README.md's rule tells one, the title isn't part of its first sentence.
 10. What my tutor sees when they check is exactly what I'm sent.
 11. A correction changes only that sentence's highlight, in that edition. A refused one changes nothing.
+12. After a reset, the edition's highlights are exactly those that it had when my tutor loaded it.
+13. A reset changes no other edition, and a refused one changes nothing.
 
-Rules 1, 3, 4, 5 and 7 hold whatever the tutor corrects. Rules 2 and 8 are about the automatic matching, since a correction is the tutor's word on whether an edition has a passage.
+Rules 1, 3, 4, 5 and 7 hold whatever the tutor corrects or resets. Rules 2 and 8 are about the automatic matching, since a correction is the tutor's word on whether an edition has a passage.
 
 ## Other rules
 The owner has decided these:
@@ -29,10 +31,12 @@ The owner has decided these:
 - Shared names are enough only if the tutor's sentence has nothing else but common words. A name is a word that's never in lower case, and that somewhere has a capital in mid-sentence. So "Tom wept" may get "Tom laughed" if Tom only begins sentences and is hardly named elsewhere.
 - A sentence of only common words is compared only with others of its kind. So "He was not there" is missing if an edition joins it to its neighbor, and "It was over" may get "It was not her".
 - Unless the editions have the same words, one sentence can match up to five in the other, in either direction, and two can match two. A longer retelling is matched only in part.
-- Once the tutor has gone back, even to a missing passage, a learner's next highlight may be before their last.
+- Once the tutor has gone back, even to a missing passage or to the start, a learner's next highlight may be before their last.
 - A title is a sentence like any other, so it can be matched with one of the story's own that shares its words, as "The Lamp" is with "The lamp is out". The tutor can correct that.
-- A correction counts at once. If it changes the highlight of the tutor's current sentence, that edition's following learners are sent the new notice, and otherwise nobody is sent anything. It lasts as long as the story.
+- A correction counts at once. If it changes the highlight of the tutor's current sentence, that edition's following learners are sent the new notice, and otherwise nobody is sent anything. It lasts until its edition is reset or the story ends.
 - The tutor's own edition and a reprint can't be corrected. A highlight at or before the tutor's place can't be taken away or have either end moved back, and no correction may put highlights out of order.
+- `RESET` drops all of an edition's corrections, and says how many sentences' highlights that changes, which may be none. It counts at once, and learners are told of it as they are of a correction. The tutor's place stays. The tutor's own edition and a reprint can't be reset.
+- `PLACE start` goes back before the first sentence, and keeps the editions and the corrections. Every following learner is sent `WAITING`, even if the tutor was already there. `start` isn't a position in any other request.
 
 The program also has these:
 - The tutor's place is a whole sentence. A line that begins in mid-sentence means that sentence, and a position between two sentences means the later one.
@@ -47,8 +51,8 @@ The program also has these:
 - An edition can't be replaced or removed, since a new alignment could break rule 1. To correct its text, add it under another name, or begin the story again.
 - The spaces and line ends inside a word that's broken at a hyphen aren't characters of it, so a `MATCH` of only those is `no_place`.
 - A blank page has no lines for `MATCH`, and `CHECK` gives `OK 0` for it. Blank pages at the end aren't in the edition at all.
-- In a check or a correction, a name that no edition could have is `no_edition`, as it is in `JOIN`.
-- A reply to `CHECK` or `GAPS` shows the matches as they were when it began, even if another connection corrects them while it's being sent.
+- In a check, a correction or a reset, a name that no edition could have is `no_edition`, as it is in `JOIN`.
+- A reply to `CHECK` or `GAPS` shows the matches as they were when it began, even if another connection corrects or resets them while it's being sent.
 - Capitals, punctuation, hyphens, regular English endings and common English words don't count in a match. Every form of "be", "have", "do" and "say" is a common word, and "could" is a form of "can", as "would", "should" and "might" are of theirs. A few regular words have forms that aren't recognized, such as "picnic" and "picnicked". Other languages that put spaces between words work, but less well.
 - A form that counts as an irregular verb doesn't count as its other word, so "rose" matches "rises" and not "roses". Irregular words that share a form count as one, as "lie" and "lay" do, or "leaf" and "leave". A name such as Drew is still a name in a story that has "draws", and then "draws" isn't enough for a match either.
 - An edition with control characters, apart from tabs, line endings and form feeds, is refused. CR LF counts as one line ending, and a byte order mark is dropped. A no-break space, or any other kind outside ASCII, is read and sent as a plain one.
