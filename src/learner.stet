@@ -8,7 +8,7 @@ import ./spans { Position, Span, is_highlight_in }
 import ./story { Story }
 
 pub type Notice =
-  | waiting   // The tutor hasn't published a place yet.
+  | waiting   // The tutor hasn't published a place yet, or has gone back to the start.
   | at(Span)  // The tutor's sentence is here in the learner's edition.
   | missing   // The learner's edition doesn't have it.
   | ended     // The tutor has begun another story.

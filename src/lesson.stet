@@ -4,6 +4,7 @@ part of learner
 
 pub type Event =
   | place(Position)
+  | start
   | next
   | edition(story_number: Int, name: Text, aligned: Frozen<Alignment>)
   | correct(name: Text, place: Position, selection: Selection?)
@@ -12,8 +13,8 @@ pub type Event =
   | catch_up  // The learner's connection gets its turn, which may be after any number of places.
 
 // **Never backward.** Neither end of a highlight is before that of the learner's last one, unless
-// the tutor has published an earlier position since. `NEXT` publishes the start of its sentence.
-// The learner may join at any point in a story.
+// the tutor has published an earlier position since, or gone back to the start. `NEXT` publishes
+// the position where its sentence begins. The learner may join at any point in a story.
 pub fn never_moves_backward(take story: Story, edition: Str, events: [Event]) -> Bool {
   claim if succeeds { result }
   claim succeeds == (old story).editions.has(edition)
@@ -52,6 +53,11 @@ pub fn never_moves_backward(take story: Story, edition: Str, events: [Event]) ->
         story.go_to(position) catch _ { continue }
         if published is some(before) and position < before { last = none }
         published = position
+      }
+      :start => {
+        story.go_to_start()
+        last = none
+        published = none
       }
       :next => {
         story.go_to_next() catch _ { continue }
@@ -107,6 +113,10 @@ pub fn is_told_when_due(take story: Story, edition: Str, events: [Event]) -> Boo
     match event {
       :place(position) => {
         story.go_to(position) catch _ { continue }
+        is_due = true
+      }
+      :start => {
+        story.go_to_start()
         is_due = true
       }
       :next => {

@@ -395,6 +395,7 @@ test "a request that can't be read closes the connection" with scenarios {
       ("STORY ordinary -1", "bad_request"),
       ("PLACE 1", "bad_request"),
       ("PLACE 1:99999999999999999999", "bad_request"),
+      ("PLACE start 1:1", "bad_request"),
       ("STORY a/b 1", "bad_request"),
       ("CHECK ordinary", "bad_request"),
       ("CHECK ordinary 1:1", "bad_request"),
@@ -714,6 +715,54 @@ test "a learner can't check or correct" with scenarios {
   })
 }
 
+test "the tutor goes back to the start, and can correct the first sentence again" with scenarios {
+  with_letter(() => {
+    _ = send("away", "JOIN ann easy\nAWAY\n")
+    _ = ask("PLACE 2:1") + [receive("easy")]
+    expect ask("PLACE start") == ["OK"]
+    expect receive("easy") == "WAITING\n"
+    expect receive("away") == ""
+    expect send("away", "REJOIN\n") == "OK\nWAITING\n"
+
+    expect ask("UNMATCH easy 1:1") == ["OK"]
+    expect receive("easy") + receive("away") == ""
+    expect ask("NEXT") == ["OK 1:1:1 1:1:24 missing easy"]
+    expect receive("easy") == "MISSING\n"
+    expect receive("away") == "MISSING\n"
+  })
+}
+
+test "going to the start tells every edition each time, and keeps the corrections" with scenarios {
+  with_letter(() => {
+    _ = join("own") + join("big")
+    expect ask("MATCH easy 1:2 1:2 1:2\nPLACE start\nPLACE start") == ["OK {afraid}", "OK", "OK"]
+    for edition in ["own", "easy", "big"] { expect receive(edition) == "WAITING\nWAITING\n" }
+
+    _ = ask("PLACE 1:2")
+    expect receive("easy") == "AT {afraid}\n"
+  })
+}
+
+test "going to the start needs a story" with scenarios {
+  with_server(() => {
+    sign_in("ann")
+    expect ask("PLACE start\nPLACE start") == ["ERR no_story", "ERR no_story"]
+  })
+}
+
+test "the start isn't a position in any other request" with scenarios {
+  with_letter(() => {
+    request = each(
+      "UNMATCH easy start",
+      "MATCH easy start 1:1 1:1",
+      "MATCH easy 1:1 start 1:1",
+      "MATCH easy 1:1 1:1 start",
+      "CHECK easy start",
+    )
+    expect_last_reply("ann", "{request}\n", "ERR bad_request\n")
+  })
+}
+
 table Piece | text: Str {
   word      | "ab"
   name      | "É"
@@ -831,7 +880,7 @@ const simple_notices: [Str] = [
   "AT 3:1:1 3:1:19 A boat comes home.\n",
 ]
 
-type Order = story | edition | place(Sentence) | next
+type Order = story | edition | place(Sentence) | start | next
 
 // How someone who isn't a tutor may begin, before they give a tutor's order.
 table Intruder | greeting: Str                  | refusal: Str {
@@ -860,6 +909,7 @@ fn Order.request(self) -> Text {
     :story => upload("STORY ordinary", ordinary)
     :edition => upload("EDITION simple", simplified)
     :place(sentence) => "PLACE {["1:1", "1:2", "2:1", "2:2"][sentence]}\n"
+    :start => "PLACE start\n"
     :next => "NEXT\n"
   }
 }
@@ -890,6 +940,11 @@ fn ModelGroup.obey(edit self, tutor: Tutor, order: Order) {
       @has_simple = true
       return
     }
+    :start => {
+      expect reply == "OK\n"
+      @place = none
+      return @expect_notices(tutor)
+    }
     :place(sentence) => sentence
     :next => (@place else -1) + 1
   }
@@ -902,6 +957,10 @@ fn ModelGroup.obey(edit self, tutor: Tutor, order: Order) {
   @place = place
   span = ordinary_notices[place].words().list()[1..3].join(" ")
   expect reply == "OK {span}{if @has_simple and place == 1 { " missing simple" } else { "" }}\n"
+  @expect_notices(tutor)
+}
+
+fn ModelGroup.expect_notices(self, tutor: Tutor) {
   for book, is_following in @following {
     if is_following { expect receive(learner_of(tutor, book)) == @notice(book) }
   }
@@ -1009,6 +1068,7 @@ type EasyWord = Int where 0 <= it <= 17
 
 type Step =
   | place(LetterSentence)
+  | start
   | next
   | match_words(LetterSentence, EasyWord, EasyWord)
   | unmatch(LetterSentence)
@@ -1095,6 +1155,11 @@ fn ModelLesson.follow(edit self, step: Step) -> Text {
       @place = sentence
       is_published = true
     }
+    :start => {
+      expect ask("PLACE start") == ["OK"]
+      @place = -1
+      is_published = true
+    }
     :next => {
       is_published = @place < 4
       expect ask("NEXT")[0].starts_with(if is_published { "OK " } else { "ERR no_place" })
@@ -1130,7 +1195,8 @@ test "a corrected lesson agrees with a plain model, and never goes backward" (st
     _ = send("ann", upload("EDITION twin", letter_easy))
     var model = ModelLesson {}, last = ((0, 0, 0), (0, 0, 0))
     for step in steps {
-      if step is :place(sentence) and sentence < model.place { last = ((0, 0, 0), (0, 0, 0)) }
+      goes_back = step is :start or (step is :place(sentence) and sentence < model.place)
+      if goes_back { last = ((0, 0, 0), (0, 0, 0)) }
       if model.follow(step).words().list() is ["AT", from, to, ..] {
         expect position_of(from) >= last.0 and position_of(to) >= last.1
         last = (position_of(from), position_of(to))

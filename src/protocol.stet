@@ -15,6 +15,7 @@ pub type TutorRequest =
   | story(name: Name, size: Int)
   | edition(name: Name, size: Int)
   | place(Position)
+  | start  // PLACE start
   | next
   | check(edition: Text, page: Int)
   | gaps(edition: Text)
@@ -39,6 +40,7 @@ pub fn parse_tutor_request(line: [u8]) -> TutorRequest? {
   match (try line.utf8()).words().list() {
     ["STORY", name, size] => :story(try Name.of(name), try size.parse_digits(10))
     ["EDITION", name, size] => :edition(try Name.of(name), try size.parse_digits(10))
+    ["PLACE", "start"] => :start
     ["PLACE", position] => :place(try parse_position(position))
     ["NEXT"] => :next
     ["CHECK", name, page] => :check(name, try page.parse_digits(10))

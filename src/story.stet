@@ -10,7 +10,7 @@ pub type Story {
   pub readonly number: Int,  // tells it from the group's earlier stories
   pub readonly original: Frozen<Edition>,  // the tutor's own edition
   pub readonly editions: Map<Text, Frozen<Alignment>>,  // by name, including the tutor's
-  pub readonly place: Size? = none,  // the index of the tutor's sentence, once they begin
+  pub readonly place: Size? = none,  // the index of the tutor's sentence, or none at the start
   pub readonly moves: Int = 0,  // how many places they've published
 }
   claim if @place is some(place) { place < @original.sentences.size }
@@ -71,6 +71,14 @@ pub fn Story.go_to(edit self, position: Position) {
   claim if fails { identical(self, old self) }
 
   @place = @original.sentence_at(position) else fail Refusal.no_place
+  @moves += 1
+}
+
+// Goes back before the first sentence. That's published like any place, even if it's no change.
+pub fn Story.go_to_start(edit self) {
+  claim identical(self, Story { ..old self, place: none, moves: old @moves + 1 })
+
+  @place = none
   @moves += 1
 }
 

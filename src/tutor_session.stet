@@ -36,6 +36,10 @@ fn answer(edit connection: listener.Connection, group: Str, request: protocol.Tu
     }
     :edition(name, size) => add_edition(edit connection, group, name, size)
     :place(position) => describe_place(groups.change_story(group, story => story.go_to(position)))
+    :start => {
+      _ = groups.change_story(group, story => story.go_to_start())
+      "OK"
+    }
     :next => describe_place(groups.change_story(group, story => story.go_to_next()))
     :check(name, page) => return send_check(edit connection, story_of(group), name, page)
     :gaps(name) => return send_gaps(edit connection, story_of(group), name)
