@@ -9,12 +9,20 @@ import ./terms
 pub type Alignment {
   pub readonly edition: Frozen<Edition>,
   pub readonly highlights: List<Span?>,  // none where this edition lacks the tutor's sentence
+  pub readonly automatic: Frozen<List<Span?>>,  // the highlights before any correction
   pub readonly has_same_words: Bool,  // whether it's the tutor's own edition, or a reprint of that
 }
   claim every highlight in @highlights {
     if highlight is some(span) { is_highlight_in(span, @edition.text.bytes) }
   }
   claim never_goes_back(@highlights)
+
+  // The same goes for the automatic ones, so a reset can bring them back.
+  claim @automatic.size == @highlights.size
+  claim every highlight in @automatic.value {
+    if highlight is some(span) { is_highlight_in(span, @edition.text.bytes) }
+  }
+  claim never_goes_back(@automatic.value)
 
 // For learners who have the same edition as the tutor.
 pub fn Alignment.with_itself(edition: Frozen<Edition>) -> Alignment {
@@ -23,7 +31,7 @@ pub fn Alignment.with_itself(edition: Frozen<Edition>) -> Alignment {
   claim result.has_same_words
 
   highlights = edition.sentences.map(sentence => some(sentence))
-  Alignment { edition, highlights, has_same_words: true }
+  Alignment { edition, highlights, automatic: Frozen.of(highlights), has_same_words: true }
 }
 
 pub fn Alignment.new(original: Edition, edition: Frozen<Edition>) -> Alignment {
@@ -68,7 +76,12 @@ pub fn Alignment.new(original: Edition, edition: Frozen<Edition>) -> Alignment {
 
   if is_reprint(original, edition.value) {
     found = reprint.sentences_in(edition.value, original)
-    return Alignment { edition, highlights: found, has_same_words: true }
+    return Alignment {
+      edition,
+      highlights: found,
+      automatic: Frozen.of(found),
+      has_same_words: true,
+    }
   }
 
   names = names_in(original, edition.value)
@@ -77,7 +90,7 @@ pub fn Alignment.new(original: Edition, edition: Frozen<Edition>) -> Alignment {
   highlights = runs.map(
     paired => paired.map(run => edition.sentences[run.first].through(edition.sentences[run.last]))
   )
-  Alignment { edition, highlights, has_same_words: false }
+  Alignment { edition, highlights, automatic: Frozen.of(highlights), has_same_words: false }
 }
 
 // With `span` as this sentence's highlight, a learner would go backward between it and the other.
@@ -117,6 +130,10 @@ pub fn Alignment.corrected(self, sentence: Size, highlight: Span?) -> Alignment 
   var highlights = @highlights
   highlights[sentence] = highlight
   Alignment { ..self, highlights }
+}
+
+pub fn Alignment.without_corrections(self) -> Alignment {
+  Alignment { ..self, highlights: @automatic.value }
 }
 
 pub fn Alignment.missing_count(self) -> Size { @highlights.count(highlight => highlight is none) }

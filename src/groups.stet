@@ -29,13 +29,17 @@ fn Groups.begin_story(edit self, group: Str, name: Str, original: Frozen<Edition
   @stories.put(group, Story(number, name, original))
 }
 
-fn Groups.change_story(edit self, group: Str, change: pure fn(edit Story) fails Refusal) -> Story {
+fn Groups.change_story<R: Owned>(
+  edit self,
+  group: Str,
+  change: pure fn(edit Story) -> R fails Refusal,
+) -> (Story, R) {
   claim @is_same_except(old self, group)
-  claim if succeeds { identical(@stories.get(group), some(result)) }
+  claim if succeeds { identical(@stories.get(group), some(result.0)) }
 
   edit current = @stories.get_to_edit(group) else fail Refusal.no_story
-  change(edit current)
-  current
+  outcome = change(edit current)
+  (current, outcome)
 }
 
 spec fn Groups.is_same_except(self, before: Groups, group: Str) -> Bool {
@@ -59,8 +63,11 @@ pub fn story_of(group: Str) -> Story? {
   shared_state.read(Shared, groups => copy groups.stories.get(group))
 }
 
-// Changes a group's story, and returns it as that change left it.
-pub fn change_story(group: Str, change: pure fn(edit Story) fails Refusal) -> Story {
+// Changes a group's story, and returns it as that change left it, with the change's own result.
+pub fn change_story<R: Owned>(
+  group: Str,
+  change: pure fn(edit Story) -> R fails Refusal,
+) -> (Story, R) {
   claim before Groups.change_story(_, changed, _) { changed == group } except [change]
 
   shared_state.change(Shared, (groups, tx) => {

@@ -401,6 +401,8 @@ test "a request that can't be read closes the connection" with scenarios {
       ("CHECK ordinary 1:1", "bad_request"),
       ("GAPS ordinary 1", "bad_request"),
       ("UNMATCH ordinary 1", "bad_request"),
+      ("RESET", "bad_request"),
+      ("RESET ordinary 1:1", "bad_request"),
       ("MATCH ordinary 1:1 1:1", "bad_request"),
       ("MATCH ordinary 1:1 1:1 1:1:", "bad_request"),
       ("STORY ordinary 1048577", "too_long"),
@@ -707,9 +709,10 @@ test "corrections end with their story" with scenarios {
   })
 }
 
-test "a learner can't check or correct" with scenarios {
+test "a learner can't check, correct or reset" with scenarios {
   with_letter(() => {
-    request = each("CHECK easy 1", "GAPS easy", "MATCH easy 1:2 1:2 1:2", "UNMATCH easy 1:1")
+    request =
+      each("CHECK easy 1", "GAPS easy", "MATCH easy 1:2 1:2 1:2", "UNMATCH easy 1:1", "RESET easy")
     expect_last_reply("easy", "{request}\n", "ERR bad_request\n")
     expect ask("CHECK easy 1") == first_page_of_easy
   })
@@ -760,6 +763,115 @@ test "the start isn't a position in any other request" with scenarios {
       "CHECK easy start",
     )
     expect_last_reply("ann", "{request}\n", "ERR bad_request\n")
+  })
+}
+
+// Sends requests as the tutor, and expects each to be accepted.
+fn prepare(requests: [Str]) {
+  for request in requests { expect ask(request)[0].starts_with("OK") }
+}
+
+test "a reset before the lesson brings back the automatic highlights" with scenarios {
+  with_letter(() => {
+    prepare(["MATCH easy 1:2 1:2 1:2", "UNMATCH easy 2:2"])
+    expect ask("RESET easy") == ["OK changed 2"]
+    expect ask("GAPS easy") == gaps_in_easy
+    expect ask("RESET easy") == ["OK changed 0"]
+    expect receive("easy") == ""
+  })
+}
+
+test "a reset counts the sentences that change, and not the corrections" with scenarios {
+  with_letter(() => {
+    prepare(["MATCH easy 1:2 1:2 1:2", "UNMATCH easy 1:2"])
+    prepare(["MATCH easy 2:1 2:1 2:1", "MATCH easy 2:1 2:2 2:2"])
+    expect ask("RESET easy") == ["OK changed 1"]
+    prepare(["MATCH easy 1:2 1:2 1:2"])
+    expect ask("RESET easy") == ["OK changed 1"]
+  })
+}
+
+test "a reset keeps another edition's corrections" with scenarios {
+  with_letter(() => {
+    _ = send("ann", upload("EDITION twin", letter_easy))
+    prepare(["MATCH easy 1:2 1:2 1:2", "MATCH twin 1:2 1:2 1:2"])
+    expect ask("RESET easy") == ["OK changed 1"]
+    expect ask("PLACE 1:2") == ["OK 1:2:1 1:2:20 missing easy"]
+  })
+}
+
+const reads_twice = "2:1:1 2:2:11 Lucia reads the let- ter twice."
+
+test "a reset of the current sentence tells just that edition's followers" with scenarios {
+  with_letter(() => {
+    _ = send("away", "JOIN ann easy\nAWAY\n") + join("big")
+    prepare(["UNMATCH easy 2:1", "PLACE 2:1"])
+    _ = receive("big")
+    expect receive("easy") == "MISSING\n"
+    expect ask("RESET easy") == ["OK changed 1"]
+    expect receive("easy") == "AT {reads_twice}\n"
+    expect receive("away") + receive("big") == ""
+    expect send("away", "REJOIN\n") == "OK\nAT {reads_twice}\n"
+  })
+}
+
+test "a reset of a later sentence sends nothing, and keeps the tutor's place" with scenarios {
+  with_letter(() => {
+    prepare(["MATCH easy 2:2 2:3 2:4", "PLACE 2:1"])
+    _ = receive("easy")
+    expect ask("RESET easy") == ["OK changed 1"]
+    expect receive("easy") == ""
+    expect ask("NEXT") == ["OK 2:2:1 2:2:13"]
+    expect receive("easy") == "AT 2:4:1 2:4:12 She laughs.\n"
+  })
+}
+
+test "a reset needs a story, and an edition in other words" with scenarios {
+  with_letter(() => {
+    sign_in("raj")
+    expect send("raj", "RESET easy\n") == "ERR no_story\n"
+    expect ask("RESET tiny\nRESET a/b") == ["ERR no_edition", "ERR no_edition"]
+    expect ask("RESET own\nRESET big") == ["ERR same_words", "ERR same_words"]
+  })
+}
+
+test "a reset that would send a learner backward waits until the tutor goes back" with scenarios {
+  with_letter(() => {
+    prepare(["UNMATCH easy 2:1", "MATCH easy 1:3 2:3 2:3", "PLACE 1:3"])
+    expect receive("easy") == "AT 2:3:1 2:3:17 It is good news.\n"
+    expect ask("RESET easy\nNEXT") == ["ERR already_read", "OK 2:1:1 2:1:29 missing easy"]
+    expect receive("easy") == "MISSING\n"
+
+    expect ask("PLACE 1:2\nRESET easy\nPLACE 2:1")[1] == "OK changed 2"
+    expect receive("easy") == "MISSING\nAT {reads_twice}\n"
+  })
+}
+
+test "a reset that would take back a highlight that has been read changes nothing" with scenarios {
+  with_letter(() => {
+    correction = each(
+      "MATCH easy 1:1 1:1:6 1:1",  // Only its start would move back.
+      "MATCH easy 1:1 1:1 1:2",    // Only its end would.
+      "MATCH easy 1:2 1:2 1:2",    // It would be taken away.
+    )
+    prepare([correction, "UNMATCH easy 2:2", each("PLACE 1:2", "PLACE 2:1")])
+    before = ask("CHECK easy 1\nCHECK easy 2")
+    _ = receive("easy")
+    expect ask("RESET easy") == ["ERR already_read"]
+    expect ask("CHECK easy 1\nCHECK easy 2") == before
+    expect receive("easy") == ""
+
+    expect ask("PLACE start\nRESET easy") == ["OK", "OK changed 2"]
+    expect ask("CHECK easy 1") == first_page_of_easy
+  })
+}
+
+test "a reset may move a highlight that has been read forward" with scenarios {
+  with_letter(() => {
+    prepare(["MATCH easy 1:1 1:1:1 1:1:5", "MATCH easy 2:1 1:2 1:2", "PLACE 2:1"])
+    expect receive("easy") == "AT {afraid}\n"
+    expect ask("RESET easy") == ["OK changed 2"]
+    expect receive("easy") == "AT {reads_twice}\n"
   })
 }
 

@@ -20,6 +20,7 @@ pub type TutorRequest =
   | check(edition: Text, page: Int)
   | gaps(edition: Text)
   | correct(edition: Text, place: Position, selection: Selection?)  // none for UNMATCH
+  | reset(edition: Text)
 
 pub type LearnerRequest = away | rejoin | page(Int)
 
@@ -50,6 +51,7 @@ pub fn parse_tutor_request(line: [u8]) -> TutorRequest? {
       :correct(name, try parse_position(place), selection)
     }
     ["UNMATCH", name, place] => :correct(name, try parse_position(place), none)
+    ["RESET", name] => :reset(name)
     else => none
   }
 }

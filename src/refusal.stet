@@ -11,7 +11,7 @@ pub type Refusal =
   | no_story                // The tutor hasn't loaded a story.
   | no_edition              // The story has no edition of that name.
   | no_place                // The edition has no such page, line, column, word or next sentence.
-  | same_words              // The tutor's own edition and its reprints can't be corrected.
+  | same_words              // The tutor's own edition and its reprints can't be corrected or reset.
   | already_read            // Learners may have seen the highlight, so it can only move forward.
   | out_of_order(Position)  // The highlight would pass that of the sentence which begins here.
   | full                    // The server is short of memory.

@@ -168,9 +168,26 @@ spec fn Story.allows(self, name: Str, position: Position, selection: Selection?)
     and every other in 0..aligned.highlights.size { not aligned.crosses(sentence, span, other) }
 }
 
+// Drops an edition's corrections, and returns how many sentences' highlights that changes. Like a
+// correction, it can't take back what has been read, which could move a learner backward.
+pub fn Story.reset(edit self, name: Str) -> Size {
+  aligned = @aligned(name)
+  if aligned.has_same_words { fail Refusal.same_words }
+
+  var changed: Size = 0
+  for sentence, highlight in aligned.highlights {
+    automatic = aligned.automatic[sentence]
+    if @has_reached(sentence) and takes_back(highlight, automatic) { fail Refusal.already_read }
+    if highlight != automatic { changed += 1 }
+  }
+
+  @editions[name] = Frozen.of(aligned.without_corrections())
+  changed
+}
+
 fn Story.has_reached(self, sentence: Size) -> Bool { @place is some(place) and sentence <= place }
 
-// Whether a correction takes a highlight away, or moves either end of it back.
+// Whether a change takes a highlight away, or moves either end of it back.
 fn takes_back(before: Span?, after: Span?) -> Bool {
   shown = before else return false
   if after is some(span) { span.is_behind(shown) } else { true }

@@ -35,19 +35,23 @@ fn answer(edit connection: listener.Connection, group: Str, request: protocol.Tu
       describe_edition(original.value)
     }
     :edition(name, size) => add_edition(edit connection, group, name, size)
-    :place(position) => describe_place(groups.change_story(group, story => story.go_to(position)))
+    :place(position) => describe_place(groups.change_story(group, story => story.go_to(position)).0)
     :start => {
       _ = groups.change_story(group, story => story.go_to_start())
       "OK"
     }
-    :next => describe_place(groups.change_story(group, story => story.go_to_next()))
+    :next => describe_place(groups.change_story(group, story => story.go_to_next()).0)
     :check(name, page) => return send_check(edit connection, story_of(group), name, page)
     :gaps(name) => return send_gaps(edit connection, story_of(group), name)
     :correct(name, place, selection) => describe_correction(
-      groups.change_story(group, story => story.correct(name, place, selection)),
+      groups.change_story(group, story => story.correct(name, place, selection)).0,
       name,
       place,
     )
+    :reset(name) => {
+      (_, changed) = groups.change_story(group, story => story.reset(name))
+      "OK changed {changed}"
+    }
   }
 
   connection.send("{reply}\n")
