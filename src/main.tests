@@ -875,6 +875,35 @@ test "a reset may move a highlight that has been read forward" with scenarios {
   })
 }
 
+test "of two resets at once, one counts the changes" with scenarios {
+  with_letter(() => {
+    _ = send("desk", "TUTOR ann-0123456789abcdef\n")
+    prepare(["MATCH easy 1:2 1:2 1:2", "UNMATCH easy 2:2"])
+    replies = simulate(only: [], () => tasks.map(["ann", "desk"], who => send(who, "RESET easy\n")))
+    expect replies.sorted() == ["OK changed 0\n", "OK changed 2\n"]
+  })
+}
+
+test "a reset that races the tutor's move is either in time or refused" with scenarios {
+  with_letter(() => {
+    _ = send("desk", "TUTOR ann-0123456789abcdef\n") + send("away", "JOIN ann easy\nAWAY\n")
+    prepare(["MATCH easy 2:1 2:3 2:3", "PLACE 1:3"])
+    _ = receive("easy")
+    requests = [("desk", "RESET easy\n"), ("ann", "NEXT\n"), ("away", "REJOIN\n")]
+    replies = simulate(only: [], () => tasks.map(requests, ((who, text)) => send(who, text)))
+    expect replies[0] is "OK changed 1\n" | "ERR already_read\n"
+    notice = if replies[0].starts_with("OK") {
+      "AT {reads_twice}\n"
+    } else {
+      "AT 2:3:1 2:3:17 It is good news.\n"
+    }
+
+    expect receive("easy") == notice
+    expect (replies[2] + receive("away")).replace("MISSING\n", "") == "OK\n{notice}"
+    expect "{ask("CHECK easy 2")[2]}\n" == notice
+  })
+}
+
 table Piece | text: Str {
   word      | "ab"
   name      | "É"
@@ -1184,6 +1213,7 @@ type Step =
   | next
   | match_words(LetterSentence, EasyWord, EasyWord)
   | unmatch(LetterSentence)
+  | reset
   | away
   | rejoin
 
@@ -1257,6 +1287,20 @@ fn ModelLesson.correct(edit self, sentence: Int, run: (Int, Int)?) -> Text {
   if run is some(words) { "OK {easy_span(words)}" } else { "OK" }
 }
 
+// Returns the tutor's reply.
+fn ModelLesson.reset(edit self) -> Text {
+  loaded = ModelLesson {}.highlights
+  for i in 0..@place + 1 {
+    read = @highlights[i] else continue
+    is_forward = loaded[i] is some((first, last)) and first >= read.0 and last >= read.1
+    if not is_forward { return "ERR already_read" }
+  }
+
+  changed = [0, 1, 2, 3, 4].count(i => @highlights[i] != loaded[i])
+  @highlights = loaded
+  "OK changed {changed}"
+}
+
 // Takes a step on both the server and the model, and returns what the learner hears.
 fn ModelLesson.follow(edit self, step: Step) -> Text {
   before = @notice(@place)
@@ -1284,6 +1328,7 @@ fn ModelLesson.follow(edit self, step: Step) -> Text {
     :unmatch(sentence) => {
       expect ask("UNMATCH easy {start_of(sentence)}") == [@correct(sentence, none)]
     }
+    :reset => { expect ask("RESET easy") == [@reset()] }
     :away => {
       expect send("easy", "AWAY\n") == "OK\n"
       @is_away = true

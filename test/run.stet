@@ -101,6 +101,25 @@ fn fill_the_gaps(edit tutor: listener.Connection, sentences: [Text]) {
   }
 }
 
+// Those matches can be dropped only from before the first of them. A thousand more resets then take
+// far less time than aligning again would.
+fn start_afresh(edit tutor: listener.Connection, sentences: [Text]) {
+  tutor.send("RESET abridged\nPLACE start\nRESET abridged\nGAPS abridged\n")
+  for reply in ["ERR already_read", "OK", "OK changed 1000", "OK 1000"] {
+    expect_line(edit tutor, reply)
+  }
+
+  for line in 10..=10_000 by 10 {
+    expect_line(edit tutor, "MISSING 1:{line}:1 1:{line}:103 {sentences[line - 1]}")
+  }
+
+  tutor.send("UNMATCH abridged 1:1\nRESET abridged\n".repeat(1_000))
+  for _ in 0..1_000 {
+    expect_line(edit tutor, "OK")
+    expect_line(edit tutor, "OK changed 1")
+  }
+}
+
 // A reprint of the largest size, with the most words that fit, is matched to its last word.
 fn read_a_reprint(port: net.Port, edit tutor: listener.Connection) {
   word_count = 1 << 19
@@ -147,6 +166,7 @@ fn main() {
   load_novel(edit tutor, sentences)
   read_to_a_full_room(port, edit tutor, sentences)
   fill_the_gaps(edit tutor, sentences)
+  start_afresh(edit tutor, sentences)
   read_a_reprint(port, edit tutor)
   match_the_most_words(edit tutor)
   if exec.stop(server, :term, 10s) is not :exited(0) { panic("the server didn't stop cleanly") }
