@@ -28,7 +28,7 @@ pub type Alignment {
 pub fn Alignment.with_itself(edition: Frozen<Edition>) -> Alignment {
   claim result.highlights.size == edition.sentences.size
   claim every i, sentence in edition.sentences { result.highlights[i] == sentence }
-  claim result.has_same_words
+  claim result.has_same_words and result.automatic.value == result.highlights
 
   highlights = edition.sentences.map(sentence => some(sentence))
   Alignment { edition, highlights, automatic: Frozen.of(highlights), has_same_words: true }
@@ -37,6 +37,7 @@ pub fn Alignment.with_itself(edition: Frozen<Edition>) -> Alignment {
 pub fn Alignment.new(original: Edition, edition: Frozen<Edition>) -> Alignment {
   claim result.highlights.size == original.sentences.size
   claim identical(result.edition, edition)
+  claim result.automatic.value == result.highlights
 
   // **Reprints.** An edition with the same letters has every sentence, whole, whatever its layout.
   spec has_same_letters =

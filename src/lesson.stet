@@ -8,6 +8,7 @@ pub type Event =
   | next
   | edition(story_number: Int, name: Text, aligned: Frozen<Alignment>)
   | correct(name: Text, place: Position, selection: Selection?)
+  | reset(name: Text)
   | away
   | rejoin
   | catch_up  // The learner's connection gets its turn, which may be after any number of places.
@@ -65,6 +66,7 @@ pub fn never_moves_backward(take story: Story, edition: Str, events: [Event]) ->
       }
       :edition(story_number, name, aligned) => story.add(story_number, name, aligned) catch _ {}
       :correct(name, place, selection) => story.correct(name, place, selection) catch _ {}
+      :reset(name) => _ = story.reset(name) catch _ { continue }
       :away => reader.step_away()
       :rejoin => reader.rejoin()
       :catch_up => if reader.catch_up(story) is some(:at(span)) {
@@ -101,7 +103,7 @@ pub fn is_told_when_due(take story: Story, edition: Str, events: [Event]) -> Boo
         or story.place is some(place)
           and story.editions[edition].highlights[place] != reader.aligned.highlights[place])
 
-    // The current highlight only moves forward, so one correction can't undo another.
+    // The current highlight only moves forward, so no correction or reset can undo a change to it.
     invariant if reader.moves_seen == story.moves
         and story.place is some(place)
         and reader.aligned.highlights[place] is some(told) {
@@ -127,6 +129,11 @@ pub fn is_told_when_due(take story: Story, edition: Str, events: [Event]) -> Boo
       :correct(name, place, selection) => {
         before = current_highlight(story, edition)
         story.correct(name, place, selection) catch _ { continue }
+        if current_highlight(story, edition) != before { is_due = true }
+      }
+      :reset(name) => {
+        before = current_highlight(story, edition)
+        _ = story.reset(name) catch _ { continue }
         if current_highlight(story, edition) != before { is_due = true }
       }
       :away => {

@@ -17,13 +17,15 @@ pub type Story {
   claim every _, aligned in @editions { aligned.highlights.size == @original.sentences.size }
 
   // An edition is never replaced, since a new alignment could move its readers backward. Only its
-  // highlights can be corrected, and not even those if it has the tutor's words.
+  // highlights can be corrected, and not even those if it has the tutor's words. The automatic
+  // ones stay as they were when it was loaded.
   claim every method {
     @number == old @number
       and identical(@original, old @original)
       and every name, before in old @editions {
         @editions.get(name) is some(aligned)
           and identical(aligned.edition, before.edition)
+          and identical(aligned.automatic, before.automatic)
           and if before.has_same_words { identical(aligned, before) }
       }
   }
@@ -171,6 +173,38 @@ spec fn Story.allows(self, name: Str, position: Position, selection: Selection?)
 // Drops an edition's corrections, and returns how many sentences' highlights that changes. Like a
 // correction, it can't take back what has been read, which could move a learner backward.
 pub fn Story.reset(edit self, name: Str) -> Size {
+  // **As loaded.** The highlights are the automatic ones again, and the count is of those that
+  // differ.
+  claim if succeeds {
+    (old @editions).get(name) is some(before)
+      and @editions.get(name) is some(after)
+      and after.highlights == before.automatic.value
+      and result == range_list(0, @original.sentences.size)
+        .count(i => after.highlights[i] != before.highlights[i])
+  }
+
+  // **One edition.** Nothing else changes, and a refused reset changes nothing.
+  claim if fails { identical(self, old self) }
+  claim @place == old @place and @moves == old @moves
+  claim every other: Text {
+    other == name or identical(@editions.get(other), (old @editions).get(other))
+  }
+
+  // **Already read.** It's accepted just when the edition has other words, and every highlight that
+  // learners may have seen stays, with neither end moved back.
+  claim succeeds
+    == ((old @editions).get(name) is some(before)
+      and not before.has_same_words
+      and if @place is some(place) {
+        every read in 0..=place {
+          if before.highlights[read] is some(shown) {
+            before.automatic[read] is some(now)
+              and shown.start <= now.start
+              and shown.end <= now.end
+          }
+        }
+      })
+
   aligned = @aligned(name)
   if aligned.has_same_words { fail Refusal.same_words }
 
