@@ -1,6 +1,6 @@
 # Read Along Place Broker
 
-In a reading group, page four means something different in every copy. This TCP server aligns the sentences of a story's editions by the words that they share. When the tutor publishes a place, each learner gets the page, line and span of the same passage in their own edition, or is told that it's missing. The tutor can check those matches, and correct them.
+In a reading group, page four means something different in every copy. This TCP server aligns the sentences of a story's editions by the words that they share. When the tutor publishes a place, each learner gets the page, line and span of the same passage in their own edition, or is told that it's missing. The tutor can check those matches, correct them, and start afresh.
 
 It's for a classroom's own network, so learners don't sign in. Anyone who can reach it can read the editions, or take every connection and so keep even a tutor out.
 
@@ -39,7 +39,7 @@ A position is `page:line:column`, each counted from 1. Blank lines count, and a 
 
 In a match, the forms of an English word count as one: climb and climbed, go and went, child and children. About 150 irregular verbs and the everyday irregular plurals are known (src/irregular.stet). Rarer forms aren't known. A form that's also another word, such as "saw" or "left", counts as the verb. Names alone aren't enough for a match.
 
-Aligning a short story takes milliseconds, and a reprint of any size, which has the same words in another layout, well under a second. Two other editions of the largest size take about 4 s and 150 MB, or up to a minute or so if all their sentences are alike. Lessons carry on meanwhile. A correction to one of them takes about 2 ms. Nothing is saved across a restart, and connections aren't encrypted.
+Aligning a short story takes milliseconds, and a reprint of any size, which has the same words in another layout, well under a second. Two other editions of the largest size take about 4 s and 150 MB, or up to a minute or so if all their sentences are alike. Lessons carry on meanwhile. A correction to one of them takes about 2 ms, and a reset about 1 ms. Nothing is saved across a restart, and connections aren't encrypted.
 
 ## The protocol
 Requests and replies are lines. A connection's first line is one of these:
@@ -47,7 +47,7 @@ Requests and replies are lines. A connection's first line is one of these:
 | First line | Reply |
 |-|-|
 | `TUTOR token` | `OK group`. Each tutor has one group, which goes by their name |
-| `JOIN group edition` | A notice of where the tutor is, and another whenever they publish a place or correct its highlight in this edition |
+| `JOIN group edition` | A notice of where the tutor is, and another whenever they publish a place, go back to the start, or change their place's highlight in this edition |
 | `EDITIONS group` | `OK` and the editions' names. The connection then closes |
 
 | A tutor sends | To | Reply |
@@ -56,10 +56,12 @@ Requests and replies are lines. A connection's first line is one of these:
 | `EDITION name size`, then `size` bytes | Add another edition | The same, then `missing 4`: how many of the tutor's sentences it lacks |
 | `PLACE page:line` or `PLACE page:line:column` | Publish the sentence there | `OK from to`, then `missing` and names if any editions lack it |
 | `NEXT` | Publish the next sentence, or the first | The same |
+| `PLACE start` | Go back before the first sentence, keeping the editions and corrections. Following learners are sent `WAITING` | `OK` |
 | `CHECK edition page` | See what that edition's learners get for each sentence that begins on a page of the tutor's | `OK n`, then n lines: for each sentence, `SENTENCE from to words` and then its `AT` or `MISSING` |
 | `GAPS edition` | List what's unmatched, in reading order | `OK n`, then n lines: `MISSING from to words` for a sentence of the tutor's that the edition lacks, and `SPARE from to words` for one of the edition's that no highlight touches. Between two highlights, `MISSING` lines come first |
 | `MATCH edition place from to` | Set that edition's highlight for the sentence at `place` | `OK from to words`, for the highlight |
 | `UNMATCH edition place` | Make that sentence missing in the edition | `OK` |
+| `RESET edition` | Drop all of that edition's corrections | `OK changed n`: how many of the tutor's sentences have another highlight, or have gained or lost one |
 
 | A learner sends | To | Reply |
 |-|-|-|
@@ -71,7 +73,7 @@ Requests and replies are lines. A connection's first line is one of these:
 |-|-|
 | `AT from to words` | Highlight this span, which has these words |
 | `MISSING` | This edition doesn't have the tutor's sentence, so clear the highlight |
-| `WAITING` | The tutor hasn't published a place yet |
+| `WAITING` | The tutor hasn't published a place yet, or has gone back to the start |
 | `ENDED` | The tutor has begun another story. The connection closes, so join again |
 
 A notice may come before a reply, but never inside one. A refused request gets `ERR reason` and changes nothing, and src/refusal.stet explains those reasons. The connection closes after a refused first line, and after `ERR bad_request`, `ERR too_long`, `ERR bad_token` or `ERR try_later`. It may close after `ERR full`.
@@ -81,17 +83,17 @@ A sentence that's retold in other words comes out missing, and a title may be ma
 
 In a correction, `place` picks your sentence as `PLACE` would, without moving you. `from` and `to` are in the other edition, and without a column they're the start and the end of their lines. The highlight runs from the first to the last whole word that has a character between them.
 
-A correction counts at once. If it changes the highlight of your current sentence, that edition's following learners are sent the new one. A refused check or correction gets the first of these that applies:
+A correction or a reset counts at once. If it changes the highlight of your current sentence, that edition's following learners are sent the new one. A refused check, correction or reset gets the first of these that applies:
 
 | `ERR` | When |
 |-|-|
 | `no_story`, `no_edition` | There's no story, or no edition of that name |
-| `same_words` | You correct your own edition, or a reprint |
+| `same_words` | You correct or reset your own edition, or a reprint |
 | `no_place` | The page or `place` isn't in your edition, `from` or `to` isn't in the other, or there's no character of a word between them |
-| `already_read` | The sentence is at or before your place, and you'd take its highlight away or move either end back. Go back before the sentence first. Nothing is before the first one, so correct that before you begin |
+| `already_read` | The sentence is at or before your place, and you'd take its highlight away or move either end back. A reset is refused if it would do that to any sentence. Go back before the sentence first, which `PLACE start` always does |
 | `out_of_order position` | Either end of the highlight would be before that end of an earlier sentence's, or after that of a later one's. The nearest such sentence of yours begins at `position`, looking among the earlier ones first. Highlights may overlap or be equal |
 
-Corrections last as long as the story, and aren't saved. So keep those that were accepted in a file, in the order that you made them. These give each of two sentences its own half of "Her fingers are cold and her matches are damp":
+Corrections last until you reset the edition or the story ends, and aren't saved. So keep those that were accepted in a file, in the order that you made them. These give each of two sentences its own half of "Her fingers are cold and her matches are damp":
 
     cat > corrections.txt <<END
     MATCH simplified 2:1:30 3:2:1 3:2:21
@@ -107,15 +109,26 @@ The replies are:
     OK 3:2:1 3:2:21 Her fingers are cold
     OK 3:2:26 3:2:47 her matches are damp.
 
+If you send the wrong file, go back to the start and reset the edition. Its highlights are then the automatic ones again, your learners stay connected, and your other editions keep their corrections:
+
+    printf 'PLACE start\nRESET simplified\n' >&3; head -n 2 <&3
+
+The replies are:
+
+    OK
+    OK changed 2
+
 ## What's proved
 These hold for any editions, for calls that return. Nothing proves that the server never panics. A panic ends only its connection.
 
-- **Never backward.** Over any run of `PLACE`, `NEXT`, added editions, corrections, `AWAY`, `REJOIN` and late deliveries, neither end of a learner's highlight moves backward unless the tutor has gone back (src/lesson.stet).
-- **Rereading.** A learner who is away is due no place. One who is following is due the tutor's current place when they join or rejoin, when the tutor publishes one and when a correction changes its highlight in their edition, and at no other time. That the connection then wakes and sends it is only tested.
+- **Never backward.** Over any run of `PLACE`, `NEXT`, added editions, corrections, resets, `AWAY`, `REJOIN` and late deliveries, neither end of a learner's highlight moves backward unless the tutor has gone back, to an earlier position or to the start (src/lesson.stet).
+- **Rereading.** A learner who is away is due no place. One who is following is due the tutor's current place when they join or rejoin, when the tutor publishes one or goes to the start, and when a correction or a reset changes its highlight in their edition, and at no other time. That the connection then wakes and sends it is only tested.
 - **Whole words.** A highlight, corrected or not, lies within the learner's own text and never cuts a word. A word is what stands between spaces of any kind, tabs, line ends or page breaks, and one that breaks off at a hyphen carries on after them (src/spans.stet lists the hyphens).
 - **What's sent.** A notice is worked out for the edition that the learner joined. `AT` gives the pages, lines and columns of the highlight, and exactly its words. `PAGE` gives exactly that page, by the same count of pages and lines, and says how many lines follow.
 - **Checking.** For each sentence, `CHECK`'s second line is byte for byte the notice that a learner of that edition is given for it. The sentences that it picks are those that begin on the page. `GAPS` picks just the sentences that have no highlight, and just those of the edition that none touches. The order and the number of their lines, and the wording of `GAPS`, are only tested.
 - **Corrections.** One changes only that sentence's highlight, in that edition, and a refused one changes nothing. It never changes an edition's text, or the highlights of the tutor's own edition or a reprint. It's accepted just when its edition, sentence and words are found, the edition has other words, and it's neither already read nor out of order. Which words a span picks, and which refusal is given, are only tested.
+- **Resets.** After one, the edition's highlights are exactly those that it had when it was loaded, and the count is of the sentences whose highlight that changed. It changes no other edition, no text and not the tutor's place, and a refused one changes nothing. It's accepted just when its edition is found and has other words, and no highlight at or before the tutor's place would be taken away or have an end moved back. Which refusal is given is only tested.
+- **Going to the start.** It clears the tutor's place, and keeps every edition and correction.
 - **Reprints.** In an edition with the same letters and digits as the tutor's, in any layout, a highlight has every word that holds any of the sentence's, and no other word that has any. If its words are also divided in the same places, every sentence is there from its first word to its last, even a row of stars. Picking out a word's letters, whatever its capitals, punctuation or hyphens, is only tested.
 - **Missing passages.** In any other edition, a highlight that the tutor hasn't set has a term of the tutor's sentence, and at least two if the sentence has more than three. It shares at least a quarter of the sentence's terms, or of its own if it has fewer. Unless it has all of the sentence's, one that it shares isn't a name. If several sentences get one highlight, each has a term in it that the others lack, or else has several terms and all are there. A term is what the forms of a word have in common, and finding the terms and telling which are names is only tested. These are only lower limits: they don't show that a highlight is the right passage, or that any passage is found.
 - **Only the tutor.** A group's story, highlights or place change only on a connection whose token was accepted as that tutor's, and the change leaves the other groups alone. This trusts the library's check of the token. Connections can't read the environment, where the tokens are.
@@ -126,6 +139,6 @@ These hold for any editions, for calls that return. Nothing proves that the serv
 - Where sentences end, including after a title, and which positions `PLACE` accepts.
 - That an edition with CR LF or a byte order mark is otherwise kept as it was loaded. Any other is proved to be, except that spaces outside ASCII become plain ones.
 - Reading requests, taking the right step of a lesson for each, the tutor's replies, accepting a right token and refusing a wrong one, and delivering the notices. Generated lessons with two groups and intruders are compared with a plain model, and generated editions are read through by `AT` and `PAGE`.
-- The replies to `CHECK`, `GAPS`, `MATCH` and `UNMATCH`, and that learners can't send those. Generated lessons of corrections are compared with a plain model, and every span of small generated editions is tried.
+- The replies to `CHECK`, `GAPS`, `MATCH`, `UNMATCH` and `RESET`, and that learners can't send those. Generated lessons of corrections and resets are compared with a plain model, and every span of small generated editions is tried.
 - Keeping each edition with the story that it was aligned to, slow learners, and clients that act at the same time.
-- The built server, with the largest editions, a thousand corrections and 300 learners.
+- The built server, with the largest editions, a thousand corrections, a thousand resets and 300 learners.

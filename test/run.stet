@@ -101,8 +101,8 @@ fn fill_the_gaps(edit tutor: listener.Connection, sentences: [Text]) {
   }
 }
 
-// Those matches can be dropped only from before the first of them. A thousand more resets then take
-// far less time than aligning again would.
+// Those matches can be dropped only from before the first of them. The tutor then corrects and
+// resets a thousand times more.
 fn start_afresh(edit tutor: listener.Connection, sentences: [Text]) {
   tutor.send("RESET abridged\nPLACE start\nRESET abridged\nGAPS abridged\n")
   for reply in ["ERR already_read", "OK", "OK changed 1000", "OK 1000"] {
