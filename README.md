@@ -119,25 +119,29 @@ The replies are:
     OK changed 2
 
 ## What's proved
-These hold for any editions, for calls that return. Nothing proves that the server never panics. A panic ends only its connection.
+These hold for any editions, and are about what the server works out. Reading a request, taking the right step for it, wording the tutor's reply, choosing which refusal to give and delivering a notice are only tested. Nothing proves that the server always answers, or never panics. A panic ends only its connection.
 
 - **Never backward.** Over any run of `PLACE`, `NEXT`, added editions, corrections, resets, `AWAY`, `REJOIN` and late deliveries, neither end of a learner's highlight moves backward unless the tutor has gone back, to an earlier position or to the start (src/lesson.stet).
-- **Rereading.** A learner who is away is due no place. One who is following is due the tutor's current place when they join or rejoin, when the tutor publishes one or goes to the start, and when a correction or a reset changes its highlight in their edition, and at no other time. That the connection then wakes and sends it is only tested.
-- **Whole words.** A highlight, corrected or not, lies within the learner's own text and never cuts a word. A word is what stands between spaces of any kind, tabs, line ends or page breaks, and one that breaks off at a hyphen carries on after them (src/spans.stet lists the hyphens).
+- **Rereading.** A learner who is away is given no place. One who is following is owed a notice when they join or rejoin, when the tutor publishes a place or goes to the start, and when a correction or a reset changes the current highlight in their edition, and at no other time. The notice is of the tutor's latest place. It isn't proved that they get every place on the way, and they can miss one if the tutor publishes on two connections at once (REVIEWS.md).
+- **Whole words.** A highlight, corrected or not, lies within the learner's own text and never cuts a word. A word is what stands between spaces, tabs, line ends or page breaks, and one that breaks off at a hyphen carries on after them (src/spans.stet lists the hyphens).
 - **What's sent.** A notice is worked out for the edition that the learner joined. `AT` gives the pages, lines and columns of the highlight, and exactly its words. `PAGE` gives exactly that page, by the same count of pages and lines, and says how many lines follow.
-- **Checking.** For each sentence, `CHECK`'s second line is byte for byte the notice that a learner of that edition is given for it. The sentences that it picks are those that begin on the page. `GAPS` picks just the sentences that have no highlight, and just those of the edition that none touches. The order and the number of their lines, and the wording of `GAPS`, are only tested.
-- **Corrections.** One changes only that sentence's highlight, in that edition, and a refused one changes nothing. It never changes an edition's text, or the highlights of the tutor's own edition or a reprint. It's accepted just when its edition, sentence and words are found, the edition has other words, and it's neither already read nor out of order. Which words a span picks, and which refusal is given, are only tested.
-- **Resets.** After one, the edition's highlights are exactly those that it had when it was loaded, and the count is of the sentences whose highlight that changed. It changes no other edition, no text and not the tutor's place, and a refused one changes nothing. It's accepted just when its edition is found and has other words, and no highlight at or before the tutor's place would be taken away or have an end moved back. Which refusal is given is only tested.
+- **Checking.** `CHECK` picks the sentences that begin on the page, and for each shows exactly the notice that a learner of that edition is given. `GAPS` picks just the tutor's sentences that have no highlight, and just the edition's that no highlight touches. The order and the number of their lines are only tested.
+- **Corrections.** One changes only that sentence's highlight, in that edition, and a refused one changes nothing. It never changes an edition's text, or the highlights of the tutor's own edition or a reprint. In any other edition, it's accepted just when its sentence and words are found, and it's neither already read nor out of order. Which words `from` and `to` pick is only tested.
+- **Resets.** After one, the edition's highlights are exactly those that it had when it was loaded, and the count is of the sentences whose highlight that changed. It changes no other edition, no text and not the tutor's place, and a refused one changes nothing. It's refused just when the edition is unknown, the tutor's own or a reprint, or when a highlight at or before the tutor's place would be taken away or have an end moved back.
 - **Going to the start.** It clears the tutor's place, and keeps every edition and correction.
-- **Reprints.** In an edition with the same letters and digits as the tutor's, in any layout, a highlight has every word that holds any of the sentence's, and no other word that has any. If its words are also divided in the same places, every sentence is there from its first word to its last, even a row of stars. Picking out a word's letters, whatever its capitals, punctuation or hyphens, is only tested.
-- **Missing passages.** In any other edition, a highlight that the tutor hasn't set has a term of the tutor's sentence, and at least two if the sentence has more than three. It shares at least a quarter of the sentence's terms, or of its own if it has fewer. Unless it has all of the sentence's, one that it shares isn't a name. If several sentences get one highlight, each has a term in it that the others lack, or else has several terms and all are there. A term is what the forms of a word have in common, and finding the terms and telling which are names is only tested. These are only lower limits: they don't show that a highlight is the right passage, or that any passage is found.
+- **Reprints.** A reprint has the same letters and digits as the tutor's edition, in any layout. In one, a highlight has all of the sentence's letters and digits, and no word that's wholly outside the sentence, though punctuation that stands alone may be added or left out. If the words are also divided in the same places, every sentence is there from its first word to its last, even a row of stars. Telling which characters are letters is only tested, and it has a bug: an invisible character, such as a zero-width space or a byte order mark after the start, counts as one. A copy that adds one isn't taken for a reprint, and may have sentences missing (REVIEWS.md).
+- **Missing passages.** In an edition that isn't a reprint, it isn't proved that a highlight is the right passage, that a passage which is there is found, or that one which was left out is reported as missing. What's proved is the least that an automatic highlight shares with the tutor's sentence. That's counted in terms: a sentence's words, usually without the common ones, with all the forms of a word as one. Finding the terms, and telling which are names, is only tested.
+  - It has one of the sentence's terms, and at least two if the sentence has more than three.
+  - It has at least a quarter of the sentence's terms, or shares a quarter of its own if it has fewer.
+  - Unless it has all of the sentence's terms, one that it shares isn't a name.
+  - If several sentences get the same highlight, each has a term in it that the others lack, or else has several terms and all are there.
 - **Only the tutor.** A group's story, highlights or place change only on a connection whose token was accepted as that tutor's, and the change leaves the other groups alone. This trusts the library's check of the token. Connections can't read the environment, where the tokens are.
 
 ## What's only tested
 - That a passage is found in an edition that isn't a reprint, and that one which merely shares a few words is reported as missing. Alignment is a best guess. It's tested on samples/, on generated editions, and against a search of every pairing.
 - That a sentence is found in another tense. It's tested on every form of over 130 irregular verbs, and on generated stories that also leave sentences out.
-- Where sentences end, including after a title, and which positions `PLACE` accepts.
-- That an edition with CR LF or a byte order mark is otherwise kept as it was loaded. Any other is proved to be, except that spaces outside ASCII become plain ones.
+- Where sentences end, including after a title, that every word is in one, and which positions `PLACE` accepts.
+- That the text of an edition with CR LF or an opening byte order mark is otherwise unchanged. Any other edition is proved to be kept as it was loaded, except that spaces outside ASCII become plain ones.
 - Reading requests, taking the right step of a lesson for each, the tutor's replies, accepting a right token and refusing a wrong one, and delivering the notices. Generated lessons with two groups and intruders are compared with a plain model, and generated editions are read through by `AT` and `PAGE`.
 - The replies to `CHECK`, `GAPS`, `MATCH`, `UNMATCH` and `RESET`, and that learners can't send those. Generated lessons of corrections and resets are compared with a plain model, and every span of small generated editions is tried.
 - Keeping each edition with the story that it was aligned to, slow learners, and clients that act at the same time.
