@@ -1,7 +1,7 @@
 # Notes
 
 ## Open questions
-- **Is `already_read` the right answer to a reset in mid-lesson?** The ticket doesn't say when a reset can't be carried out, and one that always went through could move a learner backward, against rule 1. So it keeps to the rule for corrections: it's refused whole if a highlight at or before the tutor's place would be taken away or have either end moved back. That includes a match for a sentence that was missing, once the tutor has reached it, even where dropping it would move nobody back. The tutor goes back before that sentence first, and after `PLACE start` a reset is never `already_read`.
+None.
 
 ## Rules that must always hold
 1. When my tutor moves forward, I'm never moved backward.
@@ -36,7 +36,9 @@ The owner has decided these:
 - A correction counts at once. If it changes the highlight of the tutor's current sentence, that edition's following learners are sent the new notice, and otherwise nobody is sent anything. It lasts until its edition is reset or the story ends.
 - The tutor's own edition and a reprint can't be corrected. A highlight at or before the tutor's place can't be taken away or have either end moved back, and no correction may put highlights out of order.
 - `RESET` drops all of an edition's corrections, and says how many sentences' highlights that changes, which may be none. It counts at once, and learners are told of it as they are of a correction. The tutor's place stays. The tutor's own edition and a reprint can't be reset.
+- A reset in mid-lesson is refused whole, with `already_read`, if a highlight at or before the tutor's place would be taken away or have either end moved back. That includes a match for a sentence that was missing, even where dropping it would move nobody back.
 - `PLACE start` goes back before the first sentence, and keeps the editions and the corrections. Every following learner is sent `WAITING`, even if the tutor was already there. `start` isn't a position in any other request.
+- The other faults that the reviews found stay, as limits of the program, and REVIEWS.md has their inputs. A learner can miss a place if the tutor publishes on two connections at once. Punctuation inside a word can lose a match, as with "$1,000" and "$1000". So can neighbors that share only names and are in another order. Exercises that quote the story can draw its highlights to themselves.
 
 The program also has these:
 - The tutor's place is a whole sentence. A line that begins in mid-sentence means that sentence, and a position between two sentences means the later one.

@@ -29,7 +29,7 @@ The learner hears:
     MISSING
 
 ## Editions
-An edition is UTF-8 text, laid out as it's printed, with a form feed between pages. Leave out page numbers and running heads. A story may have 16 editions, each of up to 1 MiB and 10,000 sentences. Their names, and the tutors', are 1 to 64 ASCII letters, digits, `-` or `_`.
+An edition is UTF-8 text, laid out as it's printed, with a form feed between pages. Leave out page numbers and running heads. Leave out exercises and summaries that quote the story too, since they can draw the highlights to themselves and make the story's own sentences missing. A story may have 16 editions, each of up to 1 MiB and 10,000 sentences. Their names, and the tutors', are 1 to 64 ASCII letters, digits, `-` or `_`.
 
 A title page or a chapter heading on its own page is told by this rule. A page of at most 20 words ends its sentence if its last word begins with a capital or a digit and has no punctuation or hyphen after it, and the next word isn't in lower case. The title is then a sentence like any other. No other page break ends a sentence by itself.
 
