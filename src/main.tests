@@ -253,6 +253,52 @@ test "a short page that ends in mid-sentence isn't a title" with scenarios {
   })
 }
 
+const with_headings = "The Letter\n\nRosa opened the letter.\nShe laughed.\n\nThe Visitor\n\nHe was there.\nThe dog barked.\n"
+
+const with_byline = "The Letter\n\nby Ann Lee\n\nRosa opens the letter.\nShe laughs.\n\nThe Visitor\n\nHe is there.\nThe dog barks.\n"
+
+test "a byline doesn't join an edition's headings to their sentences" with scenarios {
+  with_server(() => {
+    expect begin_lesson(with_headings, with_byline)[1] == "OK pages 1 sentences 6 missing 0"
+    expect hear_next(5) == [
+      "AT 1:1:1 1:3:11 The Letter by Ann Lee",
+      "AT 1:5:1 1:5:23 Rosa opens the letter.",
+      "AT 1:6:1 1:6:12 She laughs.",
+      "AT 1:8:1 1:8:12 The Visitor",
+      "AT 1:10:1 1:10:13 He is there.",
+    ]
+  })
+}
+
+test "nor does a byline in the tutor's own edition" with scenarios {
+  with_server(() => {
+    _ = begin_lesson(with_byline, with_headings)
+    expect send("ann", "PLACE 1:10\n") == "OK 1:10:1 1:10:13\n"
+    expect receive("other") == "AT 1:8:1 1:8:14 He was there.\n"
+  })
+}
+
+test "nor does a web address at the end" with scenarios {
+  with_server(() => {
+    edition = with_byline.replace("by Ann Lee\n\n", "") + "\nwww.easyreads.example\n"
+    expect begin_lesson(with_headings, edition)[1] == "OK pages 1 sentences 7 missing 0"
+    expect hear_next(5)[4] == "AT 1:8:1 1:8:13 He is there."
+  })
+}
+
+test "a double-spaced edition's sentences carry on over its blank lines" with scenarios {
+  with_server(() => {
+    _ = begin_lesson(
+      "Rosa opened the letter from her Aunt Lucia. The dog barked at the door.\n",
+      "Rosa opens the\n\nletter from\n\nAunt Lucia.\n\nThe dog barks\n\nat the door.\n",
+    )
+    expect hear_next(2) == [
+      "AT 1:1:1 1:5:12 Rosa opens the letter from Aunt Lucia.",
+      "AT 1:7:1 1:9:13 The dog barks at the door.",
+    ]
+  })
+}
+
 test "a latecomer starts at the tutor's place, and may be silent all lesson" with scenarios {
   with_server(() => {
     load_editions("ann")
