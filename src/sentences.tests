@@ -39,6 +39,59 @@ test "a single-spaced note doesn't hide an edition's double spacing" {
     == "Set in\nlarge type.|We\n\nmet\n\nour\n\nMara."
 }
 
+// Ways to lay out a chapter. Each has what follows its heading, and then its sentences.
+table Layout     | after_heading: Str | sentence: Str                     | between: Str | count: Size {
+  line_each      | "\n\n"             | "We met Mara."                    | "\n"         | 4
+  wrapped        | "\n\n"             | "We\nmet\nMara."                  | " "          | 2
+  paragraph_each | "\n\n"             | "We met Mara."                    | "\n\n"       | 24
+  double_spaced  | "\n\n\n"           | "We\n\nmet\n\nour\n\nMara."       | "\n\n"       | 3
+  double_each    | "\n\n\n"           | "We met Mara."                    | "\n\n"       | 4
+  triple_spaced  | "\n\n\n\n"         | "We\n\n\nmet\n\n\nour\n\n\nMara." | " "          | 3
+}
+
+// Lines that are no part of the story.
+table Stray | text: Str {
+  absent    | ""
+  byline    | "by Ann Lee"
+  address   | "www.easyreads.example"
+  credit    | "with pictures\nby Raj Patel"
+  notice    | "all rights reserved."
+}
+
+data Chapter { after_heading: Stray, at_end: Stray }
+
+test "a stray line changes no sentence but its neighbor, in any layout" (
+  layout: Layout,
+  chapters: List<Chapter>,
+) {
+  var text = "", wanted = List<Size>(), allowed = Set<Size>()
+  for chapter in chapters {
+    // A heading may be joined to the stray line after it.
+    text.add("The Lamp")
+    if chapter.after_heading is :absent { wanted.push(text.size) }
+    allowed.add(text.size)
+    if chapter.after_heading is not :absent {
+      text.add(layout.after_heading + chapter.after_heading.text)
+      allowed.add(text.size)
+    }
+
+    for i in 0..layout.count {
+      text.add((if i == 0 { layout.after_heading } else { layout.between }) + layout.sentence)
+      wanted.push(text.size)
+    }
+
+    if chapter.at_end is not :absent {
+      text.add(layout.after_heading + chapter.at_end.text)
+      allowed.add(text.size)
+    }
+
+    text.add(layout.after_heading)
+  }
+
+  ends = split(text).map(sentence => sentence.end)
+  expect ends.filter(end => wanted.has(end) or not allowed.has(end)) == wanted
+}
+
 test "a sentence doesn't end in the middle of a hyphenated word" {
   hyphen = each("-", "\u{ad}", "\u{2010}", "\u{2011}", "\u{fe63}", "\u{ff0d}")
   text = "An Anglo{hyphen}\n\nSaxon king rode by."
