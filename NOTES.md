@@ -47,6 +47,7 @@ The program also has these:
 - Two editions have the same words if they have the same letters and digits in the same order, so a line may break at a dash. Where their spaces differ, punctuation that stands alone may be highlighted with the sentence beside it, or not at all.
 - A word that ends in a single hyphen is joined to the next, so a sentence never ends there. Two hyphens are a dash.
 - A heading without a stop is part of the next sentence if it ends a page that isn't a title, or if it has no more space after it than a line has, as in double-spaced capitals.
+- A line that begins in lower case, such as a byline, is joined to a heading before it.
 - In the rule for titles, a word that's broken over a page counts on the page where it ends. A word that opens a quotation doesn't begin with a capital, and a symbol such as ® isn't punctuation. The rule also cuts a sentence that only looks like a title, as on short pages in capitals.
 - Where two matches are equally good, a title goes with a title, and any other sentence with one that isn't.
 - A passage that an edition moves out of order is reported as missing, since following it would break rule 1. Two neighbors that are swapped may be highlighted together.

@@ -33,6 +33,10 @@ An edition is UTF-8 text, laid out as it's printed, with a form feed between pag
 
 A title page or a chapter heading on its own page is told by this rule. A page of at most 20 words ends its sentence if its last word begins with a capital or a digit and has no punctuation or hyphen after it, and the next word isn't in lower case. The title is then a sentence like any other. No other page break ends a sentence by itself.
 
+A blank line ends a heading, unless the edition is double spaced. That's told by counting the lines that carry a sentence on over a blank line: those that begin in lower case after a line with no stop. They have to be at least a tenth of the line ends, and outnumber the line ends that have no blank line. In an edition in capitals, any line after one with no stop counts. Wider spacing is told in the same way.
+
+That's a guess. A byline such as "by Ann Lee" counts as such a line, so in a very short edition with a blank line after nearly every line, it still joins the headings to the sentences after them. Begin it with a capital, or give the headings a second blank line. And a double-spaced edition that hardly ever breaks a sentence is taken for single spaced, so a sentence that it breaks before a capital counts as two.
+
 An edition with its own title page isn't a reprint of yours, so a few of its sentences may be missing or cut short. If the rest has the same words as yours, leave that page empty, keeping its form feed, to have every sentence found. The same goes for a title page that only your edition has.
 
 A position is `page:line:column`, each counted from 1. Blank lines count, and a column is one Unicode character. A span is two positions: its first character, and the column just past its last.
@@ -140,7 +144,7 @@ These hold for any editions, and are about what the server works out. Reading a 
 ## What's only tested
 - That a passage is found in an edition that isn't a reprint, and that one which merely shares a few words is reported as missing. Alignment is a best guess. It's tested on samples/, on generated editions, and against a search of every pairing.
 - That a sentence is found in another tense. It's tested on every form of over 130 irregular verbs, and on generated stories that also leave sentences out.
-- Where sentences end, including after a title, that every word is in one, and which positions `PLACE` accepts.
+- Where sentences end, including after a title and around a byline, that every word is in one, and which positions `PLACE` accepts.
 - That the text of an edition with CR LF or an opening byte order mark is otherwise unchanged. Any other edition is proved to be kept as it was loaded, except that spaces outside ASCII become plain ones.
 - Reading requests, taking the right step of a lesson for each, the tutor's replies, accepting a right token and refusing a wrong one, and delivering the notices. Generated lessons with two groups and intruders are compared with a plain model, and generated editions are read through by `AT` and `PAGE`.
 - The replies to `CHECK`, `GAPS`, `MATCH`, `UNMATCH` and `RESET`, and that learners can't send those. Generated lessons of corrections and resets are compared with a plain model, and every span of small generated editions is tried.

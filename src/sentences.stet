@@ -83,23 +83,28 @@ pub fn titles_among(sentences: [Span], text: Str) -> Set<Int> {
 // print is often double spaced, and then a blank line doesn't end a paragraph.
 fn line_spacing(text: Str, words: [Span]) -> Int {
   is_in_capitals = 10 * words.count(word => is_lower_case(text[word.start..word.end])) < words.size
-  var spacings = List<Int>()
+  var line_ends = List<Int>(), mid_sentence = List<Int>()
   for at in 1..words.size {
     (last, next) = (words[at - 1], words[at])
     line_feeds = line_feeds_in(text[last.end..next.start])
     if line_feeds == 0 { continue }
 
-    is_mid_sentence = if is_in_capitals {
-      not has_stop(text[last.start..last.end])
-    } else {
-      is_lower_case(text[next.start..next.end])
+    line_ends.push(line_feeds)
+    if not has_stop(text[last.start..last.end])
+        and (is_in_capitals or is_lower_case(text[next.start..next.end])) {
+      mid_sentence.push(line_feeds)
     }
-
-    if is_mid_sentence { spacings.push(line_feeds) }
   }
 
+  if mid_sentence.is_empty() { return 1 }
+
   // The median, since a heading or a publisher's note may be spaced differently.
-  if spacings.is_empty() { 1 } else { spacings.sorted()[(spacings.size - 1) / 2] }
+  spacing = mid_sentence.sorted()[(mid_sentence.size - 1) / 2]
+
+  // A byline looks like the rest of a sentence too, so a few such lines aren't enough.
+  spaced = mid_sentence.count(line_feeds => line_feeds >= spacing)
+  closer = line_ends.count(line_feeds => line_feeds < spacing)
+  if spaced > closer and 10 * spaced >= line_ends.size { spacing } else { 1 }
 }
 
 // Blank lines around a page break are only margins.

@@ -39,6 +39,24 @@ test "a single-spaced note doesn't hide an edition's double spacing" {
     == "Set in\nlarge type.|We\n\nmet\n\nour\n\nMara."
 }
 
+// Two of these three line ends carry the sentence on.
+fn is_double_spaced_with(more: Str, count: Size) -> Bool {
+  text = "We\n\nmet\n\nour\n\nMara."
+  split(text + more.repeat(count))[0].end == text.size
+}
+
+// They have to outnumber the single line ends, and be a tenth of all.
+test is_double_spaced_with {
+  "\nI ran.", 1    => true
+  "\nI ran.", 2    => false
+  "\n\nI ran.", 17 => true
+  "\n\nI ran.", 18 => false
+}
+
+test "a heading in capitals isn't taken for double spacing" {
+  expect marked("THE LAMP\n\nWE MET.\nHE WAVED.") == "THE LAMP|WE MET.|HE WAVED."
+}
+
 // Ways to lay out a chapter. Each has what follows its heading, and then its sentences.
 table Layout     | after_heading: Str | sentence: Str                     | between: Str | count: Size {
   line_each      | "\n\n"             | "We met Mara."                    | "\n"         | 4
