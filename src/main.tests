@@ -299,6 +299,45 @@ test "a double-spaced edition's sentences carry on over its blank lines" with sc
   })
 }
 
+const plainly_typed = "Rosa opened the letter.\nRun!\nTom shouted.\n"
+
+test "characters that print nothing don't stop an edition being a reprint" with scenarios {
+  with_server(() => {
+    (story, edition, notice) = each(
+      (
+        plainly_typed,
+        "\u{feff}Rosa opened the letter.\n\u{c}\u{feff}Run!\nTom shouted.\n",
+        "AT 2:1:1 2:1:6 \u{feff}Run!",
+      ),
+      (
+        plainly_typed,
+        "Rosa opened the letter.\u{200b}\nRun!\u{200b}\nTom shouted.\n",
+        "AT 1:2:1 1:2:6 Run!\u{200b}",
+      ),
+      (
+        "Rosa ran.\nI don't.\nTom fell.\n",
+        "Rosa ran.\nI don\u{b4}t.\nTom fell.\n",
+        "AT 1:2:1 1:2:9 I don\u{b4}t.",
+      ),
+    )
+    expect begin_lesson(story, edition)[1].ends_with(" sentences 3 missing 0")
+    expect ask("RESET other") == ["ERR same_words"]
+    expect hear_next(2)[1] == notice
+  })
+}
+
+test "nor do they lose a sentence of a simplified edition" with scenarios {
+  with_server(() => {
+    edition = "Rosa opens the letter.\u{200b}\nRun\u{2060}!\nTom shouts.\n"
+    expect begin_lesson(plainly_typed, edition)[1] == "OK pages 1 sentences 3 missing 0"
+    expect hear_next(3) == [
+      "AT 1:1:1 1:1:24 Rosa opens the letter.\u{200b}",
+      "AT 1:2:1 1:2:6 Run\u{2060}!",
+      "AT 1:3:1 1:3:12 Tom shouts.",
+    ]
+  })
+}
+
 test "a latecomer starts at the tutor's place, and may be silent all lesson" with scenarios {
   with_server(() => {
     load_editions("ann")
