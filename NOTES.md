@@ -17,6 +17,7 @@ None.
 11. A correction changes only that sentence's highlight, in that edition. A refused one changes nothing.
 12. After a reset, the edition's highlights are exactly those that it had when my tutor loaded it.
 13. A reset changes no other edition, and a refused one changes nothing.
+14. Characters that print nothing never change which words I'm sent, or whether my edition is a reprint.
 
 Rules 1, 3, 4, 5 and 7 hold whatever the tutor corrects or resets. Rules 2 and 8 are about the automatic matching, since a correction is the tutor's word on whether an edition has a passage.
 
@@ -58,7 +59,9 @@ The program also has these:
 - A reply to `CHECK` or `GAPS` shows the matches as they were when it began, even if another connection corrects or resets them while it's being sent.
 - Capitals, punctuation, hyphens, regular English endings and common English words don't count in a match. Every form of "be", "have", "do" and "say" is a common word, and "could" is a form of "can", as "would", "should" and "might" are of theirs. A few regular words have forms that aren't recognized, such as "picnic" and "picnicked". Other languages that put spaces between words work, but less well.
 - A form that counts as an irregular verb doesn't count as its other word, so "rose" matches "rises" and not "roses". Irregular words that share a form count as one, as "lie" and "lay" do, or "leaf" and "leave". A name such as Drew is still a name in a story that has "draws", and then "draws" isn't enough for a match either.
-- An edition with control characters, apart from tabs, line endings and form feeds, is refused. CR LF counts as one line ending, and a byte order mark is dropped. A no-break space, or any other kind outside ASCII, is read and sent as a plain one.
+- An edition with control characters, apart from tabs, line endings and form feeds, is refused. CR LF counts as one line ending, and an opening byte order mark is dropped. A no-break space, or any other kind outside ASCII, is read and sent as a plain one.
+- Unicode's other invisible characters, such as variation selectors, are treated as its format characters are. One that stands alone between spaces is no word, so no highlight begins or ends with it, and a line or a page that has nothing else is blank. One that's in place of a space doesn't divide two words.
+- An accent typed as an apostrophe (´) counts as one everywhere, even as a closing quotation mark.
 - A story and its place stay when the tutor disconnects, and a tutor may be connected more than once.
 - A tutor or a learner may be silent for any length of time. One who stops reading is dropped after about a minute of blocked output.
 - Empty lines after a connection's first are ignored.

@@ -41,6 +41,8 @@ An edition with its own title page isn't a reprint of yours, so a few of its sen
 
 A position is `page:line:column`, each counted from 1. Blank lines count, and a column is one Unicode character. A span is two positions: its first character, and the column just past its last.
 
+Characters that print nothing, such as byte order marks, zero-width spaces, word joiners and direction marks, make no difference to whether an edition is a reprint, where a sentence ends, or what matches. They stay in the text, each takes a column, and one that's attached to a word is highlighted with it. An opening byte order mark is dropped, and a soft hyphen is a hyphen. `don´t`, typed with an accent, counts as `don't`.
+
 In a match, the forms of an English word count as one: climb and climbed, go and went, child and children. About 150 irregular verbs and the everyday irregular plurals are known (src/irregular.stet). Rarer forms aren't known. A form that's also another word, such as "saw" or "left", counts as the verb. Names alone aren't enough for a match.
 
 Aligning a short story takes milliseconds, and a reprint of any size, which has the same words in another layout, well under a second. Two other editions of the largest size take about 4 s and 150 MB, or up to a minute or so if all their sentences are alike. Lessons carry on meanwhile. A correction to one of them takes about 2 ms, and a reset about 1 ms. Nothing is saved across a restart, and connections aren't encrypted.
@@ -127,13 +129,13 @@ These hold for any editions, and are about what the server works out. Reading a 
 
 - **Never backward.** Over any run of `PLACE`, `NEXT`, added editions, corrections, resets, `AWAY`, `REJOIN` and late deliveries, neither end of a learner's highlight moves backward unless the tutor has gone back, to an earlier position or to the start (src/lesson.stet).
 - **Rereading.** A learner who is away is given no place. One who is following is owed a notice when they join or rejoin, when the tutor publishes a place or goes to the start, and when a correction or a reset changes the current highlight in their edition, and at no other time. The notice is of the tutor's latest place. It isn't proved that they get every place on the way, and they can miss one if the tutor publishes on two connections at once (REVIEWS.md).
-- **Whole words.** A highlight, corrected or not, lies within the learner's own text and never cuts a word. A word is what stands between spaces, tabs, line ends or page breaks, and one that breaks off at a hyphen carries on after them (src/spans.stet lists the hyphens).
+- **Whole words.** A highlight, corrected or not, lies within the learner's own text and never cuts a word. A word is what stands between spaces, tabs, line ends or page breaks, and one that breaks off at a hyphen carries on after them (src/spans.stet lists the hyphens). Characters that print nothing don't hide that hyphen, and no highlight begins or ends with a word of only those. Telling which they are is only tested.
 - **What's sent.** A notice is worked out for the edition that the learner joined. `AT` gives the pages, lines and columns of the highlight, and exactly its words. `PAGE` gives exactly that page, by the same count of pages and lines, and says how many lines follow.
 - **Checking.** `CHECK` picks the sentences that begin on the page, and for each shows exactly the notice that a learner of that edition is given. `GAPS` picks just the tutor's sentences that have no highlight, and just the edition's that no highlight touches. The order and the number of their lines are only tested.
 - **Corrections.** One changes only that sentence's highlight, in that edition, and a refused one changes nothing. It never changes an edition's text, or the highlights of the tutor's own edition or a reprint. In any other edition, it's accepted just when its sentence and words are found, and it's neither already read nor out of order. Which words `from` and `to` pick is only tested.
 - **Resets.** After one, the edition's highlights are exactly those that it had when it was loaded, and the count is of the sentences whose highlight that changed. It changes no other edition, no text and not the tutor's place, and a refused one changes nothing. It's refused just when the edition is unknown, the tutor's own or a reprint, or when a highlight at or before the tutor's place would be taken away or have an end moved back.
 - **Going to the start.** It clears the tutor's place, and keeps every edition and correction.
-- **Reprints.** A reprint has the same letters and digits as the tutor's edition, in any layout. In one, a highlight has all of the sentence's letters and digits, and no word that's wholly outside the sentence, though punctuation that stands alone may be added or left out. If the words are also divided in the same places, every sentence is there from its first word to its last, even a row of stars. Telling which characters are letters is only tested, and it has a bug: an invisible character, such as a zero-width space or a byte order mark after the start, counts as one. A copy that adds one isn't taken for a reprint, and may have sentences missing (REVIEWS.md).
+- **Reprints.** A reprint has the same letters and digits as the tutor's edition, in any layout. In one, a highlight has all of the sentence's letters and digits, and no word that's wholly outside the sentence, though punctuation that stands alone may be added or left out. If the words are also divided in the same places, every sentence is there from its first word to its last, even a row of stars. Telling which characters are letters is only tested.
 - **Missing passages.** In an edition that isn't a reprint, it isn't proved that a highlight is the right passage, that a passage which is there is found, or that one which was left out is reported as missing. What's proved is the least that an automatic highlight shares with the tutor's sentence. That's counted in terms: a sentence's words, usually without the common ones, with all the forms of a word as one. Finding the terms, and telling which are names, is only tested.
   - It has one of the sentence's terms, and at least two if the sentence has more than three.
   - It has at least a quarter of the sentence's terms, or shares a quarter of its own if it has fewer.
@@ -144,6 +146,7 @@ These hold for any editions, and are about what the server works out. Reading a 
 ## What's only tested
 - That a passage is found in an edition that isn't a reprint, and that one which merely shares a few words is reported as missing. Alignment is a best guess. It's tested on samples/, on generated editions, and against a search of every pairing.
 - That a sentence is found in another tense. It's tested on every form of over 130 irregular verbs, and on generated stories that also leave sentences out.
+- That characters that print nothing change no sentence or highlight. It's tested on every format character, and on generated editions that have them anywhere.
 - Where sentences end, including after a title and around a byline, that every word is in one, and which positions `PLACE` accepts.
 - That the text of an edition with CR LF or an opening byte order mark is otherwise unchanged. Any other edition is proved to be kept as it was loaded, except that spaces outside ASCII become plain ones.
 - Reading requests, taking the right step of a lesson for each, the tutor's replies, accepting a right token and refusing a wrong one, and delivering the notices. Generated lessons with two groups and intruders are compared with a plain model, and generated editions are read through by `AT` and `PAGE`.

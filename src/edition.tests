@@ -1,6 +1,7 @@
 expect Edition.parse("One.\n\u{c}Two.\n\u{c}").page_count() == 2
 expect Edition.parse("\u{feff}One.\r\nTwo.").text == "One.\nTwo."
 expect Edition.parse(" \n\u{c}") fails :no_words
+expect Edition.parse("\u{200b}\n\u{c}\u{feff}") fails :no_words
 expect Edition.parse([0xff, 'a']) fails :not_text
 
 test "control characters are refused" {
@@ -91,6 +92,13 @@ test "a selection with no character of a word has no highlight" {
   expect selected((1, 1, 6), before(1, 1, 5)) is none
   expect selected((1, 1, 18), before(2, 1, 3)) is none
   expect selected((2, 2, 1), :line_end(2, 2)) is none
+}
+
+test "nor has one of a character that prints nothing, and stands alone" {
+  edition = Edition.parse("One \u{200b} two.")
+  from = Position { page: 1, line: 1, column: 5 }
+  expect edition.highlight_of(Selection { from, to: before(1, 1, 6) }) is none
+  expect edition.highlight_of(Selection { from, to: :line_end(1, 1) })?.from.column == 7
 }
 
 test "nor has one with either end off the page" {

@@ -1040,6 +1040,11 @@ fn words_between(pages: [List<Text>], from: Str, to: Str) -> Text {
   seen.words().list().join(" ")
 }
 
+// A byte order mark that stands alone is no word.
+fn printed_words(text: Str) -> List<Str> {
+  text.words().filter(word => word.chars.any(c => c != '\u{feff}'))
+}
+
 // Reads a text through, as a learner who has only the replies to go by.
 fn expect_readable(text: Str) {
   sign_in("ann")
@@ -1051,7 +1056,7 @@ fn expect_readable(text: Str) {
     if i < pages.size {
       expect pages[i].join("\n") == page.trim_suffix("\n")
     } else {
-      expect page.is_blank()
+      expect printed_words(page).is_empty()
     }
   }
 
@@ -1071,7 +1076,7 @@ fn expect_readable(text: Str) {
     }
   }
 
-  expect heard.join(" ") == text.words().list().join(" ")
+  expect printed_words(heard.join(" ")) == printed_words(text)
 }
 
 test "a highlight's words are at its position on the pages that are sent" (pieces: Pieces)

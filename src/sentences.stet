@@ -3,6 +3,7 @@
 // title.
 import unicode
 import ./spans { Span, are_in_order, is_highlight_in }
+import ./unseen
 
 const abbreviations: List<Text> = [
   "Capt", "Dr", "Jr", "Mr", "Mrs", "Ms", "Mt", "Prof", "Rev", "Sr", "St", "etc", "vs",
@@ -14,33 +15,45 @@ pub fn split(text: Str) -> List<Span> {
   claim every sentence in result { is_highlight_in(sentence, text.bytes) }
   claim are_in_order(result)
 
+  // The text has the same words as it's read, though at other offsets.
+  is_last = sentence_ends(unseen.as_read(text))
   words = spans.words_in(text)
-  spacing = line_spacing(text, words)
   var sentences = List<Span>(), first: Size = 0
   for at, word in words {
     invariant if first < words.size {
       every sentence in sentences { sentence.end < words[first].start }
     }
 
-    sentence = words[first].through(word)
-    if words.get(at + 1) is some(next)
-        and not ends_title(text, words, at)
-        and not is_break(
-          text[sentence.start..sentence.end],
-          text[word.end..next.start],
-          text[next.start..next.end],
-          spacing,
-        ) {
-      continue
-    }
+    if not is_last[at] { continue }
 
     // The proof takes several times as long without this step.
     prove every earlier in sentences { earlier.end < word.end }
-    sentences.push(sentence)
+    sentences.push(words[first].through(word))
     first = at + 1
   }
 
   sentences
+}
+
+// Returns whether each word is the last of its sentence.
+fn sentence_ends(text: Str) -> List<Bool> {
+  words = spans.words_in(text)
+  spacing = line_spacing(text, words)
+  var ends = List<Bool>(), first: Size = 0
+  for at, word in words {
+    next = words.get(at + 1) else return ends + [true]
+    is_last = ends_title(text, words, at)
+      or is_break(
+        text[words[first].start..word.end],
+        text[word.end..next.start],
+        text[next.start..next.end],
+        spacing,
+      )
+    ends.push(is_last)
+    if is_last { first = at + 1 }
+  }
+
+  ends
 }
 
 // Whether the word at `at`, which isn't the text's last, ends a page that's taken for a title.
@@ -71,7 +84,7 @@ pub fn titles_among(sentences: [Span], text: Str) -> Set<Int> {
   for at, sentence in sentences {
     if sentences.get(at + 1) is some(next)
         and next.from.page > sentence.to.page
-        and not ends_in_punctuation(text[sentence.start..sentence.end]) {
+        and not ends_in_punctuation(unseen.as_read(text[sentence.start..sentence.end])) {
       titles.add(at)
     }
   }

@@ -1,5 +1,8 @@
 // Where words are in a text. A word is whatever stands between spaces, with its punctuation. One
 // that breaks off at a hyphen carries on after the spaces, however many lines or pages they cross.
+// Characters that print nothing are part of the word that they touch, and alone they're no word.
+import ./unseen
+
 pub const form_feed: u8 = 12
 
 // All three count from 1. A column counts characters, and not bytes.
@@ -64,10 +67,43 @@ pub spec fn is_position_of(position: Position, text: [u8], offset: Int) -> Bool 
     and reached(text[..offset]) == (position.page, position.line, position.column)
 }
 
-// A hyphen may be plain, soft, typographic, non-breaking, small or full-width. Two plain ones are a
-// dash.
-pub spec fn ends_in_hyphen(passed: [u8]) -> Bool {
-  (passed.ends_with("-") and not passed.ends_with("--"))
+spec fn is_unseen(text: [u8], at: Int) -> Bool {
+  opaque
+  0 <= at < text.size and unseen.is_at(text, at)
+}
+
+spec fn is_printed(text: [u8], at: Int) -> Bool {
+  0 <= at < text.size and not text[at].is_space() and not is_unseen(text, at)
+}
+
+// Something is printed between here and the next space.
+spec fn has_print_after(text: [u8], at: Int) -> Bool {
+  0 <= at < text.size
+    and not text[at].is_space()
+    and (is_printed(text, at) or has_print_after(text, at + 1))
+}
+
+// Something is printed between the last space and here.
+spec fn has_print_before(text: [u8], at: Int) -> Bool {
+  0 < at <= text.size
+    and not text[at - 1].is_space()
+    and (is_printed(text, at - 1) or has_print_before(text, at - 1))
+}
+
+// The last thing that's printed between the last space and here is a plain hyphen.
+spec fn follows_plain_hyphen(text: [u8], at: Int) -> Bool {
+  0 < at <= text.size
+    and not text[at - 1].is_space()
+    and if is_printed(text, at - 1) {
+      text[at - 1] == '-'
+    } else {
+      follows_plain_hyphen(text, at - 1)
+    }
+}
+
+// A hyphen may be plain, soft, typographic, non-breaking, small or full-width.
+spec fn ends_in_hyphen(passed: [u8]) -> Bool {
+  passed.ends_with("-")
     or passed.ends_with("\u{ad}")
     or passed.ends_with("\u{2010}")
     or passed.ends_with("\u{2011}")
@@ -75,24 +111,29 @@ pub spec fn ends_in_hyphen(passed: [u8]) -> Bool {
     or passed.ends_with("\u{ff0d}")
 }
 
-// The last thing that a reader saw in these bytes was a hyphen.
-pub spec fn breaks_off(passed: [u8]) -> Bool {
-  last = passed.last() else return false
-  if last.is_space() { breaks_off(passed[..passed.size - 1]) } else { ends_in_hyphen(passed) }
+// The last thing that a reader saw before here was a hyphen. Two plain ones are a dash.
+spec fn breaks_off(text: [u8], at: Int) -> Bool {
+  0 < at <= text.size
+    and if is_printed(text, at - 1) {
+      ends_in_hyphen(text[..at])
+        and not (text[at - 1] == '-' and follows_plain_hyphen(text, at - 1))
+    } else {
+      breaks_off(text, at - 1)
+    }
 }
 
 pub spec fn is_word_start(text: [u8], at: Int) -> Bool {
   0 <= at < text.size
-    and not text[at].is_space()
+    and has_print_after(text, at)
     and (at == 0 or text[at - 1].is_space())
-    and not breaks_off(text[..at])
+    and not breaks_off(text, at)
 }
 
 pub spec fn is_word_end(text: [u8], at: Int) -> Bool {
   0 < at <= text.size
-    and not text[at - 1].is_space()
+    and has_print_before(text, at)
     and (at == text.size or text[at].is_space())
-    and (not breaks_off(text[..at]) or every later in at..text.size { text[later].is_space() })
+    and (not breaks_off(text, at) or every later in at..text.size { not is_printed(text, later) })
 }
 
 // The span lies within the text, begins where a word begins, and ends where a word ends.
@@ -141,7 +182,7 @@ const hyphens: List<Text> = ["-", "\u{ad}", "\u{2010}", "\u{2011}", "\u{fe63}", 
 fn has_final_hyphen(passed: [u8]) -> Bool {
   claim result == ends_in_hyphen(passed)
 
-  hyphens.any(hyphen => passed.ends_with(hyphen)) and not passed.ends_with("--")
+  hyphens.any(hyphen => passed.ends_with(hyphen))
 }
 
 pub fn words_in(text: [u8]) -> List<Span> {
@@ -182,25 +223,44 @@ fn words_within(text: [u8], start: Size, end: Size, opening: Position) -> List<S
 
   var words = List<Span>(), position = opening
   var unfinished: Span? = none
+  var is_broken = false
+
+  // These are about what has been read since the last space.
+  var piece_start = start, piece_from = opening, has_print = false, is_after_hyphen = false
   for at in start..end {
     invariant is_position_of(position, text, at)
+    invariant is_broken == breaks_off(text, at) and has_print == has_print_before(text, at)
+    invariant is_after_hyphen == follows_plain_hyphen(text, at)
     invariant every word in words { is_highlight_in(word, text) and word.end <= at }
     invariant (unfinished is not none)
-      == (breaks_off(text[..at])
-        or 0 < at < text.size and not text[at - 1].is_space() and not text[at].is_space())
+      == (is_broken or has_print and at < text.size and not text[at].is_space())
+    invariant if at == 0 or text[at - 1].is_space() { piece_start == at }
+    invariant if not has_print {
+      piece_start <= at
+        and is_position_of(piece_from, text, piece_start)
+        and (piece_start == 0 or text[piece_start - 1].is_space())
+        and has_print_after(text, piece_start) == has_print_after(text, at)
+        and breaks_off(text, piece_start) == is_broken
+        and every earlier in words { earlier.end < piece_start }
+    }
+
     invariant if unfinished is some(word) {
       is_word_start(text, word.start)
         and is_position_of(word.from, text, word.start)
         and is_position_of(word.to, text, word.end)
         and word.start < word.end <= at
-        and not text[word.end - 1].is_space()
-        and (every later in word.end..at { text[later].is_space() })
+        and has_print_before(text, word.end)
+        and breaks_off(text, word.end) == is_broken
+        and (if has_print { word.end == at } else { word.end < at and text[word.end].is_space() })
+        and (every later in word.end..at { not is_printed(text, later) })
         and every earlier in words { earlier.end < word.start }
     }
 
     invariant every i in start..at {
       if is_word_start(text, i) {
-        (any word in words { word.start == i }) or unfinished is some(word) and word.start == i
+        (any word in words { word.start == i })
+          or (unfinished is some(word) and word.start == i)
+          or not has_print and piece_start == i
       }
     }
 
@@ -211,13 +271,26 @@ fn words_within(text: [u8], start: Size, end: Size, opening: Position) -> List<S
     }
 
     byte = text[at]
-    from = position
     position = position.after(byte)
-    if byte.is_space() { continue }
+    if byte.is_space() {
+      piece_start = at + 1
+      piece_from = position
+      has_print = false
+      is_after_hyphen = false
+      continue
+    }
 
-    here = Span { start: at, end: at + 1, from, to: position }
-    word = (unfinished else here).through(here)
-    if (at + 1 == text.size or text[at + 1].is_space()) and not has_final_hyphen(text[..at + 1]) {
+    if not unseen.is_at(text, at) {
+      has_print = true
+      is_broken = has_final_hyphen(text[..at + 1]) and not (byte == '-' and is_after_hyphen)
+      is_after_hyphen = byte == '-'
+    }
+
+    if not has_print { continue }
+
+    piece = Span { start: piece_start, end: at + 1, from: piece_from, to: position }
+    word = (unfinished else piece).through(piece)
+    if (at + 1 == text.size or text[at + 1].is_space()) and not is_broken {
       words.push(word)
       unfinished = none
     } else {

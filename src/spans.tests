@@ -12,6 +12,12 @@ test "a word that breaks off at a hyphen carries on, but one that ends in a dash
   expect listed("I--\nI—\nI-\n") == ["1:1:1 1:1:4 I--", "1:2:1 1:2:3 I—", "1:3:1 1:3:3 I-"]
 }
 
+test "a character that prints nothing goes with the word that it touches, and hides no hyphen" {
+  expect listed("\u{200b} \u{200e}a\u{200b} \u{200b}") == ["1:1:3 1:1:6 \u{200e}a\u{200b}"]
+  expect listed("a-\u{200b}\n\u{feff}\nb") == ["1:1:1 1:3:2 a-\u{200b}\n\u{feff}\nb"]
+  expect listed("a-\u{2060}-\nb") == ["1:1:1 1:1:5 a-\u{2060}-", "1:2:1 1:2:2 b"]
+}
+
 table Piece | text: Str {
   letter    | "a"
   accent    | "é"

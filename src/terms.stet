@@ -2,6 +2,7 @@
 // punctuation, layout and which form a word is in make no difference to them.
 import unicode
 import ./irregular { plain_form, plain_forms_of }
+import ./unseen { as_read }
 
 // Almost any two English sentences share one of these, in some form, so they say nothing about a
 // match.
@@ -27,7 +28,7 @@ pub fn terms_of(sentence: Str) -> List<Text> {
   } else if not words.is_empty() {
     words.map(word => "{word}")
   } else {
-    sentence.words().map(word => "{word}")
+    as_read(sentence).words().map(word => "{word}")
   }
 
   Set.of(terms).keys()
@@ -38,7 +39,7 @@ pub fn terms_of(sentence: Str) -> List<Text> {
 pub fn names_in(sentences: [Str]) -> Set<Text> {
   var names = Set<Text>(), lower_case = Set<Text>()
   for sentence in sentences {
-    for phrase in unicode.split_where(join_hyphenated(sentence), ends_phrase) {
+    for phrase in unicode.split_where(join_hyphenated(as_read(sentence)), ends_phrase) {
       words = split_words(phrase)
       for at, word in words {
         if starts_lower_case(word) {
@@ -87,7 +88,7 @@ pub fn letters_of(word: Str) -> Text {
   Text.from_chars(fold(word).chars.filter(c => is_word_char(c) and c != '\u{ad}'))
 }
 
-fn fold(text: Str) -> Text { unicode.fold_full(unicode.nfkc(text)) }
+fn fold(text: Str) -> Text { unicode.fold_full(unicode.nfkc(as_read(text))) }
 
 fn split_words(text: Str) -> List<Str> {
   unicode.split_where(text, c => not is_word_char(c)).filter(word => not word.is_empty())
