@@ -338,6 +338,18 @@ test "nor do they lose a sentence of a simplified edition" with scenarios {
   })
 }
 
+test "a title that both editions have is found, and highlighted alone" with scenarios {
+  with_server(() => {
+    (gap, span) = each(("\n\u{c}", "2:1:1 2:1:29"), ("\n\n", "1:3:1 1:3:29"))
+    replies = begin_lesson(
+      "The Storm{gap}Mara heard the storm at night.\nThe dog barked.\n",
+      "The Storm{gap}Mara hears thunder at night.\nThe dog barks.\n",
+    )
+    expect replies[1].ends_with(" sentences 3 missing 0")
+    expect hear_next(2) == ["AT 1:1:1 1:1:10 The Storm", "AT {span} Mara hears thunder at night."]
+  })
+}
+
 test "a latecomer starts at the tutor's place, and may be silent all lesson" with scenarios {
   with_server(() => {
     load_editions("ann")
