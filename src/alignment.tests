@@ -189,6 +189,89 @@ test "a chapter's first sentence is found alone, whatever it shares with a title
   }
 }
 
+// The same heading as each edition prints it, with the sentences that the tutor's has.
+table Heading | ours: Str                   | theirs: Str                 | count: Size {
+  page        | "The Storm\n\u{c}"          | "THE STORM\n\u{c}"          | 1
+  in_page     | "Night Storm\n\n"           | "Night Storm\n\n"           | 1
+  either      | "Mara\n\n"                  | "Mara\n\u{c}"               | 1
+  quoted      | "“Mara at Sea”\n\n"         | "Mara at Sea\n\n"           | 1
+  question    | "Who Heard the Storm?\n\n"  | "Who Heard the Storm?\n\n"  | 1
+  stacked     | "Night\n\nThe Storm\n\u{c}" | "Night\n\nThe Storm\n\u{c}" | 2
+  twice       | "Storm\n\u{c}Storm\n\n"     | "Storm\n\u{c}Storm\n\n"     | 2
+  joined      | "Storm:\n\nAt Sea\n\u{c}"   | "Storm: At Sea\n\u{c}"      | 2
+  divided     | "Night\nAt Sea\n\u{c}"      | "Night\n\nAt Sea\n\u{c}"    | 1
+}
+
+// Any of these may be beside a heading, in either edition.
+table Beside | text: Str {
+  nothing    | ""
+  echo       | "The storm was over."
+  name       | "It was Mara."
+  full       | "Mara heard the storm at sea at night."
+  simpler    | "Mara hears thunder at night."
+  other      | "Gulls cried."
+}
+
+// Both editions have theirs on the same side of the heading, which is then at the same point.
+data Headed { heading: Heading, ours: Beside, theirs: Beside, is_before: Bool }
+type Book = List<Headed> where 1 <= it.size <= 4
+
+test "a heading that both editions have gets just itself, whatever is beside it" (book: Book) {
+  var told = "", retold = "", places = List<(Size, Size)>()
+  for at, chapter in book {
+    if chapter.is_before {
+      told.add("{chapter.ours.text}\n\u{c}")
+      retold.add("{chapter.theirs.text}\n\u{c}")
+    }
+
+    places.push((told.size, retold.size))
+    (ours, theirs) = if chapter.is_before {
+      ("", "")
+    } else {
+      (chapter.ours.text, chapter.theirs.text)
+    }
+
+    rest = List.filled_by(5, i => "Boat{at}x{i} met ship{at}x{i}.").join(" ")
+    told.add("{chapter.heading.ours}{ours} {rest}\n\u{c}")
+    retold.add("{chapter.heading.theirs}{theirs} {rest}\n\u{c}")
+  }
+
+  original = Edition.parse(told)
+  aligned = Alignment(original, Frozen.of(Edition.parse("{retold}Printed in Leeds.")))
+  for at, (ours, theirs) in places {
+    heading = book[at].heading
+    their_end = theirs + heading.theirs.trim_end().size
+    var found = List<Span>()
+    for i, sentence in original.sentences {
+      if ours <= sentence.start < ours + heading.ours.size {
+        found.push(aligned.highlights[i] else panic("heading {at} is missing"))
+      } else if aligned.highlights[i] is some(span) {
+        expect span.end <= theirs or their_end <= span.start
+      }
+    }
+
+    expect found.size == heading.count
+    expect (found[0].start, found[found.size - 1].end) == (theirs, their_end)
+  }
+}
+
+test "an opening title is found, though either edition has it again" {
+  (title, again) = ("The Storm\n\u{c}", each("The Storm\n\u{c}", "The Storm\n\n"))
+  (ours, theirs) = each((again, ""), ("", again))
+  original = Edition.parse("{title}{ours}Mara heard the storm at night.")
+  aligned =
+    Alignment(original, Frozen.of(Edition.parse("{title}{theirs}Mara hears thunder at night.")))
+  expect aligned.highlights[0] == original.sentences[0]
+}
+
+test "a heading that the other edition has only elsewhere is matched like any sentence" {
+  rest = "Gulls cried. Bread rose. Shops shut."
+  expect highlighted(
+    "The Lamp\n\nMara woke. {rest}",
+    "The lamp is out. {rest}\n\nThe Lamp\n\nI ran.",
+  ) == ["The lamp is out.", "missing", "Gulls cried.", "Bread rose.", "Shops shut."]
+}
+
 test "a row of stars is missing only from a reprint that leaves it out" {
   told = "Wind—rain.\n\n* * *\n\nMara woke."
   expect highlighted(told, "Wind—\nrain. * * * Mara woke.")
