@@ -18,6 +18,7 @@ None.
 12. After a reset, the edition's highlights are exactly those that it had when my tutor loaded it.
 13. A reset changes no other edition, and a refused one changes nothing.
 14. Characters that print nothing never change which words I'm sent, or whether my edition is a reprint.
+15. When both editions begin with the same title page, as README.md's rule tells one, the title is found and is highlighted alone, unless my tutor corrects it.
 
 Rules 1, 3, 4, 5 and 7 hold whatever the tutor corrects or resets. Rules 2 and 8 are about the automatic matching, since a correction is the tutor's word on whether an edition has a passage.
 
@@ -33,7 +34,7 @@ The owner has decided these:
 - A sentence of only common words is compared only with others of its kind. So "He was not there" is missing if an edition joins it to its neighbor, and "It was over" may get "It was not her".
 - Unless the editions have the same words, one sentence can match up to five in the other, in either direction, and two can match two. A longer retelling is matched only in part.
 - Once the tutor has gone back, even to a missing passage or to the start, a learner's next highlight may be before their last.
-- A title is a sentence like any other, so it can be matched with one of the story's own that shares its words, as "The Lamp" is with "The lamp is out". The tutor can correct that.
+- A title that only one edition has is a sentence like any other, so it can be matched with one of the story's own that shares its words, as "The Lamp" is with "The lamp is out". The tutor can correct that.
 - A correction counts at once. If it changes the highlight of the tutor's current sentence, that edition's following learners are sent the new notice, and otherwise nobody is sent anything. It lasts until its edition is reset or the story ends.
 - The tutor's own edition and a reprint can't be corrected. A highlight at or before the tutor's place can't be taken away or have either end moved back, and no correction may put highlights out of order.
 - `RESET` drops all of an edition's corrections, and says how many sentences' highlights that changes, which may be none. It counts at once, and learners are told of it as they are of a correction. The tutor's place stays. The tutor's own edition and a reprint can't be reset.
@@ -50,6 +51,8 @@ The program also has these:
 - A heading without a stop is part of the next sentence if it ends a page that isn't a title, or if it has no more space after it than a line has, as in double-spaced capitals.
 - A line that begins in lower case, such as a byline, is joined to a heading before it.
 - In the rule for titles, a word that's broken over a page counts on the page where it ends. A word that opens a quotation doesn't begin with a capital, and a symbol such as ® isn't punctuation. The rule also cuts a sentence that only looks like a title, as on short pages in capitals.
+- A heading that both editions have isn't at the same point if the sentences that it would put out of order are a better match. It's then matched like any other sentence.
+- If only the tutor's edition divides a title into several sentences, they share the one highlight, by the rules for a merge. So a part that has only common words, or nothing of its own, may be missing. So may a title whose byline only the tutor has, if the rest is just names or a single word.
 - Where two matches are equally good, a title goes with a title, and any other sentence with one that isn't.
 - A passage that an edition moves out of order is reported as missing, since following it would break rule 1. Two neighbors that are swapped may be highlighted together.
 - An edition can't be replaced or removed, since a new alignment could break rule 1. To correct its text, add it under another name, or begin the story again.

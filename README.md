@@ -31,7 +31,9 @@ The learner hears:
 ## Editions
 An edition is UTF-8 text, laid out as it's printed, with a form feed between pages. Leave out page numbers and running heads. Leave out exercises and summaries that quote the story too, since they can draw the highlights to themselves and make the story's own sentences missing. A story may have 16 editions, each of up to 1 MiB and 10,000 sentences. Their names, and the tutors', are 1 to 64 ASCII letters, digits, `-` or `_`.
 
-A title page or a chapter heading on its own page is told by this rule. A page of at most 20 words ends its sentence if its last word begins with a capital or a digit and has no punctuation or hyphen after it, and the next word isn't in lower case. The title is then a sentence like any other. No other page break ends a sentence by itself.
+A title page or a chapter heading on its own page is told by this rule. A page of at most 20 words ends its sentence if its last word begins with a capital or a digit and has no punctuation or hyphen after it, and the next word isn't in lower case. The title is then a sentence of its own. No other page break ends a sentence by itself.
+
+When both editions have the same title or heading at the same point in the story, it gets just itself, and is no part of another sentence's highlight. A heading here is a sentence with no stop, or an unquoted question or exclamation that has a paragraph to itself. Two are the same if they have the same letters and digits, with or without a byline that begins a line in lower case. Any other title or heading is matched like the story's own sentences.
 
 A blank line ends a heading, unless the edition is double spaced. That's told by counting the lines that carry a sentence on over a blank line: those that begin in lower case after a line with no stop. They have to be at least a tenth of the line ends, and outnumber the line ends that have no blank line. In an edition in capitals, any line after one with no stop counts. Wider spacing is told in the same way.
 
@@ -147,6 +149,7 @@ These hold for any editions, and are about what the server works out. Reading a 
 - That a passage is found in an edition that isn't a reprint, and that one which merely shares a few words is reported as missing. Alignment is a best guess. It's tested on samples/, on generated editions, and against a search of every pairing.
 - That a sentence is found in another tense. It's tested on every form of over 130 irregular verbs, and on generated stories that also leave sentences out.
 - That characters that print nothing change no sentence or highlight. It's tested on every format character, and on generated editions that have them anywhere.
+- That a title or a heading which both editions have gets just itself.
 - Where sentences end, including after a title and around a byline, that every word is in one, and which positions `PLACE` accepts.
 - That the text of an edition with CR LF or an opening byte order mark is otherwise unchanged. Any other edition is proved to be kept as it was loaded, except that spaces outside ASCII become plain ones.
 - Reading requests, taking the right step of a lesson for each, the tutor's replies, accepting a right token and refusing a wrong one, and delivering the notices. Generated lessons with two groups and intruders are compared with a plain model, and generated editions are read through by `AT` and `PAGE`.

@@ -1,5 +1,6 @@
 // An edition, with what to highlight in it for each sentence of the tutor's.
 import ./edition { Edition }
+import ./headings
 import ./pairing
 import ./reprint { Words, holds_letters_of, is_reprint, is_word_for_word, letters_by_word }
 import ./sentences
@@ -62,8 +63,10 @@ pub fn Alignment.new(original: Edition, edition: Frozen<Edition>) -> Alignment {
   spec ours = terms_by_sentence(original)
   spec theirs = terms_by_sentence(edition.value)
   spec all_names = names_in(original, edition.value)
+  spec all_titles = titles_in(original, edition.value)
+  spec all_headings = headings.in_both(original, edition.value, pairing.longest_run)
   claim if not has_same_letters {
-    every i, paired in pairing.pair(ours, theirs, all_names, titles_in(original, edition.value)) {
+    every i, paired in pairing.pair(ours, theirs, all_names, all_titles, all_headings) {
       if paired is some(run) {
         result.highlights[i] is some(span)
           and span.start == edition.sentences[run.first].start
@@ -85,9 +88,13 @@ pub fn Alignment.new(original: Edition, edition: Frozen<Edition>) -> Alignment {
     }
   }
 
-  names = names_in(original, edition.value)
-  titles = titles_in(original, edition.value)
-  runs = pairing.pair(terms_by_sentence(original), terms_by_sentence(edition.value), names, titles)
+  runs = pairing.pair(
+    terms_by_sentence(original),
+    terms_by_sentence(edition.value),
+    names_in(original, edition.value),
+    titles_in(original, edition.value),
+    headings.in_both(original, edition.value, pairing.longest_run),
+  )
   highlights = runs.map(
     paired => paired.map(run => edition.sentences[run.first].through(edition.sentences[run.last]))
   )

@@ -190,16 +190,18 @@ test "a chapter's first sentence is found alone, whatever it shares with a title
 }
 
 // The same heading as each edition prints it, with the sentences that the tutor's has.
-table Heading | ours: Str                   | theirs: Str                 | count: Size {
-  page        | "The Storm\n\u{c}"          | "THE STORM\n\u{c}"          | 1
-  in_page     | "Night Storm\n\n"           | "Night Storm\n\n"           | 1
-  either      | "Mara\n\n"                  | "Mara\n\u{c}"               | 1
-  quoted      | "“Mara at Sea”\n\n"         | "Mara at Sea\n\n"           | 1
-  question    | "Who Heard the Storm?\n\n"  | "Who Heard the Storm?\n\n"  | 1
-  stacked     | "Night\n\nThe Storm\n\u{c}" | "Night\n\nThe Storm\n\u{c}" | 2
-  twice       | "Storm\n\u{c}Storm\n\n"     | "Storm\n\u{c}Storm\n\n"     | 2
-  joined      | "Storm:\n\nAt Sea\n\u{c}"   | "Storm: At Sea\n\u{c}"      | 2
-  divided     | "Night\nAt Sea\n\u{c}"      | "Night\n\nAt Sea\n\u{c}"    | 1
+table Heading | ours: Str                   | theirs: Str                                    | count: Size {
+  page        | "The Storm\n\u{c}"          | "THE STORM\n\u{c}"                             | 1
+  in_page     | "Night Storm\n\n"           | "Night Storm\n\n"                              | 1
+  either      | "Mara\n\n"                  | "Mara\n\u{c}"                                  | 1
+  quoted      | "“Mara at Sea”\n\n"         | "Mara at Sea\n\n"                              | 1
+  question    | "Who Heard the Storm?\n\n"  | "Who Heard the Storm?\n\n"                     | 1
+  stacked     | "Night\n\nThe Storm\n\u{c}" | "Night\n\nThe Storm\n\u{c}"                    | 2
+  twice       | "Storm\n\u{c}Storm\n\n"     | "Storm\n\u{c}Storm\n\n"                        | 2
+  joined      | "Storm:\n\nAt Sea\n\u{c}"   | "Storm: At Sea\n\u{c}"                         | 2
+  credited    | "The Storm\n\u{c}"          | "The Storm\n\nby Ann Lee and Raj Patel\n\u{c}" | 1
+  uncredited  | "Gulls\nby Ann Lee\n\u{c}"  | "Gulls\n\u{c}"                                 | 1
+  divided     | "Night\nAt Sea\n\u{c}"      | "Night\n\nAt Sea\n\u{c}"                       | 1
 }
 
 // Any of these may be beside a heading, in either edition.
@@ -231,7 +233,8 @@ test "a heading that both editions have gets just itself, whatever is beside it"
       (chapter.ours.text, chapter.theirs.text)
     }
 
-    rest = List.filled_by(5, i => "Boat{at}x{i} met ship{at}x{i}.").join(" ")
+    // These lines show that the edition isn't double spaced, though it has a byline.
+    rest = List.filled_by(5, i => "Boat{at}x{i} met ship{at}x{i}.").join("\n")
     told.add("{chapter.heading.ours}{ours} {rest}\n\u{c}")
     retold.add("{chapter.heading.theirs}{theirs} {rest}\n\u{c}")
   }
@@ -253,6 +256,11 @@ test "a heading that both editions have gets just itself, whatever is beside it"
     expect found.size == heading.count
     expect (found[0].start, found[found.size - 1].end) == (theirs, their_end)
   }
+}
+
+test "names alone don't match the tutor's title if it has a byline that the edition's lacks" {
+  expect highlighted("The Storm\nby Ann Lee\n\u{c}Mara woke.", "The Storm\n\u{c}Mara woke.")
+    == ["missing", "Mara woke."]
 }
 
 test "an opening title is found, though either edition has it again" {

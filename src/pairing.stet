@@ -4,6 +4,7 @@
 // A pairing is a path through both editions, from their starts to their ends. Dynamic programming
 // finds the path whose steps gain the most, in time and bytes of about the product of their sizes.
 import ./evidence { has_term, is_fair_share, is_more_than_names, shared_count }
+import ./headings { Headings }
 import ./passages { Index, Weights }
 
 // A step passes over this many sentences of each edition. One that takes from both pairs them, and
@@ -23,7 +24,7 @@ table Step   | original: Size | other: Size | penalty: Int {
   rearranged | 2              | 2           | 150
 }
 
-const longest_run = 5
+pub const longest_run = 5
 
 // The sentences from `first` to `last`, including both.
 pub data Run { first: Size, last: Size }
@@ -45,6 +46,7 @@ pub fn pair(
   other: [List<Text>],
   names: Set<Text>,
   titles: Titles = Titles {},
+  headings: Headings = Headings {},
 ) -> List<Run?> {
   claim result.size == original.size
   claim every i, paired in result {
@@ -69,7 +71,7 @@ pub fn pair(
 
   claim never_goes_back(result)
 
-  steps = best_steps(original, other, titles)
+  steps = steps_around(headings, original, other, titles)
   var runs: List<Run?> = List.filled(original.size, none)
   var end: Size = original.size, other_end: Size = other.size
   while end > 0 {
@@ -136,12 +138,54 @@ fn Step.least_shared(self, weight: Size) -> Int {
   (7 * weight + @penalty * passages.rare_weight) / 76 + 1
 }
 
+// Returns the best steps, where a heading that both editions have at the same point is paired only
+// with its like. Only a pairing shows which those are, so the first one supposes that all are.
+fn steps_around(
+  headings: Headings,
+  original: [List<Text>],
+  other: [List<Text>],
+  titles: Titles,
+) -> List<List<Step>> {
+  var steps = best_steps(original, other, titles, headings)
+  paired = paired_among(headings, steps)
+  if paired == headings { return steps }
+
+  // This is the largest thing in an alignment, so it goes before another is made.
+  steps.clear()
+  best_steps(original, other, titles, paired)
+}
+
+// Returns the headings that the best path pairs with anything.
+fn paired_among(headings: Headings, steps: [List<Step>]) -> Headings {
+  var paired = Headings {}, end = steps.size - 1, other_end = steps[0].size - 1
+  while end > 0 {
+    step = steps[end][other_end]
+    end -= step.original
+    other_end -= step.other
+    if step.original > 0 and step.other > 0 and headings.original.has(end) {
+      for i in 0..step.original { paired.original.add(end + i) }
+      for i in 0..step.other { paired.other.add(other_end + i) }
+    }
+  }
+
+  paired
+}
+
 // Item [i][j] is the last step of the best path through i of the original's sentences and j of the
-// other's.
-fn best_steps(original: [List<Text>], other: [List<Text>], titles: Titles) -> List<List<Step>> {
+// other's. The headings in `apart` are paired only with each other.
+fn best_steps(
+  original: [List<Text>],
+  other: [List<Text>],
+  titles: Titles,
+  apart: Headings = Headings {},
+) -> List<List<Step>> {
   weights = Weights(original, other)
   indexes = List.filled_by(longest_run, i => Index(other, i + 1, weights))
   is_other_title = List.filled_by(other.size, i => titles.other.has(i))
+  headings_in_other = List.filled_by(longest_run, i => {
+    List.filled_by(other.size, first => count_in(apart.other, first, i + 1))
+  })
+
   var steps = List<List<Step>>(), recent_totals = Deque<List<Int>>()
   steps.push(List.filled(other.size + 1, Step.added))
   recent_totals.push_front(List.filled(other.size + 1, 0))
@@ -149,6 +193,11 @@ fn best_steps(original: [List<Text>], other: [List<Text>], titles: Titles) -> Li
     var totals = copy recent_totals[0], last_steps = List.filled(other.size + 1, Step.dropped)
     for step in Step.all {
       if step.other == 0 or not 1 <= step.original <= end { continue }
+      heading_count = count_in(apart.original, end - step.original, step.original)
+      if 0 < heading_count < step.original { continue }
+
+      is_heading = heading_count > 0
+      heading_counts = headings_in_other[step.other - 1]
       passage = weights.passage(original[end - step.original..end])
       index = indexes[step.other - 1]
       totals_before = recent_totals[step.original - 1]
@@ -156,9 +205,16 @@ fn best_steps(original: [List<Text>], other: [List<Text>], titles: Titles) -> Li
       is_title = titles.original.has(end - step.original)
       for first, shared in index.shared_with(passage) {
         if shared < least_shared { continue }
+        if heading_counts[first] != if is_heading { step.other } else { 0 } { continue }
+
+        var gain = step.gain(shared, passage.weight, index.weights[first])
+        if is_heading {
+          // One has to have all of the other's terms. It may add a byline, however long.
+          if shared < min(passage.weight, index.weights[first]) { continue }
+          if step is :kept { gain = max(gain, 2) }
+        }
 
         // A title may have the very terms of the sentence after it, and mustn't win that tie.
-        gain = step.gain(shared, passage.weight, index.weights[first])
         total = totals_before[first] + gain - Int(is_title != is_other_title[first])
         if total > totals[first + step.other] {
           totals[first + step.other] = total
@@ -180,4 +236,10 @@ fn best_steps(original: [List<Text>], other: [List<Text>], titles: Titles) -> Li
   }
 
   steps
+}
+
+fn count_in(headings: Set<Int>, first: Int, length: Size) -> Int {
+  var count = 0
+  for i in first..first + length { count += Int(headings.has(i)) }
+  count
 }

@@ -92,6 +92,35 @@ pub fn titles_among(sentences: [Span], text: Str) -> Set<Int> {
   titles
 }
 
+// Returns the indexes of the sentences that are headings: those with no stop, such as titles, and
+// unquoted questions and exclamations that have a paragraph to themselves.
+pub fn headings_among(sentences: [Span], text: Str) -> Set<Int> {
+  var headings = Set<Int>()
+  for at, sentence in sentences {
+    words = unseen.as_read(text[sentence.start..sentence.end])
+    stands_alone = (at == 0 or is_set_apart(sentences[at - 1], sentence))
+      and (at + 1 == sentences.size or is_set_apart(sentence, sentences[at + 1]))
+    if not has_stop(words) or stands_alone and (words.ends_with("?") or words.ends_with("!")) {
+      headings.add(at)
+    }
+  }
+
+  headings
+}
+
+// A byline is the rest of a heading, from a line that begins in lower case.
+pub fn without_byline(heading: Str) -> Text {
+  printed = unseen.as_read(heading)
+  lines = printed.split('\n').list()
+  count = lines[1..].find_where(is_lower_case) else return printed
+  lines[..count + 1].join("\n")
+}
+
+// Whether there's a blank line or a page break between them.
+fn is_set_apart(sentence: Span, next: Span) -> Bool {
+  next.from.page > sentence.to.page or next.from.line > sentence.to.line + 1
+}
+
 // Returns how many line feeds end an ordinary line, going by those that break a sentence. Large
 // print is often double spaced, and then a blank line doesn't end a paragraph.
 fn line_spacing(text: Str, words: [Span]) -> Int {
