@@ -350,6 +350,27 @@ test "a title that both editions have is found, and highlighted alone" with scen
   })
 }
 
+test "in capitals, a sentence that ends in a contraction is found" with scenarios {
+  with_server(() => {
+    replies = begin_lesson(
+      "Tom tried to lift the box.\nHe couldn't.\nRosa opened the letter.\n",
+      "TOM TRIED TO LIFT THE BOX.\nHE COULDN'T.\nROSA OPENS THE LETTER.\n",
+    )
+    expect replies[1] == "OK pages 1 sentences 3 missing 0"
+    expect hear_next(3)[1..]
+      == ["AT 1:2:1 1:2:13 HE COULDN'T.", "AT 1:3:1 1:3:23 ROSA OPENS THE LETTER."]
+  })
+}
+
+test "a capital at the end of a word isn't an initial, but one that's quoted is" with scenarios {
+  with_server(() => {
+    story = "IT WAS TOM\u{2019}S.\nShe lived in flat 4B.\nMR. T. BAKER CAME.\n'J. Smith is here.'\n"
+    expect begin_lesson(story, story)[0] == "OK pages 1 sentences 4"
+    expect ask("NEXT\nNEXT\nNEXT\nNEXT")
+      == ["OK 1:1:1 1:1:14", "OK 1:2:1 1:2:22", "OK 1:3:1 1:3:19", "OK 1:4:1 1:4:20"]
+  })
+}
+
 test "a latecomer starts at the tutor's place, and may be silent all lesson" with scenarios {
   with_server(() => {
     load_editions("ann")
