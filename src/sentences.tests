@@ -17,6 +17,26 @@ test "not every dot is a full stop" {
   expect marked("Well... maybe. Or . . . maybe not.") == "Well... maybe.|Or . . . maybe not."
 }
 
+// Each of these would be an initial or an abbreviation if it stood alone.
+const short_forms: List<Text> = ["T", "S", "B", "É", "ST", "MS", "Dr"]
+
+test "a stop after the end of a longer word ends the sentence, whatever that end is" {
+  start = each("4", "21", "COULDN'", "TOM’", "TOM‘", "Zoë'", "JOSE\u{301}", "JOSE\u{301}'", "1950'")
+  next = each("Mara ran.", "MARA RAN.", "mara ran.")
+  for ending in short_forms {
+    expect marked("It was {start}{ending}. {next}") == "It was {start}{ending}.|{next}"
+  }
+}
+
+test "a stop after an initial or an abbreviation doesn't, whatever opens it" {
+  opening =
+    each("", "We met ", "4 ", "'", "’", "‘", "“", "(", "We said, '", "\"'", "We met—", "J.-")
+  for short_form in short_forms {
+    text = "{opening}{short_form}. Bell ran."
+    expect marked(text) == text
+  }
+}
+
 test "a heading is a sentence of its own" {
   expect marked("The Lamp\n\nMara woke.") == "The Lamp|Mara woke."
   expect marked("The Lamp\n\n\nWe\n\nmet\n\nMara.") == "The Lamp|We\n\nmet\n\nMara."
