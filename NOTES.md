@@ -47,6 +47,7 @@ The program also has these:
 - If the tutor goes back, learners go back too. Publishing the same place again sends it again.
 - Where an edition merges the tutor's sentences, words that one shares with the others don't count for it, unless it has several and all are there. If just one word counts, at most one may be absent.
 - Two editions have the same words if they have the same letters and digits in the same order, so a line may break at a dash. Where their spaces differ, punctuation that stands alone may be highlighted with the sentence beside it, or not at all.
+- The stop after an initial, or after an abbreviation such as "Mr.", doesn't end a sentence. Letters that follow a digit, or an apostrophe inside a word, are neither, so "4B.", "21ST." and "DON'T." do end one.
 - A word that ends in a single hyphen is joined to the next, so a sentence never ends there. Two hyphens are a dash.
 - A heading without a stop is part of the next sentence if it ends a page that isn't a title, or if it has no more space after it than a line has, as in double-spaced capitals.
 - A line that begins in lower case, such as a byline, is joined to a heading before it.

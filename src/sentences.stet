@@ -163,8 +163,10 @@ fn is_break(sentence: Str, gap: Str, next_word: Str, spacing: Int) -> Bool {
   is_paragraph_end = line_feeds_in(gap) > spacing
   is_continued = is_lower_case(next_word)
   if unclosed.strip_suffix(".") is some(before_stop) {
-    (_, word) = unicode.split_suffix_where(before_stop, c => unicode.is_letter(c) or c == '.')
-    if is_abbreviation(word) { return is_paragraph_end and not is_continued }
+    (before, word) = unicode.split_suffix_where(before_stop, c => unicode.is_letter(c) or c == '.')
+    if is_abbreviation(word) and not ends_in_mid_word(before) {
+      return is_paragraph_end and not is_continued
+    }
 
     // A plain full stop ends a sentence even in a text that has no capitals.
     is_plain_stop = closers.is_empty() and not word.has('.') and not before_stop.ends_with(". ")
@@ -184,6 +186,14 @@ fn is_lower_case(word: Str) -> Bool {
 }
 
 fn is_closer(c: Char) -> Bool { c is '"' | '\'' | '”' | '’' | '»' | ')' | ']' | '_' }
+
+// Letters after this would be the end of a longer word, as in "4B" and "DON'T".
+fn ends_in_mid_word(text: Str) -> Bool {
+  stem = text.strip_suffix("'") else text.strip_suffix("’") else text.strip_suffix("‘") else text
+  stem.chars.last() is some(last)
+    and not last.is_space()
+    and not unicode.is_punctuation_or_symbol(last)
+}
 
 fn is_abbreviation(word: Str) -> Bool {
   is_initial = word.char_count() == 1 and word != "I" and word.chars.all(unicode.is_upper)
