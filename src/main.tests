@@ -371,6 +371,22 @@ test "a capital at the end of a word isn't an initial, but one that's quoted is"
   })
 }
 
+test "a hyphen finds a space, a closed word and the rest of a broken one" with scenarios {
+  with_server(() => {
+    replies = begin_lesson(
+      "She bought an ice-cream.\nShe was twenty one.\nShe came to-day.\nShe was fright-\nened.\n",
+      "She buys an ice cream.\nShe is twenty-one.\nShe comes today.\nShe is frightened.\n",
+    )
+    expect replies[1] == "OK pages 1 sentences 4 missing 0"
+    expect hear_next(4) == [
+      "AT 1:1:1 1:1:23 She buys an ice cream.",
+      "AT 1:2:1 1:2:19 She is twenty-one.",
+      "AT 1:3:1 1:3:17 She comes today.",
+      "AT 1:4:1 1:4:19 She is frightened.",
+    ]
+  })
+}
+
 test "a latecomer starts at the tutor's place, and may be silent all lesson" with scenarios {
   with_server(() => {
     load_editions("ann")
