@@ -45,7 +45,7 @@ A position is `page:line:column`, each counted from 1. Blank lines count, and a 
 
 Characters that print nothing, such as byte order marks, zero-width spaces, word joiners and direction marks, make no difference to whether an edition is a reprint, where a sentence ends, or what matches. They stay in the text, each takes a column, and one that's attached to a word is highlighted with it. An opening byte order mark is dropped, and a soft hyphen is a hyphen. `don´t`, typed with an accent, counts as `don't`.
 
-In a match, the forms of an English word count as one: climb and climbed, go and went, child and children. About 150 irregular verbs and the everyday irregular plurals are known (src/irregular.stet). Rarer forms aren't known. A form that's also another word, such as "saw" or "left", counts as the verb. Names alone aren't enough for a match.
+In a match, the forms of an English word count as one: climb and climbed, go and went, child and children. About 150 irregular verbs and the everyday irregular plurals are known (src/irregular.stet). Rarer forms aren't known. A form that's also another word, such as "saw" or "left", counts as the verb. Names alone aren't enough for a match. A hyphen where the other edition has a space makes no difference, so "ice-cream" finds "ice cream". "To-day" finds "today", and a word that's broken over a line finds the whole word.
 
 Aligning a short story takes milliseconds, and a reprint of any size, which has the same words in another layout, well under a second. Two other editions of the largest size take about 4 s and 150 MB, or up to a minute or so if all their sentences are alike. Lessons carry on meanwhile. A correction to one of them takes about 2 ms, and a reset about 1 ms. Nothing is saved across a restart, and connections aren't encrypted.
 
@@ -150,6 +150,7 @@ These hold for any editions, and are about what the server works out. Reading a 
 - That a sentence is found in another tense. It's tested on every form of over 130 irregular verbs, and on generated stories that also leave sentences out.
 - That characters that print nothing change no sentence or highlight. It's tested on every format character, and on generated editions that have them anywhere.
 - That a title or a heading which both editions have gets just itself.
+- That a hyphen in one edition for a space in the other changes no match.
 - Where sentences end, including after a title and around a byline, that every word is in one, and which positions `PLACE` accepts.
 - That the text of an edition with CR LF or an opening byte order mark is otherwise unchanged. Any other edition is proved to be kept as it was loaded, except that spaces outside ASCII become plain ones.
 - Reading requests, taking the right step of a lesson for each, the tutor's replies, accepting a right token and refusing a wrong one, and delivering the notices. Generated lessons with two groups and intruders are compared with a plain model, and generated editions are read through by `AT` and `PAGE`.

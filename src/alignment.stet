@@ -1,4 +1,5 @@
 // An edition, with what to highlight in it for each sentence of the tutor's.
+import ./compounds { Compounds }
 import ./edition { Edition }
 import ./headings
 import ./pairing
@@ -60,9 +61,10 @@ pub fn Alignment.new(original: Edition, edition: Frozen<Edition>) -> Alignment {
 
   // **Missing passages.** In any other edition, a highlight is just the sentences that were paired
   // with the tutor's, and it shares enough terms with that.
-  spec ours = terms_by_sentence(original)
-  spec theirs = terms_by_sentence(edition.value)
-  spec all_names = names_in(original, edition.value)
+  spec all_compounds = compounds_in(original, edition.value)
+  spec ours = terms_by_sentence(original, all_compounds)
+  spec theirs = terms_by_sentence(edition.value, all_compounds)
+  spec all_names = names_in(original, edition.value, all_compounds)
   spec all_titles = titles_in(original, edition.value)
   spec all_headings = headings.in_both(original, edition.value, pairing.longest_run)
   claim if not has_same_letters {
@@ -88,10 +90,11 @@ pub fn Alignment.new(original: Edition, edition: Frozen<Edition>) -> Alignment {
     }
   }
 
+  compounds = compounds_in(original, edition.value)
   runs = pairing.pair(
-    terms_by_sentence(original),
-    terms_by_sentence(edition.value),
-    names_in(original, edition.value),
+    terms_by_sentence(original, compounds),
+    terms_by_sentence(edition.value, compounds),
+    names_in(original, edition.value, compounds),
     titles_in(original, edition.value),
     headings.in_both(original, edition.value, pairing.longest_run),
   )
@@ -146,13 +149,13 @@ pub fn Alignment.without_corrections(self) -> Alignment {
 
 pub fn Alignment.missing_count(self) -> Size { @highlights.count(highlight => highlight is none) }
 
-fn terms_by_sentence(edition: Edition) -> List<List<Text>> {
+fn terms_by_sentence(edition: Edition, compounds: Compounds) -> List<List<Text>> {
   claim result.size == edition.sentences.size
   claim every i, sentence in edition.sentences {
-    result[i] == terms.terms_of(edition.text_of(sentence))
+    result[i] == terms.terms_of(edition.text_of(sentence), compounds)
   }
 
-  edition.sentences.map(span => terms.terms_of(edition.text_of(span)))
+  edition.sentences.map(span => terms.terms_of(edition.text_of(span), compounds))
 }
 
 fn titles_in(original: Edition, other: Edition) -> pairing.Titles {
@@ -162,9 +165,12 @@ fn titles_in(original: Edition, other: Edition) -> pairing.Titles {
   }
 }
 
-fn names_in(original: Edition, other: Edition) -> Set<Text> {
-  terms.names_in(
-    original.sentences.map(span => original.text_of(span))
-      + other.sentences.map(span => other.text_of(span))
-  )
+fn compounds_in(original: Edition, other: Edition) -> Compounds {
+  Compounds(texts_of(original) + texts_of(other))
 }
+
+fn names_in(original: Edition, other: Edition, compounds: Compounds) -> Set<Text> {
+  terms.names_in(texts_of(original) + texts_of(other), compounds)
+}
+
+fn texts_of(edition: Edition) -> List<Str> { edition.sentences.map(span => edition.text_of(span)) }

@@ -614,6 +614,8 @@ test "a compound finds its closed form, even in a story that also has it with a 
 test "the parts of a broken word don't find other words" {
   expect highlighted("It was a car-\npet. Pets ran.", "It is a car. Pets run.")
     == ["missing", "Pets run."]
+  expect highlighted("So it be-\ncame. Rain was coming.", "So it came. Rain is coming.")
+    == ["missing", "Rain is coming."]
 }
 
 test "a name isn't enough for having a hyphen in one edition" {

@@ -65,7 +65,7 @@ const plain_forms: Map<Text, Text> = Map.of_pairs(
 pub fn plain_form(word: Str) -> Str { plain_forms.get(word) else word }
 
 // Returns the plain form of each word of a sentence. The "won" of "won't" isn't the one of "win".
-pub fn plain_forms_of(words: [Str]) -> List<Str> {
+pub fn plain_forms_of(words: [Text]) -> List<Str> {
   List.filled_by(words.size, at => {
     if words.get(at + 1) == "t" and plain_forms.get("{words[at]}'t") is some(verb) {
       verb

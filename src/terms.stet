@@ -1,6 +1,7 @@
 // Reduces a sentence to its terms, which are the words that it's compared by. Capitals,
 // punctuation, layout and which form a word is in make no difference to them.
 import unicode
+import ./compounds { Compounds, mark_hyphens }
 import ./irregular { plain_form, plain_forms_of }
 import ./unseen { as_read }
 
@@ -19,9 +20,11 @@ const common_words: Set<Text> = Set.of(
 
 // Returns each term once. A sentence that has only common words, or only punctuation, is compared
 // by those, so that it can still be found in another edition.
-pub fn terms_of(sentence: Str) -> List<Text> {
-  folded = join_hyphenated(fold(sentence))
-  words = plain_forms_of(split_words(folded))
+pub fn terms_of(sentence: Str, compounds: Compounds = Compounds([])) -> List<Text> {
+  divided = split_words(mark_hyphens(fold(sentence)))
+    .flat_map(word => compounds.divide(word))
+    .flat_map(word => compounds.divide_closed(word))
+  words = plain_forms_of(divided)
   telling = words.filter(word => not common_words.has(word))
   terms = if not telling.is_empty() {
     telling.map(stem)
@@ -36,11 +39,11 @@ pub fn terms_of(sentence: Str) -> List<Text> {
 
 // Returns the terms that are names in these sentences. A name is never in lower case, and somewhere
 // it has a capital that isn't just the start of a sentence or a quotation.
-pub fn names_in(sentences: [Str]) -> Set<Text> {
+pub fn names_in(sentences: [Str], compounds: Compounds = Compounds([])) -> Set<Text> {
   var names = Set<Text>(), lower_case = Set<Text>()
   for sentence in sentences {
-    for phrase in unicode.split_where(join_hyphenated(as_read(sentence)), ends_phrase) {
-      words = split_words(phrase)
+    for phrase in unicode.split_where(mark_hyphens(as_read(sentence)), ends_phrase) {
+      words = split_words(phrase).flat_map(word => compounds.divide(word))
       for at, word in words {
         if starts_lower_case(word) {
           lower_case.add(word)
@@ -58,7 +61,7 @@ pub fn names_in(sentences: [Str]) -> Set<Text> {
   Set.of(
     telling_words(names)
       .filter(name => not in_lower_case.has(stem(name)))
-      .map(name => stem(plain_form(name)))
+      .map(name => term_of(name))
   )
 }
 
@@ -88,26 +91,18 @@ pub fn letters_of(word: Str) -> Text {
   Text.from_chars(fold(word).chars.filter(c => is_word_char(c) and c != '\u{ad}'))
 }
 
-fn fold(text: Str) -> Text { unicode.fold_full(unicode.nfkc(as_read(text))) }
+pub fn fold(text: Str) -> Text { unicode.fold_full(unicode.nfkc(as_read(text))) }
 
-fn split_words(text: Str) -> List<Str> {
+pub fn split_words(text: Str) -> List<Str> {
   unicode.split_where(text, c => not is_word_char(c)).filter(word => not word.is_empty())
 }
 
-fn is_word_char(c: Char) -> Bool { not c.is_space() and not unicode.is_punctuation_or_symbol(c) }
-
-// Nothing shows whether the hyphen at the end of a line belongs to the word, so all are dropped.
-fn join_hyphenated(text: Str) -> Text {
-  var joined = "", previous = ' ', is_after_hyphen = false
-  for c in text.chars {
-    if is_after_hyphen and c.is_space() { continue }
-    is_after_hyphen = c is '-' | '\u{ad}' | '\u{2010}' and is_word_char(previous)
-    if not is_after_hyphen { joined.push_char(c) }
-    previous = c
-  }
-
-  joined
+pub fn is_word_char(c: Char) -> Bool {
+  not c.is_space() and not unicode.is_punctuation_or_symbol(c)
 }
+
+// Returns the term of a folded word, taken by itself.
+pub fn term_of(word: Str) -> Text { stem(plain_form(word)) }
 
 // Strips the usual English endings. The result needn't be a word, so long as a word's forms agree.
 // A word may itself look like such a form, as "reply" and "speed" do, so it goes on until none is
