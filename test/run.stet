@@ -144,6 +144,22 @@ fn match_the_most_words(edit tutor: listener.Connection) {
   expect_line(edit tutor, "OK 1:1:1 1:{word_count}:2{" b".repeat(word_count)}")
 }
 
+// Every sentence of this edition has a hyphen for a space, and a character that prints nothing. The
+// tutor's has its title twice, so they're paired a second time.
+fn load_an_ebook(edit tutor: listener.Connection, sentences: [Text]) {
+  story = "The Storm\n\u{c}The Storm\n\u{c}So {sentences[..9_900].join("\n")}"
+  tutor.send("STORY ordinary {story.size}\n{story}")
+  expect_line(edit tutor, "OK pages 3 sentences 9902")
+
+  lines = sentences[..9_800].map(sentence => "{sentence[..5]}-{sentence[6..]}\u{200b}")
+  ebook = "THE STORM\n\u{c}\u{feff}So {lines.join("\n")}"
+  tutor.send("EDITION ebook {ebook.size}\n{ebook}CHECK ebook 1\n")
+  expect_line(edit tutor, "OK pages 2 sentences 9801 missing 101")
+  for line in ["OK 2", "SENTENCE 1:1:1 1:1:10 The Storm", "AT 1:1:1 1:1:10 THE STORM"] {
+    expect_line(edit tutor, line)
+  }
+}
+
 fn main() {
   program = Env.get("PROGRAM") else panic("PROGRAM isn't set")
   port = settings.port("PORT") else panic("PORT isn't set")
@@ -167,6 +183,7 @@ fn main() {
   read_to_a_full_room(port, edit tutor, sentences)
   fill_the_gaps(edit tutor, sentences)
   start_afresh(edit tutor, sentences)
+  load_an_ebook(edit tutor, sentences)
   read_a_reprint(port, edit tutor)
   match_the_most_words(edit tutor)
   if exec.stop(server, :term, 10s) is not :exited(0) { panic("the server didn't stop cleanly") }
