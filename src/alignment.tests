@@ -272,6 +272,50 @@ test "an opening title is found, though either edition has it again" {
   expect aligned.highlights[0] == original.sentences[0]
 }
 
+test "a title page is found whole, though one edition has a line for a common word" {
+  page = "The Storm By Ann Lee"
+  expect highlighted("The Storm\n\nBy\n\nAnn Lee\n\u{c}Mara woke.", "{page}\n\u{c}Mara wakes.")
+    == [page, page, page, "Mara wakes."]
+}
+
+table TitleWord | text: Str {
+  common        | "The"
+  lower         | "by"
+  telling       | "Storm"
+  name          | "Mara"
+  cry           | "Run!"
+}
+
+table TitleGap | text: Str {
+  space        | " "
+  line         | "\n"
+  paragraph    | "\n\n"
+}
+
+data TitleLaid { word: TitleWord, ours: TitleGap, theirs: TitleGap }
+type TitlePage = List<TitleLaid> where it.size < 20
+
+test "the same title page is found and highlighted alone, however each edition lays it out" (
+  page: TitlePage,
+  beside: (Beside, Beside),
+  is_repeated: Bool,
+) {
+  ours = "{page.map(laid => laid.word.text + laid.ours.text).join("")}Night\n\u{c}"
+  theirs = "{page.map(laid => laid.word.text + laid.theirs.text).join("")}Night\n\u{c}"
+  original =
+    Edition.parse("{ours}{beside.0.text}\nDogs ran.\n\u{c}{if is_repeated { theirs } else { "" }}")
+  aligned = Alignment(original, Frozen.of(Edition.parse("{theirs}{beside.1.text}\nDogs run.")))
+  for i, sentence in original.sentences {
+    if sentence.start < ours.size {
+      span = aligned.highlights[i] else panic("sentence {i} is missing")
+      found = numbers_in(span, aligned.edition.text)
+      expect span.to.page == 1 and numbers_in(sentence, ours).all(number => found.has(number))
+    } else if aligned.highlights[i] is some(span) {
+      expect span.from.page > 1
+    }
+  }
+}
+
 test "a heading that the other edition has only elsewhere is matched like any sentence" {
   rest = "Gulls cried. Bread rose. Shops shut."
   expect highlighted(
