@@ -54,7 +54,8 @@ The program also has these:
 - A line that begins in lower case, such as a byline, is joined to a heading before it.
 - In the rule for titles, a word that's broken over a page counts on the page where it ends. A word that opens a quotation doesn't begin with a capital, and a symbol such as ® isn't punctuation. The rule also cuts a sentence that only looks like a title, as on short pages in capitals.
 - A heading that both editions have isn't at the same point if the sentences that it would put out of order are a better match. It's then matched like any other sentence.
-- If only the tutor's edition divides a title into several sentences, they share the one highlight, by the rules for a merge. So a part that has only common words, or nothing of its own, may be missing. So may a title whose byline only the tutor has, if the rest is just names or a single word.
+- Two editions begin with the same title page if their first pages that aren't blank end in a title, and have the same letters and digits. Each of the tutor's sentences there gets the edition's that have its letters.
+- Further on, if only the tutor's edition divides a heading into several sentences, they share the one highlight, by the rules for a merge. So a part that has only common words, or nothing of its own, may be missing. So may a title whose byline only the tutor has, if the rest is just names or a single word.
 - Where two matches are equally good, a title goes with a title, and any other sentence with one that isn't.
 - A passage that an edition moves out of order is reported as missing, since following it would break rule 1. Two neighbors that are swapped may be highlighted together.
 - An edition can't be replaced or removed, since a new alignment could break rule 1. To correct its text, add it under another name, or begin the story again.

@@ -33,7 +33,7 @@ An edition is UTF-8 text, laid out as it's printed, with a form feed between pag
 
 A title page or a chapter heading on its own page is told by this rule. A page of at most 20 words ends its sentence if its last word begins with a capital or a digit and has no punctuation or hyphen after it, and the next word isn't in lower case. The title is then a sentence of its own. No other page break ends a sentence by itself.
 
-When both editions have the same title or heading at the same point in the story, it gets just itself, and is no part of another sentence's highlight. A heading here is a sentence with no stop, or an unquoted question or exclamation that has a paragraph to itself. Two are the same if they have the same letters and digits, with or without a byline that begins a line in lower case. Any other title or heading is matched like the story's own sentences.
+When both editions have the same title or heading at the same point in the story, it gets just itself, and is no part of another sentence's highlight. A heading here is a sentence with no stop, or an unquoted question or exclamation that has a paragraph to itself. Two are the same if they have the same letters and digits, with or without a byline that begins a line in lower case. A title page that both editions begin with is found however each lays it out. Any other title or heading is matched like the story's own sentences.
 
 A blank line ends a heading, unless the edition is double spaced. That's told by counting the lines that carry a sentence on over a blank line: those that begin in lower case after a line with no stop. They have to be at least a tenth of the line ends, and outnumber the line ends that have no blank line. In an edition in capitals, any line after one with no stop counts. Wider spacing is told in the same way.
 
@@ -47,7 +47,7 @@ Characters that print nothing, such as byte order marks, zero-width spaces, word
 
 In a match, the forms of an English word count as one: climb and climbed, go and went, child and children. About 150 irregular verbs and the everyday irregular plurals are known (src/irregular.stet). Rarer forms aren't known. A form that's also another word, such as "saw" or "left", counts as the verb. Names alone aren't enough for a match. A hyphen where the other edition has a space makes no difference, so "ice-cream" finds "ice cream". "To-day" finds "today", and a word that's broken over a line finds the whole word.
 
-Aligning a short story takes milliseconds, and a reprint of any size, which has the same words in another layout, well under a second. Two other editions of the largest size take about 4 s and 150 MB, or up to a minute or so if all their sentences are alike. Lessons carry on meanwhile. A correction to one of them takes about 2 ms, and a reset about 1 ms. Nothing is saved across a restart, and connections aren't encrypted.
+Aligning a short story takes milliseconds, and a reprint of any size, which has the same words in another layout, well under a second. Two other editions of the largest size take about 4 s and 150 MB, or up to a minute or so if all their sentences are alike. It takes twice as long if a heading that both have is also somewhere that only one has it. Lessons carry on meanwhile. A correction to one of them takes about 2 ms, and a reset about 1 ms. Nothing is saved across a restart, and connections aren't encrypted.
 
 ## The protocol
 Requests and replies are lines. A connection's first line is one of these:
@@ -138,7 +138,8 @@ These hold for any editions, and are about what the server works out. Reading a 
 - **Resets.** After one, the edition's highlights are exactly those that it had when it was loaded, and the count is of the sentences whose highlight that changed. It changes no other edition, no text and not the tutor's place, and a refused one changes nothing. It's refused just when the edition is unknown, the tutor's own or a reprint, or when a highlight at or before the tutor's place would be taken away or have an end moved back.
 - **Going to the start.** It clears the tutor's place, and keeps every edition and correction.
 - **Reprints.** A reprint has the same letters and digits as the tutor's edition, in any layout. In one, a highlight has all of the sentence's letters and digits, and no word that's wholly outside the sentence, though punctuation that stands alone may be added or left out. If the words are also divided in the same places, every sentence is there from its first word to its last, even a row of stars. Telling which characters are letters is only tested.
-- **Missing passages.** In an edition that isn't a reprint, it isn't proved that a highlight is the right passage, that a passage which is there is found, or that one which was left out is reported as missing. What's proved is the least that an automatic highlight shares with the tutor's sentence. That's counted in terms: a sentence's words, usually without the common ones, with all the forms of a word as one. Finding the terms, and telling which are names, is only tested.
+- **Title pages.** When an edition that isn't a reprint begins with the tutor's title page, the automatic highlights for that page stay on it, and no other reaches back to it. Telling that the pages are the same, and that the title is found, are only tested.
+- **Missing passages.** In an edition that isn't a reprint, it isn't proved that a highlight is the right passage, that a passage which is there is found, or that one which was left out is reported as missing. What's proved is the least that an automatic highlight shares with the tutor's sentence, apart from those on such a title page. That's counted in terms: a sentence's words, usually without the common ones, with all the forms of a word as one. Finding the terms, telling which hyphens divide them, and telling which are names, is only tested.
   - It has one of the sentence's terms, and at least two if the sentence has more than three.
   - It has at least a quarter of the sentence's terms, or shares a quarter of its own if it has fewer.
   - Unless it has all of the sentence's terms, one that it shares isn't a name.

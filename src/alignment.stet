@@ -2,11 +2,12 @@
 import ./compounds { Compounds }
 import ./edition { Edition }
 import ./headings
-import ./pairing
+import ./pairing { Run }
 import ./reprint { Words, holds_letters_of, is_reprint, is_word_for_word, letters_by_word }
 import ./sentences
 import ./spans { Span, is_highlight_in, never_goes_back, words_in }
 import ./terms
+import ./title_page { TitlePage }
 
 pub type Alignment {
   pub readonly edition: Frozen<Edition>,
@@ -59,23 +60,38 @@ pub fn Alignment.new(original: Edition, edition: Frozen<Edition>) -> Alignment {
     }
   }
 
-  // **Missing passages.** In any other edition, a highlight is just the sentences that were paired
-  // with the tutor's, and it shares enough terms with that.
+  // **Title pages.** One that both editions begin with is highlighted for just its own sentences.
+  spec opening = TitlePage(original, edition.value)
+  claim if not has_same_letters {
+    every i, highlight in result.highlights {
+      if highlight is some(span) {
+        if i < opening.runs.size {
+          opening.other_size > 0 and span.end <= edition.sentences[opening.other_size - 1].end
+        } else {
+          opening.other_size < edition.sentences.size
+            and edition.sentences[opening.other_size].start <= span.start
+        }
+      }
+    }
+  }
+
+  // **Missing passages.** After that, a highlight is just the sentences that were paired with the
+  // tutor's, and it shares enough terms with that.
   spec all_compounds = compounds_in(original, edition.value)
-  spec ours = terms_by_sentence(original, all_compounds)
-  spec theirs = terms_by_sentence(edition.value, all_compounds)
+  spec ours = terms_by_sentence(original, all_compounds)[opening.runs.size..]
+  spec theirs = terms_by_sentence(edition.value, all_compounds)[opening.other_size..]
   spec all_names = names_in(original, edition.value, all_compounds)
-  spec all_titles = titles_in(original, edition.value)
-  spec all_headings = headings.in_both(original, edition.value, pairing.longest_run)
+  spec all_titles = titles_in(original, edition.value, opening)
+  spec all_headings = headings_in(original, edition.value, opening)
   claim if not has_same_letters {
     every i, paired in pairing.pair(ours, theirs, all_names, all_titles, all_headings) {
       if paired is some(run) {
-        result.highlights[i] is some(span)
-          and span.start == edition.sentences[run.first].start
-          and span.end == edition.sentences[run.last].end
+        result.highlights[opening.runs.size + i] is some(span)
+          and span.start == edition.sentences[opening.other_size + run.first].start
+          and span.end == edition.sentences[opening.other_size + run.last].end
           and pairing.shares_enough(ours[i], theirs[run.first..run.last + 1], all_names)
       } else {
-        result.highlights[i] is none
+        result.highlights[opening.runs.size + i] is none
       }
     }
   }
@@ -90,17 +106,17 @@ pub fn Alignment.new(original: Edition, edition: Frozen<Edition>) -> Alignment {
     }
   }
 
+  page = TitlePage(original, edition.value)
   compounds = compounds_in(original, edition.value)
   runs = pairing.pair(
-    terms_by_sentence(original, compounds),
-    terms_by_sentence(edition.value, compounds),
+    terms_by_sentence(original, compounds)[page.runs.size..],
+    terms_by_sentence(edition.value, compounds)[page.other_size..],
     names_in(original, edition.value, compounds),
-    titles_in(original, edition.value),
-    headings.in_both(original, edition.value, pairing.longest_run),
+    titles_in(original, edition.value, page),
+    headings_in(original, edition.value, page),
   )
-  highlights = runs.map(
-    paired => paired.map(run => edition.sentences[run.first].through(edition.sentences[run.last]))
-  )
+  highlights =
+    spans_of(page.runs, edition.sentences, 0) + spans_of(runs, edition.sentences, page.other_size)
   Alignment { edition, highlights, automatic: Frozen.of(highlights), has_same_words: false }
 }
 
@@ -158,11 +174,24 @@ fn terms_by_sentence(edition: Edition, compounds: Compounds) -> List<List<Text>>
   edition.sentences.map(span => terms.terms_of(edition.text_of(span), compounds))
 }
 
-fn titles_in(original: Edition, other: Edition) -> pairing.Titles {
+// The runs count from the sentence at `start`.
+fn spans_of(runs: [Run?], all: [Span], start: Size) -> List<Span?> {
+  runs.map(paired => paired.map(run => all[start + run.first].through(all[start + run.last])))
+}
+
+// These two count from the first sentence after the title page.
+fn titles_in(original: Edition, other: Edition, page: TitlePage) -> pairing.Titles {
   pairing.Titles {
-    original: sentences.titles_among(original.sentences, original.text),
-    other: sentences.titles_among(other.sentences, other.text),
+    original: sentences.titles_among(original.sentences[page.runs.size..], original.text),
+    other: sentences.titles_among(other.sentences[page.other_size..], other.text),
   }
+}
+
+fn headings_in(original: Edition, other: Edition, page: TitlePage) -> headings.Headings {
+  headings.in_both(
+    headings.by_letters(original.sentences[page.runs.size..], original.text),
+    headings.by_letters(other.sentences[page.other_size..], other.text),
+  )
 }
 
 fn compounds_in(original: Edition, other: Edition) -> Compounds {

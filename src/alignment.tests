@@ -293,10 +293,10 @@ table TitleGap | text: Str {
 }
 
 data TitleLaid { word: TitleWord, ours: TitleGap, theirs: TitleGap }
-type TitlePage = List<TitleLaid> where it.size < 20
+type TitleLines = List<TitleLaid> where it.size < 20
 
 test "the same title page is found and highlighted alone, however each edition lays it out" (
-  page: TitlePage,
+  page: TitleLines,
   beside: (Beside, Beside),
   is_repeated: Bool,
 ) {

@@ -145,16 +145,16 @@ fn match_the_most_words(edit tutor: listener.Connection) {
 }
 
 // Every sentence of this edition has a hyphen for a space, and a character that prints nothing. The
-// tutor's has its title twice, so they're paired a second time.
+// tutor's repeats the title once more than it does, so they're paired a second time.
 fn load_an_ebook(edit tutor: listener.Connection, sentences: [Text]) {
-  story = "The Storm\n\u{c}The Storm\n\u{c}So {sentences[..9_900].join("\n")}"
+  story = "{"The Storm\n\u{c}".repeat(3)}So {sentences[..9_900].join("\n")}"
   tutor.send("STORY ordinary {story.size}\n{story}")
-  expect_line(edit tutor, "OK pages 3 sentences 9902")
+  expect_line(edit tutor, "OK pages 4 sentences 9903")
 
   lines = sentences[..9_800].map(sentence => "{sentence[..5]}-{sentence[6..]}\u{200b}")
-  ebook = "THE STORM\n\u{c}\u{feff}So {lines.join("\n")}"
+  ebook = "{"THE STORM\n\u{c}".repeat(2)}\u{feff}So {lines.join("\n")}"
   tutor.send("EDITION ebook {ebook.size}\n{ebook}CHECK ebook 1\n")
-  expect_line(edit tutor, "OK pages 2 sentences 9801 missing 101")
+  expect_line(edit tutor, "OK pages 3 sentences 9802 missing 101")
   for line in ["OK 2", "SENTENCE 1:1:1 1:1:10 The Storm", "AT 1:1:1 1:1:10 THE STORM"] {
     expect_line(edit tutor, line)
   }
