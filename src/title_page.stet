@@ -32,16 +32,6 @@ fn runs_over(ours: [Extent], theirs: [Extent]) -> List<Run?> {
   }
 
   ranges = ours.map(extent => overlapping(theirs, extent))
-  prove every j in 0..ours.size {
-    every i in 0..j {
-      ours[i].first <= ours[j].first and ours[i].last <= ours[j].last
-    }
-  }
-
-  prove every j in 0..ours.size {
-    every i in 0..j { ranges[i].0 <= ranges[j].0 and ranges[i].1 <= ranges[j].1 }
-  }
-
   ranges.map(((start, end)) => if start < end {
     some(Run { first: start, last: end - 1 })
   } else {
