@@ -64,7 +64,7 @@ The program also has these:
 - In a check, a correction or a reset, a name that no edition could have is `no_edition`, as it is in `JOIN`.
 - A reply to `CHECK` or `GAPS` shows the matches as they were when it began, even if another connection corrects or resets them while it's being sent.
 - Capitals, punctuation, hyphens, regular English endings and common English words don't count in a match. Every form of "be", "have", "do" and "say" is a common word, and "could" is a form of "can", as "would", "should" and "might" are of theirs. A few regular words have forms that aren't recognized, such as "picnic" and "picnicked". Other languages that put spaces between words work, but less well.
-- A hyphen divides two words if either edition has a space between those words, in any of their forms, and otherwise it joins them. So "ice-cream" alone doesn't find "cream". Once a compound is divided, so is its closed form, so "today" counts as "to day" in a story that has both "to-day" and "day to day". The word on each side of the hyphen is recognized if it's in at most four pieces itself.
+- A hyphen divides two words if either edition has a space between those words, in any of their forms, and otherwise it joins them. So "ice-cream" alone doesn't find "cream". Once a compound is divided, so is its closed form, so "today" counts as "to day" in a story that has both "to-day" and "day to day". The word on each side of the hyphen is recognized if it's in at most four pieces itself. "Be-" is divided only by "be" and not its other forms, so "was coming" leaves "be-came" whole.
 - A form that counts as an irregular verb doesn't count as its other word, so "rose" matches "rises" and not "roses". Irregular words that share a form count as one, as "lie" and "lay" do, or "leaf" and "leave". A name such as Drew is still a name in a story that has "draws", and then "draws" isn't enough for a match either.
 - An edition with control characters, apart from tabs, line endings and form feeds, is refused. CR LF counts as one line ending, and an opening byte order mark is dropped. A no-break space, or any other kind outside ASCII, is read and sent as a plain one.
 - Unicode's other invisible characters, such as variation selectors, are treated as its format characters are. One that stands alone between spaces is no word, so no highlight begins or ends with it, and a line or a page that has nothing else is blank. One that's in place of a space doesn't divide two words.

@@ -47,7 +47,7 @@ Characters that print nothing, such as byte order marks, zero-width spaces, word
 
 In a match, the forms of an English word count as one: climb and climbed, go and went, child and children. About 150 irregular verbs and the everyday irregular plurals are known (src/irregular.stet). Rarer forms aren't known. A form that's also another word, such as "saw" or "left", counts as the verb. Names alone aren't enough for a match. A hyphen where the other edition has a space makes no difference, so "ice-cream" finds "ice cream". "To-day" finds "today", and a word that's broken over a line finds the whole word.
 
-Aligning a short story takes milliseconds, and a reprint of any size, which has the same words in another layout, well under a second. Two other editions of the largest size take about 4 s and 150 MB, or up to a minute or so if all their sentences are alike. It takes twice as long if a heading that both have is also somewhere that only one has it. Lessons carry on meanwhile. A correction to one of them takes about 2 ms, and a reset about 1 ms. Nothing is saved across a restart, and connections aren't encrypted.
+Aligning a short story takes milliseconds, and a reprint of any size, which has the same words in another layout, well under a second. Two other editions of the largest size take about 4 s and 150 MB, or up to a minute or so if all their sentences are alike. It takes twice as long if both have a heading, and one of them has it at a point where the other doesn't. Lessons carry on meanwhile. A correction to one of them takes about 2 ms, and a reset about 1 ms. Nothing is saved across a restart, and connections aren't encrypted.
 
 ## The protocol
 Requests and replies are lines. A connection's first line is one of these:

@@ -15,7 +15,7 @@ pub fn split(text: Str) -> List<Span> {
   claim every sentence in result { is_highlight_in(sentence, text.bytes) }
   claim are_in_order(result)
 
-  // The text has the same words as it's read, though at other offsets.
+  // Taking out what prints nothing leaves the same words, though at other offsets.
   is_last = sentence_ends(unseen.as_read(text))
   words = spans.words_in(text)
   var sentences = List<Span>(), first: Size = 0
