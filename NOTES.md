@@ -12,16 +12,13 @@ None.
 6. Only my tutor can change my group's story or place.
 7. If my edition has the same words as my tutor's, in any layout, it has every sentence, whole.
 8. A sentence is never missing from my edition just because its common verbs are in another tense.
-9. When the story begins on the page after a title, as README.md's rule tells one, the title isn't part of its first sentence.
+9. A title, as README.md's rule tells one, is no part of the sentence after it. If both editions begin with the same title page, the title is found and is highlighted alone, unless my tutor corrects it.
 10. What my tutor sees when they check is exactly what I'm sent.
-11. A correction changes only that sentence's highlight, in that edition. A refused one changes nothing.
-12. After a reset, the edition's highlights are exactly those that it had when my tutor loaded it.
-13. A reset changes no other edition, and a refused one changes nothing.
-14. Characters that print nothing never change which words I'm sent, or whether my edition is a reprint.
-15. When both editions begin with the same title page, as README.md's rule tells one, the title is found and is highlighted alone, unless my tutor corrects it.
-16. A sentence is never missing just because one edition has a hyphen where the other has a space.
+11. A correction changes only one sentence's highlight in one edition. A reset changes only one edition's highlights, to exactly those that it had when my tutor loaded it. A refused one changes nothing.
+12. Characters that print nothing never change which words I'm sent, or whether my edition is a reprint.
+13. A sentence is never missing just because one edition has a hyphen where the other has a space.
 
-Rules 1, 3, 4, 5 and 7 hold whatever the tutor corrects or resets. Rules 2, 8 and 16 are about the automatic matching, since a correction is the tutor's word on whether an edition has a passage.
+Rules 1, 3, 4, 5 and 7 hold whatever the tutor corrects or resets. Rules 2, 8 and 13 are about the automatic matching, since a correction is the tutor's word on whether an edition has a passage.
 
 ## Other rules
 The owner has decided these:
@@ -65,6 +62,7 @@ The program also has these:
 - A reply to `CHECK` or `GAPS` shows the matches as they were when it began, even if another connection corrects or resets them while it's being sent.
 - Capitals, punctuation, hyphens, regular English endings and common English words don't count in a match. Every form of "be", "have", "do" and "say" is a common word, and "could" is a form of "can", as "would", "should" and "might" are of theirs. A few regular words have forms that aren't recognized, such as "picnic" and "picnicked". Other languages that put spaces between words work, but less well.
 - A hyphen divides two words if either edition has a space between those words, in any of their forms, and otherwise it joins them. So "ice-cream" alone doesn't find "cream". Once a compound is divided, so is its closed form, so "today" counts as "to day" in a story that has both "to-day" and "day to day". The word on each side of the hyphen is recognized if it's in at most four pieces itself. "Be-" is divided only by "be" and not its other forms, so "was coming" leaves "be-came" whole.
+- A name that's joined by a non-breaking, small or full-width hyphen isn't known for a name. So "Then Mary-Jane wept" gets "Then Mary-Jane laughed" with one of those, though it's missing with a plain hyphen.
 - A form that counts as an irregular verb doesn't count as its other word, so "rose" matches "rises" and not "roses". Irregular words that share a form count as one, as "lie" and "lay" do, or "leaf" and "leave". A name such as Drew is still a name in a story that has "draws", and then "draws" isn't enough for a match either.
 - An edition with control characters, apart from tabs, line endings and form feeds, is refused. CR LF counts as one line ending, and an opening byte order mark is dropped. A no-break space, or any other kind outside ASCII, is read and sent as a plain one.
 - Unicode's other invisible characters, such as variation selectors, are treated as its format characters are. One that stands alone between spaces is no word, so no highlight begins or ends with it, and a line or a page that has nothing else is blank. One that's in place of a space doesn't divide two words.
