@@ -1503,3 +1503,126 @@ test "a corrected lesson agrees with a plain model, and never goes backward" (st
     }
   })
 }
+
+test "a bad setting ends the program with code 2, before it listens" with scenarios {
+  scenarios.run(main, autostart: false, () => {
+    (command, complaint) = each(
+      ("--listen 127.0.0.1:8090", "TUTORS"),
+      ("TUTORS=ann:0123456789abcdef", "--listen"),
+      (
+        "TUTORS=a/b:0123456789abcdef --listen 127.0.0.1:8090",
+        "a name in TUTORS has to be 1 to 64 letters, digits, - or _",
+      ),
+    )
+    ended = scenarios.run_command(command)
+    expect ended.exit_code == 2 and ended.stdout == ""
+    expect ended.stderr.contains(complaint)
+  })
+}
+
+const two_sentences = "Rosa opened the letter.\nShe laughed.\n"
+
+test "a request may have spaces around it, tabs in it and CR LF after it" with scenarios {
+  with_server(() => {
+    _ = begin_lesson(two_sentences, two_sentences)
+    expect ask("  PLACE\t1:2  \r") == ["OK 1:2:1 1:2:13"]
+  })
+}
+
+test "an empty line is ignored unless it's the first, and lower case is refused" with scenarios {
+  with_server(() => {
+    _ = begin_lesson(two_sentences, two_sentences)
+    expect send("other", "\n\nAWAY\n") == "OK\n"
+    expect_last_reply("other", "away\n", "ERR bad_request\n")
+    expect_last_reply("newcomer", "\n", "ERR bad_request\n")
+  })
+}
+
+test "a request may have 512 bytes before its line feed, and no more" with scenarios {
+  with_server(() => {
+    _ = begin_lesson(two_sentences, two_sentences)
+    expect ask("PLACE 1:1".pad_end(512)) == ["OK 1:1:1 1:1:24"]
+    expect_last_reply("ann", "{"PLACE 1:1".pad_end(513)}\n", "ERR too_long\n")
+  })
+}
+
+test "a refused upload leaves the lesson as it was, and a name may have 64 letters" with scenarios {
+  with_server(() => {
+    sign_in("ann")
+    _ = ask(upload("STORY own", two_sentences))
+    expect join("own") == "WAITING\n"
+    expect ask(upload("STORY own", "One.\rTwo.\n")) == ["ERR not_text"]
+    expect ask(upload("EDITION e", "")) == ["ERR no_words"]
+    expect ask(upload("EDITION e", "Go! ".repeat(10_001))) == ["ERR too_many_sentences"]
+    expect ask(upload("EDITION {"e".repeat(64)}", two_sentences))
+      == ["OK pages 1 sentences 2 missing 0"]
+    expect ask("NEXT") == ["OK 1:1:1 1:1:24"]
+    expect receive("own") == "AT 1:1:1 1:1:24 Rosa opened the letter.\n"
+    expect_last_reply("ann", upload("EDITION {"e".repeat(65)}", two_sentences), "ERR bad_request\n")
+  })
+}
+
+test "a blank page has no lines, and those at the end aren't pages" with scenarios {
+  with_server(() => {
+    sign_in("ann")
+    expect ask(upload("STORY own", "Rosa ran.\n\n\u{c}\u{c}Tom fell.\u{c} \n"))
+      == ["OK pages 3 sentences 2"]
+    expect join("own") == "WAITING\n"
+    expect send("own", "PAGE 1\n") == "OK 2\nRosa ran.\n\n"
+    expect send("own", "PAGE 2\nPAGE 3\n") == "OK 0\nOK 1\nTom fell.\n"
+    expect send("own", "PAGE 0\nPAGE 4\n") == "ERR no_place\nERR no_place\n"
+  })
+}
+
+const storm_story = "The Storm\n\u{c}Mara heard the storm at night.\nThe dog barked.\n"
+const storm_easy = "The Storm\n\u{c}Mara hears thunder at night.\nThe dog barks.\n"
+
+test "a title page that both editions have can be corrected and reset" with scenarios {
+  with_server(() => {
+    _ = begin_lesson(storm_story, storm_easy)
+    expect ask("MATCH other 2:1 1:1 2:1")
+      == ["OK 1:1:1 2:1:29 The Storm Mara hears thunder at night."]
+    expect ask("UNMATCH other 1:1\nRESET other") == ["OK", "OK changed 2"]
+    expect hear_next(2)
+      == ["AT 1:1:1 1:1:10 The Storm", "AT 2:1:1 2:1:29 Mara hears thunder at night."]
+  })
+}
+
+test "a chapter that takes the number of one that's left out is still found" with scenarios {
+  with_server(() => {
+    _ = begin_lesson(
+      "Chapter 1\n\nMara woke.\n\nChapter 2\n\nTom fell.\n\nChapter 3\n\nThe boat sank.\n",
+      "Chapter 1\n\nMara wakes.\n\nChapter 2\n\nThe boat sinks.\n",
+    )
+    expect hear_next(6) == [
+      "AT 1:1:1 1:1:10 Chapter 1",
+      "AT 1:3:1 1:3:12 Mara wakes.",
+      "AT 1:5:1 1:5:10 Chapter 2",
+      "MISSING",
+      "MISSING",
+      "AT 1:7:1 1:7:16 The boat sinks.",
+    ]
+  })
+}
+
+test "a title is found with a short byline that only the tutor has, but not a longer one"
+    with scenarios {
+  with_server(() => {
+    (byline, notice) =
+      each(("by Ann Lee", "AT 1:1:1 1:1:10 The Storm"), ("by Ann Marie Lee", "MISSING"))
+    _ = begin_lesson(storm_story.replace("Storm\n", "Storm\n{byline}\n"), storm_easy)
+    expect hear_next(2) == [notice, "AT 2:1:1 2:1:29 Mara hears thunder at night."]
+  })
+}
+
+test "a name is known for one with a plain hyphen, but not with a rarer one" with scenarios {
+  with_server(() => {
+    hyphen = each("-", "\u{2011}", "\u{fe63}", "\u{ff0d}")
+    _ = begin_lesson(
+      "Then Mary{hyphen}Jane wept.\nThe dog barked.\n",
+      "Then Mary{hyphen}Jane laughed.\nThe dog barks.\n",
+    )
+    expect hear_next(1)
+      == [if hyphen == "-" { "MISSING" } else { "AT 1:1:1 1:1:24 Then Mary{hyphen}Jane laughed." }]
+  })
+}
