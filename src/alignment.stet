@@ -4,7 +4,6 @@ import ./edition { Edition }
 import ./headings
 import ./pairing { Run }
 import ./reprint { Words, holds_letters_of, is_reprint, is_word_for_word, letters_by_word }
-import ./sentences
 import ./spans { Span, is_highlight_in, never_goes_back, words_in }
 import ./terms
 import ./title_page { TitlePage }
@@ -182,8 +181,8 @@ fn spans_of(runs: [Run?], all: [Span], start: Size) -> List<Span?> {
 // These two count from the first sentence after the title page.
 fn titles_in(original: Edition, other: Edition, page: TitlePage) -> pairing.Titles {
   pairing.Titles {
-    original: sentences.titles_among(original.sentences[page.runs.size..], original.text),
-    other: sentences.titles_among(other.sentences[page.other_size..], other.text),
+    original: original.is_title[page.runs.size..],
+    other: other.is_title[page.other_size..],
   }
 }
 

@@ -6,8 +6,12 @@ import ./spans { Position, Span, are_in_order, is_highlight_in }
 pub const max_bytes = 1 << 20
 pub const max_sentences = 10_000
 
-pub type Edition { pub readonly text: Text, pub readonly sentences: List<Span> }
-  claim 1 <= @sentences.size <= max_sentences
+pub type Edition {
+  pub readonly text: Text,
+  pub readonly sentences: List<Span>,
+  pub readonly is_title: List<Bool>,  // for each sentence
+}
+  claim 1 <= @sentences.size <= max_sentences and @is_title.size == @sentences.size
   claim every sentence in @sentences { is_highlight_in(sentence, @text.bytes) }
   claim are_in_order(@sentences)
 
@@ -31,9 +35,9 @@ pub fn Edition.parse(bytes: [u8]) -> Edition {
 
   text = with_plain_spaces(printed)
   found = sentences.split(text)
-  if found.is_empty() { fail Refusal.no_words }
-  if found.size > max_sentences { fail Refusal.too_many_sentences }
-  Edition { text, sentences: found }
+  if found.spans.is_empty() { fail Refusal.no_words }
+  if found.spans.size > max_sentences { fail Refusal.too_many_sentences }
+  Edition { text, sentences: found.spans, is_title: found.is_title }
 }
 
 spec fn is_same_but_for_spaces(kept: [Char], loaded: [Char]) -> Bool {

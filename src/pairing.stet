@@ -29,8 +29,8 @@ pub const longest_run = 5
 // The sentences from `first` to `last`, including both.
 pub data Run { first: Size, last: Size }
 
-// The indexes of each edition's sentences that are titles.
-pub data Titles { original: Set<Int> = Set(), other: Set<Int> = Set() }
+// Whether each of an edition's sentences is a title.
+pub data Titles { original: List<Bool>, other: List<Bool> }
 
 // The passage shares enough with the sentence to be highlighted for it. Names alone aren't enough,
 // nor a small part of both, nor one term for a sentence of more than three.
@@ -45,7 +45,7 @@ pub fn pair(
   original: [List<Text>],
   other: [List<Text>],
   names: Set<Text>,
-  titles: Titles = Titles {},
+  titles: Titles,
   headings: Headings = Headings {},
 ) -> List<Run?> {
   claim result.size == original.size
@@ -181,7 +181,6 @@ fn best_steps(
 ) -> List<List<Step>> {
   weights = Weights(original, other)
   indexes = List.filled_by(longest_run, i => Index(other, i + 1, weights))
-  is_other_title = List.filled_by(other.size, i => titles.other.has(i))
   headings_in_other = List.filled_by(longest_run, i => {
     List.filled_by(other.size, first => count_in(apart.other, first, i + 1))
   })
@@ -202,7 +201,7 @@ fn best_steps(
       index = indexes[step.other - 1]
       totals_before = recent_totals[step.original - 1]
       least_shared = step.least_shared(passage.weight)
-      is_title = titles.original.has(end - step.original)
+      is_title = titles.original[end - step.original]
       for first, shared in index.shared_with(passage) {
         if shared < least_shared { continue }
         if heading_counts[first] != if is_heading { step.other } else { 0 } { continue }
@@ -215,7 +214,7 @@ fn best_steps(
         }
 
         // A title may have the very terms of the sentence after it, and mustn't win that tie.
-        total = totals_before[first] + gain - Int(is_title != is_other_title[first])
+        total = totals_before[first] + gain - Int(is_title != titles.other[first])
         if total > totals[first + step.other] {
           totals[first + step.other] = total
           last_steps[first + step.other] = step

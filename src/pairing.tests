@@ -3,8 +3,13 @@ fn sentences(text: Str) -> List<List<Text>> {
   text.split('|').map(sentence => sentence.words().map(term => "{term}"))
 }
 
+fn untitled(original: [List<Text>], other: [List<Text>]) -> Titles {
+  Titles { original: original.map(_ => false), other: other.map(_ => false) }
+}
+
 fn paired(original: Str, other: Str) -> Text {
-  pair(sentences(original), sentences(other), Set())
+  (ours, theirs) = (sentences(original), sentences(other))
+  pair(ours, theirs, Set(), untitled(ours, theirs))
     .map(found => if found is some(run) { "{run.first}-{run.last}" } else { "missing" })
     .join(" ")
 }
@@ -90,7 +95,9 @@ fn from_drawn(drawn: [Drawn]) -> List<List<Text>> {
 
 test "editions with the same sentences are paired one for one" (drawn: List<Drawn>) {
   same = from_drawn(drawn)
-  for i, run in pair(same, same, Set.of(["a", "b"])) { expect run == Run { first: i, last: i } }
+  for i, run in pair(same, same, Set.of(["a", "b"]), untitled(same, same)) {
+    expect run == Run { first: i, last: i }
+  }
 }
 
 fn plain_gain(step: Step, original: [List<Text>], other: [List<Text>], weights: Weights) -> Int {
@@ -116,7 +123,7 @@ fn plain_best(original: [List<Text>], other: [List<Text>], weights: Weights) -> 
 test "no path gains more than the one that's found" (left: Few, right: Few) {
   (original, other) = (from_drawn(left), from_drawn(right))
   weights = Weights(original, other)
-  steps = best_steps(original, other, Titles {})
+  steps = best_steps(original, other, untitled(original, other))
   var total = 0, i = original.size, j = other.size
   while i > 0 {
     step = steps[i][j]

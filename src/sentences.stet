@@ -11,49 +11,58 @@ const abbreviations: List<Text> = [
 
 const max_title_words = 20
 
-pub fn split(text: Str) -> List<Span> {
-  claim every sentence in result { is_highlight_in(sentence, text.bytes) }
-  claim are_in_order(result)
+// `is_title` has an item for each of the spans.
+pub data Sentences { spans: List<Span>, is_title: List<Bool> }
+
+// What a word is the last of.
+type Ending = nothing | sentence | title
+
+pub fn split(text: Str) -> Sentences {
+  claim every sentence in result.spans { is_highlight_in(sentence, text.bytes) }
+  claim are_in_order(result.spans) and result.is_title.size == result.spans.size
 
   // Taking out what prints nothing leaves the same words, though at other offsets.
-  is_last = sentence_ends(unseen.as_read(text))
+  endings = endings_in(unseen.as_read(text))
   words = spans.words_in(text)
-  var sentences = List<Span>(), first: Size = 0
+  var sentences = List<Span>(), is_title = List<Bool>(), first: Size = 0
   for at, word in words {
     invariant if first < words.size {
       every sentence in sentences { sentence.end < words[first].start }
     }
 
-    if not is_last[at] { continue }
+    if endings[at] is :nothing { continue }
 
     // The proof takes several times as long without this step.
     prove every earlier in sentences { earlier.end < word.end }
     sentences.push(words[first].through(word))
+    is_title.push(endings[at] is :title)
     first = at + 1
   }
 
-  sentences
+  Sentences { spans: sentences, is_title }
 }
 
-// Returns whether each word is the last of its sentence.
-fn sentence_ends(text: Str) -> List<Bool> {
+// Returns an item for each word.
+fn endings_in(text: Str) -> List<Ending> {
   words = spans.words_in(text)
   spacing = line_spacing(text, words)
-  var ends = List<Bool>(), first: Size = 0
+  var endings = List<Ending>(), first: Size = 0
   for at, word in words {
-    next = words.get(at + 1) else return ends + [true]
-    is_last = ends_title(text, words, at)
-      or is_break(
-        text[words[first].start..word.end],
-        text[word.end..next.start],
-        text[next.start..next.end],
-        spacing,
-      )
-    ends.push(is_last)
-    if is_last { first = at + 1 }
+    next = words.get(at + 1) else return endings + [:sentence]
+    (so_far, gap) = (text[words[first].start..word.end], text[word.end..next.start])
+    ending: Ending = if ends_title(text, words, at) {
+      :title
+    } else if is_break(so_far, gap, text[next.start..next.end], spacing) {
+      :sentence
+    } else {
+      :nothing
+    }
+
+    endings.push(ending)
+    if ending is not :nothing { first = at + 1 }
   }
 
-  ends
+  endings
 }
 
 // Whether the word at `at`, which isn't the text's last, ends a page that's taken for a title.
@@ -74,22 +83,8 @@ fn may_end_title(word: Str) -> Bool {
     and not ends_in_punctuation(word)
 }
 
-fn ends_in_punctuation(words: Str) -> Bool {
-  words.chars.last() is some(last) and unicode.category(last).label.starts_with("P")
-}
-
-// Returns the indexes of the sentences that are titles. No other ends a page without punctuation.
-pub fn titles_among(sentences: [Span], text: Str) -> Set<Int> {
-  var titles = Set<Int>()
-  for at, sentence in sentences {
-    if sentences.get(at + 1) is some(next)
-        and next.from.page > sentence.to.page
-        and not ends_in_punctuation(unseen.as_read(text[sentence.start..sentence.end])) {
-      titles.add(at)
-    }
-  }
-
-  titles
+fn ends_in_punctuation(word: Str) -> Bool {
+  word.chars.last() is some(last) and unicode.category(last).label.starts_with("P")
 }
 
 // Returns the indexes of the sentences that are headings: those with no stop, such as titles, and

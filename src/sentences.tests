@@ -1,8 +1,8 @@
 fn marked(text: Str) -> Text {
-  split(text).map(span => text[span.start..span.end]).join("|")
+  split(text).spans.map(span => text[span.start..span.end]).join("|")
 }
 
-expect split(" \n").is_empty()
+expect split(" \n").spans.is_empty()
 expect marked(" One. Two!  Three? Four… Five ") == "One.|Two!|Three?|Four…|Five"
 expect marked("no capitals. none at all.") == "no capitals.|none at all."
 
@@ -62,7 +62,7 @@ test "a single-spaced note doesn't hide an edition's double spacing" {
 // Two of these three line ends carry the sentence on.
 fn is_double_spaced_with(more: Str, count: Size) -> Bool {
   text = "We\n\nmet\n\nour\n\nMara."
-  split(text + more.repeat(count))[0].end == text.size
+  split(text + more.repeat(count)).spans[0].end == text.size
 }
 
 // They have to outnumber the single line ends, and be a tenth of all.
@@ -126,7 +126,7 @@ test "a stray line changes no sentence but its neighbor, in any layout" (
     text.add(layout.after_heading)
   }
 
-  ends = split(text).map(sentence => sentence.end)
+  ends = split(text).spans.map(sentence => sentence.end)
   expect ends.filter(end => wanted.has(end) or not allowed.has(end)) == wanted
 }
 
@@ -183,12 +183,18 @@ test "a page break ends a sentence after a title, and is otherwise a space" (pag
     unpaged.add(printed + " ".repeat(page.turn.text.size))
   }
 
-  expect Set.of(split(paged).map(sentence => sentence.end))
-    == Set.of(split(unpaged).map(sentence => sentence.end) + title_ends)
+  expect Set.of(split(paged).spans.map(sentence => sentence.end))
+    == Set.of(split(unpaged).spans.map(sentence => sentence.end) + title_ends)
+
+  // Just those are titles, unless the text ends there.
+  found = split(paged)
+  for at, sentence in found.spans {
+    expect found.is_title[at] == (title_ends.has(sentence.end) and at + 1 < found.spans.size)
+  }
 }
 
 fn sentence_count(before: Str, size: Size) -> Int {
-  split("{before}{"Row ".repeat(size)}\u{c}Mara woke.").size
+  split("{before}{"Row ".repeat(size)}\u{c}Mara woke.").spans.size
 }
 
 // A title may have 20 words, and one that's broken over a page counts on the page where it ends.
@@ -220,6 +226,6 @@ table Piece | text: Str {
 
 test "every word is in exactly one sentence" (pieces: List<Piece>) {
   text = pieces.map(piece => piece.text).join("")
-  expect split(text).flat_map(span => text[span.start..span.end].words().list())
+  expect split(text).spans.flat_map(span => text[span.start..span.end].words().list())
     == text.words().list()
 }

@@ -3,7 +3,6 @@
 import ./edition { Edition }
 import ./extents { Extent, are_rising, extents_of, overlapping }
 import ./pairing { Run, never_goes_back }
-import ./sentences
 import ./terms { letters_of }
 
 // `runs` has an item for each of the tutor's sentences on the page, and `other_size` counts the
@@ -45,6 +44,6 @@ fn letters_by_sentence(edition: Edition) -> List<Text> {
 
   page = edition.sentences[0].from.page
   last = edition.sentences.find_last_where(sentence => sentence.to.page == page) else return []
-  if not sentences.titles_among(edition.sentences, edition.text).has(last) { return [] }
+  if not edition.is_title[last] { return [] }
   edition.sentences[..last + 1].map(sentence => letters_of(edition.text_of(sentence)))
 }
