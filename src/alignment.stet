@@ -80,10 +80,9 @@ pub fn Alignment.new(original: Edition, edition: Frozen<Edition>) -> Alignment {
   spec ours = terms_by_sentence(original, all_compounds)[opening.runs.size..]
   spec theirs = terms_by_sentence(edition.value, all_compounds)[opening.other_size..]
   spec all_names = names_in(original, edition.value, all_compounds)
-  spec all_titles = titles_in(original, edition.value, opening)
-  spec all_headings = headings_in(original, edition.value, opening)
+  spec all_roles = roles_in(original, edition.value, opening)
   claim if not has_same_letters {
-    every i, paired in pairing.pair(ours, theirs, all_names, all_titles, all_headings) {
+    every i, paired in pairing.pair(ours, theirs, all_names, all_roles) {
       if paired is some(run) {
         result.highlights[opening.runs.size + i] is some(span)
           and span.start == edition.sentences[opening.other_size + run.first].start
@@ -111,8 +110,7 @@ pub fn Alignment.new(original: Edition, edition: Frozen<Edition>) -> Alignment {
     terms_by_sentence(original, compounds)[page.runs.size..],
     terms_by_sentence(edition.value, compounds)[page.other_size..],
     names_in(original, edition.value, compounds),
-    titles_in(original, edition.value, page),
-    headings_in(original, edition.value, page),
+    roles_in(original, edition.value, page),
   )
   highlights =
     spans_of(page.runs, edition.sentences, 0) + spans_of(runs, edition.sentences, page.other_size)
@@ -178,19 +176,14 @@ fn spans_of(runs: [Run?], all: [Span], start: Size) -> List<Span?> {
   runs.map(paired => paired.map(run => all[start + run.first].through(all[start + run.last])))
 }
 
-// These two count from the first sentence after the title page.
-fn titles_in(original: Edition, other: Edition, page: TitlePage) -> pairing.Titles {
-  pairing.Titles {
-    original: original.is_title[page.runs.size..],
-    other: other.is_title[page.other_size..],
+// These count from the first sentence after the title page.
+fn roles_in(original: Edition, other: Edition, page: TitlePage) -> headings.Roles {
+  ours = headings.by_letters(original.sentences[page.runs.size..], original.text)
+  theirs = headings.by_letters(other.sentences[page.other_size..], other.text)
+  headings.Roles {
+    original: headings.roles_of(original.is_title[page.runs.size..], ours, theirs),
+    other: headings.roles_of(other.is_title[page.other_size..], theirs, ours),
   }
-}
-
-fn headings_in(original: Edition, other: Edition, page: TitlePage) -> headings.Headings {
-  headings.in_both(
-    headings.by_letters(original.sentences[page.runs.size..], original.text),
-    headings.by_letters(other.sentences[page.other_size..], other.text),
-  )
 }
 
 fn compounds_in(original: Edition, other: Edition) -> Compounds {

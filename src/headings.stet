@@ -1,33 +1,84 @@
-// Headings that both editions have, which a pairing keeps apart from the story. A heading may be
-// several sentences in a row, since editions break a title page's lines differently.
-import ./pairing { longest_run }
-import ./sentences
+// Sentences that aren't the story's own. There are three kinds, and each has one use:
+//
+// - A *heading* has no stop, or is an unquoted question or exclamation with a paragraph to itself.
+//   One that both editions have is *shared*, and is paired only with its like.
+// - A *title* is a heading that ends a short page. Splitting has to tell those anyway, so
+//   sentences.stet decides and an Edition keeps the answer. Here it only breaks a tie.
+// - A *title page* is the first page, if that ends in a title. If both editions have the same one,
+//   title_page.stet matches it by its letters, and it never gets to a pairing.
+//
+// This file finds the shared headings, and has all that a pairing does about them and titles.
+import ./passages { longest_run }
+import ./sentences { has_stop, is_lower_case }
 import ./spans { Span }
 import ./terms { letters_of }
+import ./unseen
 
-// The indexes of each edition's sentences that are such headings.
-pub data Headings { original: Set<Int> = Set(), other: Set<Int> = Set() }
+// What a sentence or a passage is to a pairing. A sentence may be both of these, or neither.
+pub data Role { is_title: Bool = false, is_shared_heading: Bool = false }
 
-// Returns the headings that have the same letters as one anywhere in the other edition. Each
-// edition's are given as `by_letters` lists them.
-pub fn in_both(original: Map<Text, List<Int>>, other: Map<Text, List<Int>>) -> Headings {
-  var both = Headings {}
-  for letters, ours in original {
-    both.other.extend(other.get(letters) else continue)
-    both.original.extend(ours)
-  }
+// The role of each sentence in each edition.
+pub data Roles { original: List<Role>, other: List<Role> }
 
-  both
+// A passage is a title if it begins with one. Returns none if it mixes shared headings with other
+// sentences, since it can't then be paired with anything.
+pub fn role_of_passage(roles: [Role]) -> Role? {
+  first = roles[0]
+  if roles.all(role => role.is_shared_heading == first.is_shared_heading) { first } else { none }
 }
 
-// Returns the letters of each run of headings, with the sentences of the runs that have those. A
-// heading is also listed without its byline.
+// A shared heading goes only with another, and one of them has to have all of the other's terms. It
+// may add a byline.
+pub fn may_pair(ours: Role, theirs: Role, has_all_terms: Bool) -> Bool {
+  ours.is_shared_heading == theirs.is_shared_heading
+    and (has_all_terms or not ours.is_shared_heading)
+}
+
+// A title may have the very terms of the sentence after it, and mustn't win that tie. So it costs
+// a little to pair a title with anything else.
+const title_penalty = 1
+
+// A long byline can outweigh its heading, and a pair that gains nothing is never chosen. This is
+// the least gain that leaves something after the penalty.
+const least_heading_gain = title_penalty + 1
+
+// Returns what two passages gain by being paired, given what their wording alone would gain.
+pub fn adjusted_gain(gain: Int, ours: Role, theirs: Role, is_one_for_one: Bool) -> Int {
+  raised = if ours.is_shared_heading and is_one_for_one {
+    max(gain, least_heading_gain)
+  } else {
+    gain
+  }
+
+  if ours.is_title == theirs.is_title { raised } else { raised - title_penalty }
+}
+
+// Returns the roles of our sentences. A heading is shared if it has the same letters as one
+// anywhere in their edition. Each edition's are given as `by_letters` lists them.
+pub fn roles_of(
+  is_title: [Bool],
+  ours: Map<Text, List<Int>>,
+  theirs: Map<Text, List<Int>>,
+) -> List<Role> {
+  var roles = is_title.map(each => Role { is_title: each })
+  for letters, indexes in ours {
+    if not theirs.has(letters) { continue }
+    for at in indexes { roles[at].is_shared_heading = true }
+  }
+
+  roles
+}
+
+// Returns the letters of each run of headings, with the sentences of the runs that have those. It
+// takes runs because editions break a heading's lines differently. A heading is also listed without
+// its byline.
 pub fn by_letters(all: [Span], text: Str) -> Map<Text, List<Int>> {
   var headings = Map<Int, Text>(), found = Map<Text, List<Int>>()
-  for at in sentences.headings_among(all, text) {
-    heading = text[all[at].start..all[at].end]
-    headings[at] = letters_of(heading)
-    found.get_or_insert(letters_of(sentences.without_byline(heading)), []).push(at)
+  for at, sentence in all {
+    words = unseen.as_read(text[sentence.start..sentence.end])
+    if not is_heading(words, stands_alone(all, at)) { continue }
+    headings[at] = letters_of(words)
+    found.get_or_insert(letters_of(without_byline(words)), []).push(at)
   }
 
   for first, _ in headings {
@@ -40,4 +91,26 @@ pub fn by_letters(all: [Span], text: Str) -> Map<Text, List<Int>> {
   }
 
   found
+}
+
+fn is_heading(words: Str, is_alone: Bool) -> Bool {
+  not has_stop(words) or is_alone and (words.ends_with("?") or words.ends_with("!"))
+}
+
+// Whether the sentence at `at` has a paragraph to itself.
+fn stands_alone(all: [Span], at: Size) -> Bool {
+  (at == 0 or is_set_apart(all[at - 1], all[at]))
+    and (at + 1 == all.size or is_set_apart(all[at], all[at + 1]))
+}
+
+// Whether there's a blank line or a page break between them.
+fn is_set_apart(sentence: Span, next: Span) -> Bool {
+  next.from.page > sentence.to.page or next.from.line > sentence.to.line + 1
+}
+
+// A byline is the rest of a heading, from a line that begins in lower case.
+fn without_byline(heading: Str) -> Text {
+  lines = heading.split('\n').list()
+  count = lines[1..].find_where(is_lower_case) else return heading
+  lines[..count + 1].join("\n")
 }

@@ -4,8 +4,8 @@
 // A pairing is a path through both editions, from their starts to their ends. Dynamic programming
 // finds the path whose steps gain the most, in time and bytes of about the product of their sizes.
 import ./evidence { has_term, is_fair_share, is_more_than_names, shared_count }
-import ./headings { Headings }
-import ./passages { Index, Weights }
+import ./headings { Role, Roles, role_of_passage }
+import ./passages { Index, Weights, longest_run }
 
 // A step passes over this many sentences of each edition. One that takes from both pairs them, and
 // pays a penalty if it isn't one for one, in hundredths of a rare term.
@@ -24,13 +24,8 @@ table Step   | original: Size | other: Size | penalty: Int {
   rearranged | 2              | 2           | 150
 }
 
-pub const longest_run = 5
-
 // The sentences from `first` to `last`, including both.
 pub data Run { first: Size, last: Size }
-
-// Whether each of an edition's sentences is a title.
-pub data Titles { original: List<Bool>, other: List<Bool> }
 
 // The passage shares enough with the sentence to be highlighted for it. Names alone aren't enough,
 // nor a small part of both, nor one term for a sentence of more than three.
@@ -45,8 +40,7 @@ pub fn pair(
   original: [List<Text>],
   other: [List<Text>],
   names: Set<Text>,
-  titles: Titles,
-  headings: Headings = Headings {},
+  roles: Roles,
 ) -> List<Run?> {
   claim result.size == original.size
   claim every i, paired in result {
@@ -71,7 +65,7 @@ pub fn pair(
 
   claim never_goes_back(result)
 
-  steps = steps_around(headings, original, other, titles)
+  steps = settled_steps(original, other, roles)
   var runs: List<Run?> = List.filled(original.size, none)
   var end: Size = original.size, other_end: Size = other.size
   while end > 0 {
@@ -138,52 +132,49 @@ fn Step.least_shared(self, weight: Size) -> Int {
   (7 * weight + @penalty * passages.rare_weight) / 76 + 1
 }
 
-// Returns the best steps, where a heading that both editions have at the same point is paired only
-// with its like. Only a pairing shows which those are, so the first one supposes that all are.
-fn steps_around(
-  headings: Headings,
-  original: [List<Text>],
-  other: [List<Text>],
-  titles: Titles,
-) -> List<List<Step>> {
-  var steps = best_steps(original, other, titles, headings)
-  paired = paired_among(headings, steps)
-  if paired == headings { return steps }
+// One side of a step that pairs two passages.
+data Side { weight: Int, role: Role }
+
+// What a step gains once headings and titles have had their say, or none if it isn't allowed.
+fn Step.score(self, shared: Int, ours: Side, theirs: Side) -> Int? {
+  has_all_terms = shared >= min(ours.weight, theirs.weight)
+  if not headings.may_pair(ours.role, theirs.role, has_all_terms) { return none }
+  gain = @gain(shared, ours.weight, theirs.weight)
+  headings.adjusted_gain(gain, ours.role, theirs.role, is_one_for_one: self is :kept)
+}
+
+// A heading counts as shared only if both editions have it at the same point. It takes a pairing to
+// show that, so the first one supposes that all of them do, and is done again if it was wrong.
+fn settled_steps(original: [List<Text>], other: [List<Text>], roles: Roles) -> List<List<Step>> {
+  var steps = best_steps(original, other, roles)
+  settled = without_unpaired_headings(roles, steps)
+  if settled == roles { return steps }
 
   // This is the largest thing in an alignment, so it goes before another is made.
   steps.clear()
-  best_steps(original, other, titles, paired)
+  best_steps(original, other, settled)
 }
 
-// Returns the headings that the best path pairs with anything.
-fn paired_among(headings: Headings, steps: [List<Step>]) -> Headings {
-  var paired = Headings {}, end = steps.size - 1, other_end = steps[0].size - 1
-  while end > 0 {
+// Returns the roles, with a heading that the best path drops or adds no longer shared.
+fn without_unpaired_headings(roles: Roles, steps: [List<Step>]) -> Roles {
+  var settled = copy roles, end = roles.original.size, other_end = roles.other.size
+  while end > 0 or other_end > 0 {
     step = steps[end][other_end]
     end -= step.original
     other_end -= step.other
-    if step.original > 0 and step.other > 0 and headings.original.has(end) {
-      for i in 0..step.original { paired.original.add(end + i) }
-      for i in 0..step.other { paired.other.add(other_end + i) }
-    }
+    if step is :dropped { settled.original[end].is_shared_heading = false }
+    if step is :added { settled.other[other_end].is_shared_heading = false }
   }
 
-  paired
+  settled
 }
 
 // Item [i][j] is the last step of the best path through i of the original's sentences and j of the
-// other's. The headings in `apart` are paired only with each other.
-fn best_steps(
-  original: [List<Text>],
-  other: [List<Text>],
-  titles: Titles,
-  apart: Headings = Headings {},
-) -> List<List<Step>> {
+// other's.
+fn best_steps(original: [List<Text>], other: [List<Text>], roles: Roles) -> List<List<Step>> {
   weights = Weights(original, other)
   indexes = List.filled_by(longest_run, i => Index(other, i + 1, weights))
-  headings_in_other = List.filled_by(longest_run, i => {
-    List.filled_by(other.size, first => count_in(apart.other, first, i + 1))
-  })
+  other_sides = List.filled_by(longest_run, i => sides_of(indexes[i], i + 1, roles.other))
 
   var steps = List<List<Step>>(), recent_totals = Deque<List<Int>>()
   steps.push(List.filled(other.size + 1, Step.added))
@@ -192,29 +183,16 @@ fn best_steps(
     var totals = copy recent_totals[0], last_steps = List.filled(other.size + 1, Step.dropped)
     for step in Step.all {
       if step.other == 0 or not 1 <= step.original <= end { continue }
-      heading_count = count_in(apart.original, end - step.original, step.original)
-      if 0 < heading_count < step.original { continue }
-
-      is_heading = heading_count > 0
-      heading_counts = headings_in_other[step.other - 1]
+      role = role_of_passage(roles.original[end - step.original..end]) else continue
       passage = weights.passage(original[end - step.original..end])
-      index = indexes[step.other - 1]
+      ours = Side { weight: passage.weight, role }
+      candidates = other_sides[step.other - 1]
       totals_before = recent_totals[step.original - 1]
       least_shared = step.least_shared(passage.weight)
-      is_title = titles.original[end - step.original]
-      for first, shared in index.shared_with(passage) {
+      for first, shared in indexes[step.other - 1].shared_with(passage) {
         if shared < least_shared { continue }
-        if heading_counts[first] != if is_heading { step.other } else { 0 } { continue }
-
-        var gain = step.gain(shared, passage.weight, index.weights[first])
-        if is_heading {
-          // One has to have all of the other's terms. It may add a byline, however long.
-          if shared < min(passage.weight, index.weights[first]) { continue }
-          if step is :kept { gain = max(gain, 2) }
-        }
-
-        // A title may have the very terms of the sentence after it, and mustn't win that tie.
-        total = totals_before[first] + gain - Int(is_title != titles.other[first])
+        theirs = candidates[first] else continue
+        total = totals_before[first] + (step.score(shared, ours, theirs) else continue)
         if total > totals[first + step.other] {
           totals[first + step.other] = total
           last_steps[first + step.other] = step
@@ -237,8 +215,10 @@ fn best_steps(
   steps
 }
 
-fn count_in(headings: Set<Int>, first: Int, length: Size) -> Int {
-  var count = 0
-  for i in first..first + length { count += Int(headings.has(i)) }
-  count
+// Returns each passage of an index as a side, or none where it can't be one.
+fn sides_of(index: Index, length: Size, roles: [Role]) -> List<Side?> {
+  List.filled_by(index.weights.size, first => {
+    role_of_passage(roles[first..first + length])
+      .map(role => Side { weight: index.weights[first], role })
+  })
 }

@@ -3,13 +3,14 @@ fn sentences(text: Str) -> List<List<Text>> {
   text.split('|').map(sentence => sentence.words().map(term => "{term}"))
 }
 
-fn untitled(original: [List<Text>], other: [List<Text>]) -> Titles {
-  Titles { original: original.map(_ => false), other: other.map(_ => false) }
+// No sentence is a title or a heading.
+fn plain_roles(original: [List<Text>], other: [List<Text>]) -> Roles {
+  Roles { original: original.map(_ => Role {}), other: other.map(_ => Role {}) }
 }
 
 fn paired(original: Str, other: Str) -> Text {
   (ours, theirs) = (sentences(original), sentences(other))
-  pair(ours, theirs, Set(), untitled(ours, theirs))
+  pair(ours, theirs, Set(), plain_roles(ours, theirs))
     .map(found => if found is some(run) { "{run.first}-{run.last}" } else { "missing" })
     .join(" ")
 }
@@ -95,7 +96,7 @@ fn from_drawn(drawn: [Drawn]) -> List<List<Text>> {
 
 test "editions with the same sentences are paired one for one" (drawn: List<Drawn>) {
   same = from_drawn(drawn)
-  for i, run in pair(same, same, Set.of(["a", "b"]), untitled(same, same)) {
+  for i, run in pair(same, same, Set.of(["a", "b"]), plain_roles(same, same)) {
     expect run == Run { first: i, last: i }
   }
 }
@@ -123,7 +124,7 @@ fn plain_best(original: [List<Text>], other: [List<Text>], weights: Weights) -> 
 test "no path gains more than the one that's found" (left: Few, right: Few) {
   (original, other) = (from_drawn(left), from_drawn(right))
   weights = Weights(original, other)
-  steps = best_steps(original, other, untitled(original, other))
+  steps = best_steps(original, other, plain_roles(original, other))
   var total = 0, i = original.size, j = other.size
   while i > 0 {
     step = steps[i][j]

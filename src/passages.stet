@@ -1,6 +1,9 @@
 // Measures how much wording two passages share. A passage is a run of sentences, and a sentence is
 // its list of terms.
 
+// The most sentences that a passage may have.
+pub const longest_run = 5
+
 // The weight of a term that's in just one sentence of each edition. Commoner terms weigh less.
 pub const rare_weight = 100
 

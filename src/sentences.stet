@@ -1,6 +1,6 @@
 // Groups a text's words into sentences. Where a sentence ends is a guess, but it's always between
 // two words, and a line or a page that ends in mid-sentence doesn't end it, unless it looks like a
-// title.
+// title. headings.stet says what else titles are for.
 import unicode
 import ./spans { Span, are_in_order, is_highlight_in }
 import ./unseen
@@ -87,35 +87,6 @@ fn ends_in_punctuation(word: Str) -> Bool {
   word.chars.last() is some(last) and unicode.category(last).label.starts_with("P")
 }
 
-// Returns the indexes of the sentences that are headings: those with no stop, such as titles, and
-// unquoted questions and exclamations that have a paragraph to themselves.
-pub fn headings_among(sentences: [Span], text: Str) -> Set<Int> {
-  var headings = Set<Int>()
-  for at, sentence in sentences {
-    words = unseen.as_read(text[sentence.start..sentence.end])
-    stands_alone = (at == 0 or is_set_apart(sentences[at - 1], sentence))
-      and (at + 1 == sentences.size or is_set_apart(sentence, sentences[at + 1]))
-    if not has_stop(words) or stands_alone and (words.ends_with("?") or words.ends_with("!")) {
-      headings.add(at)
-    }
-  }
-
-  headings
-}
-
-// A byline is the rest of a heading, from a line that begins in lower case.
-pub fn without_byline(heading: Str) -> Text {
-  printed = unseen.as_read(heading)
-  lines = printed.split('\n').list()
-  count = lines[1..].find_where(is_lower_case) else return printed
-  lines[..count + 1].join("\n")
-}
-
-// Whether there's a blank line or a page break between them.
-fn is_set_apart(sentence: Span, next: Span) -> Bool {
-  next.from.page > sentence.to.page or next.from.line > sentence.to.line + 1
-}
-
 // Returns how many line feeds end an ordinary line, going by those that break a sentence. Large
 // print is often double spaced, and then a blank line doesn't end a paragraph.
 fn line_spacing(text: Str, words: [Span]) -> Int {
@@ -171,12 +142,12 @@ fn is_break(sentence: Str, gap: Str, next_word: Str, spacing: Int) -> Bool {
   (has_stop(unclosed) or is_paragraph_end) and not is_continued
 }
 
-fn has_stop(words: Str) -> Bool {
+pub fn has_stop(words: Str) -> Bool {
   (unclosed, _) = unicode.split_suffix_where(words, is_closer)
   [".", "!", "?", "…"].any(stop => unclosed.ends_with(stop))
 }
 
-fn is_lower_case(word: Str) -> Bool {
+pub fn is_lower_case(word: Str) -> Bool {
   word.chars.first_where(unicode.is_letter) is some(first) and unicode.is_lower(first)
 }
 

@@ -1,5 +1,6 @@
 // A title page that both editions begin with. It's matched by counting its letters, as a reprint
 // is, so nothing depends on its terms or on how each edition divides it into sentences.
+// headings.stet sets it beside titles and headings.
 import ./edition { Edition }
 import ./extents { Extent, are_rising, extents_of, overlapping }
 import ./pairing { Run, never_goes_back }
