@@ -1,12 +1,8 @@
 // An edition, with what to highlight in it for each sentence of the tutor's.
-import ./compounds { Compounds }
 import ./edition { Edition }
-import ./headings
-import ./pairing { Run }
-import ./reprint { Words, holds_letters_of, is_reprint, is_word_for_word, letters_by_word }
-import ./spans { Span, is_highlight_in, never_goes_back, words_in }
-import ./terms
-import ./title_page { TitlePage }
+import ./reprint { is_reprint, letters_by_word }
+import ./retelling
+import ./spans { Span, is_highlight_in, never_goes_back }
 
 pub type Alignment {
   pub readonly edition: Frozen<Edition>,
@@ -41,80 +37,23 @@ pub fn Alignment.new(original: Edition, edition: Frozen<Edition>) -> Alignment {
   claim identical(result.edition, edition)
   claim result.automatic.value == result.highlights
 
-  // **Reprints.** An edition with the same letters has every sentence, whole, whatever its layout.
-  spec has_same_letters =
-    letters_by_word(original).join("") == letters_by_word(edition.value).join("")
-  claim result.has_same_words == has_same_letters
-  claim if has_same_letters {
-    every i, sentence in original.sentences {
-      holds_letters_of(sentence, Words(original), result.highlights[i], Words(edition.value))
-    }
+  // An edition with the same letters is a reprint. Each `sentences_in` claims what it finds.
+  claim result.has_same_words
+    == (letters_by_word(original).join("") == letters_by_word(edition.value).join(""))
+  claim if result.has_same_words {
+    result.highlights == reprint.sentences_in(edition.value, original)
+  } else {
+    result.highlights == retelling.sentences_in(edition.value, original)
   }
 
-  // If its words are also divided as the tutor's are, that goes for words of punctuation too.
-  claim if letters_by_word(original) == letters_by_word(edition.value) {
-    every i, sentence in original.sentences {
-      result.highlights[i] is some(span)
-        and is_word_for_word(sentence, words_in(original.text), span, words_in(edition.text))
-    }
+  has_same_words = is_reprint(original, edition.value)
+  highlights = if has_same_words {
+    reprint.sentences_in(edition.value, original)
+  } else {
+    retelling.sentences_in(edition.value, original)
   }
 
-  // **Title pages.** One that both editions begin with is highlighted for just its own sentences.
-  spec opening = TitlePage(original, edition.value)
-  claim if not has_same_letters {
-    every i, highlight in result.highlights {
-      if highlight is some(span) {
-        if i < opening.runs.size {
-          opening.other_size > 0 and span.end <= edition.sentences[opening.other_size - 1].end
-        } else {
-          opening.other_size < edition.sentences.size
-            and edition.sentences[opening.other_size].start <= span.start
-        }
-      }
-    }
-  }
-
-  // **Missing passages.** After that, a highlight is just the sentences that were paired with the
-  // tutor's, and it shares enough terms with that.
-  spec all_compounds = compounds_in(original, edition.value)
-  spec ours = terms_by_sentence(original, all_compounds)[opening.runs.size..]
-  spec theirs = terms_by_sentence(edition.value, all_compounds)[opening.other_size..]
-  spec all_names = names_in(original, edition.value, all_compounds)
-  spec all_roles = roles_in(original, edition.value, opening)
-  claim if not has_same_letters {
-    every i, paired in pairing.pair(ours, theirs, all_names, all_roles) {
-      if paired is some(run) {
-        result.highlights[opening.runs.size + i] is some(span)
-          and span.start == edition.sentences[opening.other_size + run.first].start
-          and span.end == edition.sentences[opening.other_size + run.last].end
-          and pairing.shares_enough(ours[i], theirs[run.first..run.last + 1], all_names)
-      } else {
-        result.highlights[opening.runs.size + i] is none
-      }
-    }
-  }
-
-  if is_reprint(original, edition.value) {
-    found = reprint.sentences_in(edition.value, original)
-    return Alignment {
-      edition,
-      highlights: found,
-      automatic: Frozen.of(found),
-      has_same_words: true,
-    }
-  }
-
-  page = TitlePage(original, edition.value)
-  compounds = compounds_in(original, edition.value)
-  runs = pairing.pair(
-    terms_by_sentence(original, compounds)[page.runs.size..],
-    terms_by_sentence(edition.value, compounds)[page.other_size..],
-    names_in(original, edition.value, compounds),
-    roles_in(original, edition.value, page),
-  )
-  highlights =
-    spans_of(page.runs, edition.sentences, 0) + spans_of(runs, edition.sentences, page.other_size)
-  Alignment { edition, highlights, automatic: Frozen.of(highlights), has_same_words: false }
+  Alignment { edition, highlights, automatic: Frozen.of(highlights), has_same_words }
 }
 
 // With `span` as this sentence's highlight, a learner would go backward between it and the other.
@@ -161,37 +100,3 @@ pub fn Alignment.without_corrections(self) -> Alignment {
 }
 
 pub fn Alignment.missing_count(self) -> Size { @highlights.count(highlight => highlight is none) }
-
-fn terms_by_sentence(edition: Edition, compounds: Compounds) -> List<List<Text>> {
-  claim result.size == edition.sentences.size
-  claim every i, sentence in edition.sentences {
-    result[i] == terms.terms_of(edition.text_of(sentence), compounds)
-  }
-
-  edition.sentences.map(span => terms.terms_of(edition.text_of(span), compounds))
-}
-
-// The runs count from the sentence at `start`.
-fn spans_of(runs: [Run?], all: [Span], start: Size) -> List<Span?> {
-  runs.map(paired => paired.map(run => all[start + run.first].through(all[start + run.last])))
-}
-
-// These count from the first sentence after the title page.
-fn roles_in(original: Edition, other: Edition, page: TitlePage) -> headings.Roles {
-  ours = headings.by_letters(original.sentences[page.runs.size..], original.text)
-  theirs = headings.by_letters(other.sentences[page.other_size..], other.text)
-  headings.Roles {
-    original: headings.roles_of(original.is_title[page.runs.size..], ours, theirs),
-    other: headings.roles_of(other.is_title[page.other_size..], theirs, ours),
-  }
-}
-
-fn compounds_in(original: Edition, other: Edition) -> Compounds {
-  Compounds(texts_of(original) + texts_of(other))
-}
-
-fn names_in(original: Edition, other: Edition, compounds: Compounds) -> Set<Text> {
-  terms.names_in(texts_of(original) + texts_of(other), compounds)
-}
-
-fn texts_of(edition: Edition) -> List<Str> { edition.sentences.map(span => edition.text_of(span)) }

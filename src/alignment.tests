@@ -1,6 +1,7 @@
 import random
 import unicode
 import ./grammar
+import ./spans { words_in }
 
 const ordinary: [u8] = embed "../samples/ordinary.txt"
 const large_print: [u8] = embed "../samples/large-print.txt"

@@ -8,6 +8,7 @@
 //   title_page.stet matches it by its letters, and it never gets to a pairing.
 //
 // This file finds the shared headings, and has all that a pairing does about them and titles.
+import ./body { Body }
 import ./passages { longest_run }
 import ./sentences { has_stop, is_lower_case }
 import ./spans { Span }
@@ -53,14 +54,15 @@ pub fn adjusted_gain(gain: Int, ours: Role, theirs: Role, is_one_for_one: Bool) 
   if ours.is_title == theirs.is_title { raised } else { raised - title_penalty }
 }
 
-// Returns the roles of our sentences. A heading is shared if it has the same letters as one
-// anywhere in their edition. Each edition's are given as `by_letters` lists them.
-pub fn roles_of(
-  is_title: [Bool],
-  ours: Map<Text, List<Int>>,
-  theirs: Map<Text, List<Int>>,
-) -> List<Role> {
-  var roles = is_title.map(each => Role { is_title: each })
+// A heading is taken to be shared if it has the same letters as one anywhere in the other body.
+pub fn roles_in(original: Body, other: Body) -> Roles {
+  (ours, theirs) = (by_letters(original), by_letters(other))
+  Roles { original: roles_of(original, ours, theirs), other: roles_of(other, theirs, ours) }
+}
+
+// `ours` has this body's headings, and `theirs` the other's.
+fn roles_of(body: Body, ours: ByLetters, theirs: ByLetters) -> List<Role> {
+  var roles = body.is_title.map(is_title => Role { is_title })
   for letters, indexes in ours {
     if not theirs.has(letters) { continue }
     for at in indexes { roles[at].is_shared_heading = true }
@@ -69,14 +71,16 @@ pub fn roles_of(
   roles
 }
 
-// Returns the letters of each run of headings, with the sentences of the runs that have those. It
-// takes runs because editions break a heading's lines differently. A heading is also listed without
-// its byline.
-pub fn by_letters(all: [Span], text: Str) -> Map<Text, List<Int>> {
-  var headings = Map<Int, Text>(), found = Map<Text, List<Int>>()
-  for at, sentence in all {
-    words = unseen.as_read(text[sentence.start..sentence.end])
-    if not is_heading(words, stands_alone(all, at)) { continue }
+// The letters of each run of headings, with the sentences of the runs that have those. There are
+// runs because editions break a heading's lines differently.
+type ByLetters = Map<Text, List<Int>>
+
+// A heading is also listed without its byline.
+fn by_letters(body: Body) -> ByLetters {
+  var headings = Map<Int, Text>(), found: ByLetters = Map()
+  for at, sentence in body.sentences {
+    words = unseen.as_read(body.text[sentence.start..sentence.end])
+    if not is_heading(words, stands_alone(body.sentences, at)) { continue }
     headings[at] = letters_of(words)
     found.get_or_insert(letters_of(without_byline(words)), []).push(at)
   }

@@ -20,17 +20,13 @@ pub fn letters_by_word(edition: Edition) -> List<Text> {
 }
 
 // An edition's words, with where each one is on the page and in the story.
-pub type Words {
-  pub readonly spans: List<Span>,
-  pub readonly letters: List<Text>,
-  pub readonly extents: List<Extent>,
-}
+type Words { spans: List<Span>, letters: List<Text>, extents: List<Extent> }
   claim @spans.size == @letters.size == @extents.size
   claim are_in_order(@spans) and every span in @spans { span.start < span.end }
   claim are_rising(@extents)
   claim every k, extent in @extents { is_extent_of(extent, @letters, k) }
 
-pub fn Words.new(edition: Edition) -> Words {
+fn Words.new(edition: Edition) -> Words {
   claim result.spans == words_in(edition.text) and result.letters == letters_by_word(edition)
   claim result.extents == extents_of(letters_by_word(edition))
 
@@ -40,7 +36,7 @@ pub fn Words.new(edition: Edition) -> Words {
 }
 
 // Of their words that have letters, the highlight has just those that hold any of the sentence's.
-pub spec fn holds_letters_of(sentence: Span, ours: Words, highlight: Span?, theirs: Words) -> Bool {
+spec fn holds_letters_of(sentence: Span, ours: Words, highlight: Span?, theirs: Words) -> Bool {
   every first, opening in ours.spans {
     every last, closing in ours.spans {
       every k, word in theirs.spans {
@@ -57,12 +53,7 @@ pub spec fn holds_letters_of(sentence: Span, ours: Words, highlight: Span?, thei
 }
 
 // The highlight runs from the sentence's first word to its last, counting words in each edition.
-pub spec fn is_word_for_word(
-  sentence: Span,
-  ours: [Span],
-  highlight: Span,
-  theirs: [Span],
-) -> Bool {
+spec fn is_word_for_word(sentence: Span, ours: [Span], highlight: Span, theirs: [Span]) -> Bool {
   ours.size == theirs.size and every k in 0..ours.size {
     (ours[k].start == sentence.start) == (theirs[k].start == highlight.start)
       and (ours[k].end == sentence.end) == (theirs[k].end == highlight.end)
@@ -78,10 +69,13 @@ pub fn sentences_in(reprint: Edition, original: Edition) -> List<Span?> {
   }
 
   claim never_goes_back(result)
+
+  // **Reprints.** It has every sentence, whole, whatever its layout.
   claim every i, sentence in original.sentences {
     holds_letters_of(sentence, Words(original), result[i], Words(reprint))
   }
 
+  // If its words are also divided as the tutor's are, that goes for words of punctuation too.
   claim if letters_by_word(original) == letters_by_word(reprint) {
     every i, sentence in original.sentences {
       result[i] is some(span)
