@@ -2,10 +2,13 @@
 // words, but "to-day" and a word that's broken over a line are one. So a hyphen is dropped, unless
 // either edition has a space between the same two words.
 import unicode
-import ./terms { fold, is_word_char, split_words, term_of }
+import ./hyphens
+import ./letters { fold, is_word_char, split_words }
+import ./stems { term_of }
 
-// This stands for any hyphen in a marked text, where it's part of its word.
-const joint = "\u{ad}"
+// In a marked text every hyphen inside a word is a soft one, since `split_words` doesn't split
+// there.
+const joint = "{hyphens.soft}"
 
 // The word on either side of a hyphen may itself be broken, into at most this many pieces.
 const max_pieces = 4
@@ -97,12 +100,13 @@ fn pieces_of(word: Str) -> List<Text> {
   word.split_text(joint).filter(piece => not piece.is_empty()).map(piece => "{piece}")
 }
 
-// Puts a joint for each hyphen after a letter, and for any spaces that follow it.
+// Puts a joint for each basic hyphen after a letter, and for any spaces that follow it. To mark the
+// variants too, fold the text first.
 pub fn mark_hyphens(text: Str) -> Text {
   var marked = "", previous = ' ', is_after_hyphen = false
   for c in text.chars {
     if is_after_hyphen and c.is_space() { continue }
-    is_after_hyphen = c is '-' | '\u{ad}' | '\u{2010}' and is_word_char(previous)
+    is_after_hyphen = hyphens.basic.has(c) and is_word_char(previous)
     if is_after_hyphen { marked.add(joint) } else { marked.push_char(c) }
     previous = c
   }

@@ -9,10 +9,10 @@
 //
 // This file finds the shared headings, and has all that a pairing does about them and titles.
 import ./body { Body }
+import ./letters { letters_of }
 import ./passages { longest_run }
 import ./sentences { has_stop, is_lower_case }
 import ./spans { Span }
-import ./terms { letters_of }
 import ./unseen
 
 // What a sentence or a passage is to a pairing. A sentence may be both of these, or neither.

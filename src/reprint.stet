@@ -3,8 +3,8 @@
 // line break after it.
 import ./edition { Edition }
 import ./extents { Extent, are_rising, extents_of, is_extent_of, letters_before }
+import ./letters { letters_of }
 import ./spans { Span, are_in_order, is_highlight_in, never_goes_back, words_in }
-import ./terms
 
 pub fn is_reprint(original: Edition, other: Edition) -> Bool {
   letters_by_word(original).join("") == letters_by_word(other).join("")
@@ -12,11 +12,9 @@ pub fn is_reprint(original: Edition, other: Edition) -> Bool {
 
 pub fn letters_by_word(edition: Edition) -> List<Text> {
   claim result.size == words_in(edition.text).size
-  claim every k, word in words_in(edition.text) {
-    result[k] == terms.letters_of(edition.text_of(word))
-  }
+  claim every k, word in words_in(edition.text) { result[k] == letters_of(edition.text_of(word)) }
 
-  words_in(edition.text).map(word => terms.letters_of(edition.text_of(word)))
+  words_in(edition.text).map(word => letters_of(edition.text_of(word)))
 }
 
 // An edition's words, with where each one is on the page and in the story.

@@ -1,6 +1,7 @@
 // Where words are in a text. A word is whatever stands between spaces, with its punctuation. One
 // that breaks off at a hyphen carries on after the spaces, however many lines or pages they cross.
 // Characters that print nothing are part of the word that they touch, and alone they're no word.
+import ./hyphens
 import ./unseen
 
 pub const form_feed: u8 = 12
@@ -177,12 +178,10 @@ fn Position.after(self, byte: u8) -> Position {
   if continues_character { self } else { Position { ..self, column: @column + 1 } }
 }
 
-const hyphens: List<Text> = ["-", "\u{ad}", "\u{2010}", "\u{2011}", "\u{fe63}", "\u{ff0d}"]
-
 fn has_final_hyphen(passed: [u8]) -> Bool {
   claim result == ends_in_hyphen(passed)
 
-  hyphens.any(hyphen => passed.ends_with(hyphen))
+  hyphens.all.any(hyphen => passed.ends_with(hyphen))
 }
 
 pub fn words_in(text: [u8]) -> List<Span> {

@@ -3,6 +3,8 @@
 import unicode
 import ./compounds { Compounds, mark_hyphens }
 import ./irregular { plain_form, plain_forms_of }
+import ./letters { fold, split_words }
+import ./stems { stem, term_of }
 import ./unseen { as_read }
 
 // Almost any two English sentences share one of these, in some form, so they say nothing about a
@@ -42,6 +44,8 @@ pub fn terms_of(sentence: Str, compounds: Compounds = Compounds([])) -> List<Tex
 pub fn names_in(sentences: [Str], compounds: Compounds = Compounds([])) -> Set<Text> {
   var names = Set<Text>(), lower_case = Set<Text>()
   for sentence in sentences {
+    // Folding would lose the capitals. Without it only the basic hyphens are marked, so a variant
+    // ends a phrase, and a name that it joins is missed. NOTES.md has that limit.
     for phrase in unicode.split_where(mark_hyphens(as_read(sentence)), ends_phrase) {
       words = split_words(phrase).flat_map(word => compounds.divide(word))
       for at, word in words {
@@ -83,63 +87,4 @@ fn is_capitalized(word: Str) -> Bool {
 // A name may have a dot or an apostrophe in it, as in "Dr. O'Neill".
 fn ends_phrase(c: Char) -> Bool {
   c is not '.' | '\'' | '’' and unicode.is_punctuation_or_symbol(c)
-}
-
-// Returns a word's letters and digits, without regard to capitals, punctuation or where it's
-// broken.
-pub fn letters_of(word: Str) -> Text {
-  Text.from_chars(fold(word).chars.filter(c => is_word_char(c) and c != '\u{ad}'))
-}
-
-pub fn fold(text: Str) -> Text { unicode.fold_full(unicode.nfkc(as_read(text))) }
-
-pub fn split_words(text: Str) -> List<Str> {
-  unicode.split_where(text, c => not is_word_char(c)).filter(word => not word.is_empty())
-}
-
-pub fn is_word_char(c: Char) -> Bool {
-  not c.is_space() and not unicode.is_punctuation_or_symbol(c)
-}
-
-// Returns the term of a folded word, taken by itself.
-pub fn term_of(word: Str) -> Text { stem(plain_form(word)) }
-
-// Strips the usual English endings. The result needn't be a word, so long as a word's forms agree.
-// A word may itself look like such a form, as "reply" and "speed" do, so it goes on until none is
-// left.
-fn stem(word: Str) -> Text {
-  var root: Text = if word.ends_with("ss") { word } else { without_ending(word, "s") }
-  loop {
-    // As in "carried".
-    if root.ends_with("i") {
-      root.truncate(root.size - 1)
-      root.push('y')
-    }
-
-    size = without_last_ending(root).size
-    if size == root.size { return root }
-    root.truncate(size)
-  }
-}
-
-fn without_last_ending(word: Str) -> Str {
-  for ending in ["ing", "ed", "e"] {
-    if word.strip_suffix(ending) is some(rest) and (rest.size >= 3 or is_short_root(rest)) {
-      return rest
-    }
-  }
-
-  // As in "trimmed".
-  is_doubled = word.bytes.last_items(2) is [before, last] and before == last and last.is_letter()
-  without_ending(word, if is_doubled { word.last_bytes(1) } else { "ly" })
-}
-
-// As in "going", "used" and "dying", but not "thing", "shed" or "seed".
-fn is_short_root(rest: Str) -> Bool {
-  rest.size == 2 and rest.bytes.any(b => "aeiouy".has(b)) and not rest.ends_with("e")
-}
-
-// Leaves at least three bytes, so that "gas" and "fly" stay as they are.
-fn without_ending(word: Str, ending: Str) -> Str {
-  if word.strip_suffix(ending) is some(rest) and rest.size >= 3 { rest } else { word }
 }

@@ -3,8 +3,8 @@
 // headings.stet sets it beside titles and headings.
 import ./edition { Edition }
 import ./extents { Extent, are_rising, extents_of, overlapping }
+import ./letters { letters_of }
 import ./pairing { Run, never_goes_back }
-import ./terms { letters_of }
 
 // `runs` has an item for each of the tutor's sentences on the page, and `other_size` counts the
 // other edition's. There are none if the editions begin differently.

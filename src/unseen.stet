@@ -1,6 +1,7 @@
 // Characters that print nothing, such as byte order marks, zero-width spaces and direction marks.
 // They stay in an edition's text and take up columns, but nothing is decided by them.
 import unicode
+import ./hyphens
 
 // Returns a text as a reader takes it: without those, and with an apostrophe for an accent that's
 // typed as one.
@@ -21,5 +22,5 @@ pub fn is_at(text: [u8], at: Size) -> Bool {
 
 // A soft hyphen is a format character too, but it's read as a hyphen.
 fn prints_nothing(c: Char) -> Bool {
-  c != '\u{ad}' and (unicode.category(c) is :format or unicode.is_default_ignorable(c))
+  c != hyphens.soft and (unicode.category(c) is :format or unicode.is_default_ignorable(c))
 }
