@@ -13,9 +13,13 @@ const joint = "{hyphens.soft}"
 // The word on either side of a hyphen may itself be broken, into at most this many pieces.
 const max_pieces = 4
 
+// The word before a space or a hyphen counts in any of its forms, except for "be". Lines often
+// break after the prefix of "became", and "was coming" mustn't divide that.
+type LeftWord = exactly_be | any_form(term: Text)
+
 pub type Compounds {
-  // The terms of two words that have a space between them somewhere.
-  spaced: Set<(Text, Text)> = Set(),
+  // Each word that has a space after it somewhere, with the term of the word that follows.
+  spaced: Set<(LeftWord, Text)> = Set(),
 
   // The distinct words that each compound is divided into, by the term of its closed form.
   divided: Map<Text, List<Text>> = Map(),
@@ -33,14 +37,14 @@ pub fn Compounds.new(sentences: [Str]) -> Compounds {
   if hyphenated.is_empty() { return compounds }
   for sentence in marked {
     for phrase in unicode.split_where(sentence, unicode.is_punctuation_or_symbol) {
-      var before = List<Text>()
+      var before = List<LeftWord>()
       for word in phrase.words() {
         pieces = pieces_of(word)
         for right in first_terms(pieces) {
           for left in before { compounds.spaced.add((left, right)) }
         }
 
-        before = last_terms(pieces)
+        before = last_words(pieces)
       }
     }
   }
@@ -80,7 +84,7 @@ pub fn Compounds.divide_closed(self, word: Text) -> List<Text> {
 
 fn Compounds.is_spaced(self, before: [Text], after: [Text]) -> Bool {
   rights = first_terms(after)
-  last_terms(before).any(left => rights.any(right => @spaced.has((left, right))))
+  last_words(before).any(left => rights.any(right => @spaced.has((left, right))))
 }
 
 // Returns the terms of the words that these pieces could begin with.
@@ -88,14 +92,15 @@ fn first_terms(pieces: [Text]) -> List<Text> {
   List.filled_by(min(pieces.size, max_pieces), i => term_of(pieces.first_items(i + 1).join("")))
 }
 
-fn last_terms(pieces: [Text]) -> List<Text> {
+// Returns the words that these pieces could end with.
+fn last_words(pieces: [Text]) -> List<LeftWord> {
   List.filled_by(min(pieces.size, max_pieces), i => {
-    // Lines often break after the prefix of "became", and "was coming" mustn't divide that.
     word = pieces.last_items(i + 1).join("")
-    if word == "be" { "be-" } else { term_of(word) }
+    if word == "be" { :exactly_be } else { :any_form(term_of(word)) }
   })
 }
 
+// A piece is what stands between a word's joints.
 fn pieces_of(word: Str) -> List<Text> {
   word.split_text(joint).filter(piece => not piece.is_empty()).map(piece => "{piece}")
 }

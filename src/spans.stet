@@ -222,25 +222,26 @@ fn words_within(text: [u8], start: Size, end: Size, opening: Position) -> List<S
 
   var words = List<Span>(), position = opening
   var unfinished: Span? = none
-  var is_broken = false
+  var is_broken_off = false  // whether it carries on after any spaces, having ended in a hyphen
 
-  // These are about what has been read since the last space.
-  var piece_start = start, piece_from = opening, has_print = false, is_after_hyphen = false
+  // A chunk is what has been read since the last space, so a word that's broken off has several.
+  var chunk_start = start, chunk_from = opening, has_print = false
+  var is_after_plain_hyphen = false  // in which case another makes a dash
   for at in start..end {
     invariant is_position_of(position, text, at)
-    invariant is_broken == breaks_off(text, at) and has_print == has_print_before(text, at)
-    invariant is_after_hyphen == follows_plain_hyphen(text, at)
+    invariant is_broken_off == breaks_off(text, at) and has_print == has_print_before(text, at)
+    invariant is_after_plain_hyphen == follows_plain_hyphen(text, at)
     invariant every word in words { is_highlight_in(word, text) and word.end <= at }
     invariant (unfinished is not none)
-      == (is_broken or has_print and at < text.size and not text[at].is_space())
-    invariant if at == 0 or text[at - 1].is_space() { piece_start == at }
+      == (is_broken_off or has_print and at < text.size and not text[at].is_space())
+    invariant if at == 0 or text[at - 1].is_space() { chunk_start == at }
     invariant if not has_print {
-      piece_start <= at
-        and is_position_of(piece_from, text, piece_start)
-        and (piece_start == 0 or text[piece_start - 1].is_space())
-        and has_print_after(text, piece_start) == has_print_after(text, at)
-        and breaks_off(text, piece_start) == is_broken
-        and every earlier in words { earlier.end < piece_start }
+      chunk_start <= at
+        and is_position_of(chunk_from, text, chunk_start)
+        and (chunk_start == 0 or text[chunk_start - 1].is_space())
+        and has_print_after(text, chunk_start) == has_print_after(text, at)
+        and breaks_off(text, chunk_start) == is_broken_off
+        and every earlier in words { earlier.end < chunk_start }
     }
 
     invariant if unfinished is some(word) {
@@ -249,7 +250,7 @@ fn words_within(text: [u8], start: Size, end: Size, opening: Position) -> List<S
         and is_position_of(word.to, text, word.end)
         and word.start < word.end <= at
         and has_print_before(text, word.end)
-        and breaks_off(text, word.end) == is_broken
+        and breaks_off(text, word.end) == is_broken_off
         and (if has_print { word.end == at } else { word.end < at and text[word.end].is_space() })
         and (every later in word.end..at { not is_printed(text, later) })
         and every earlier in words { earlier.end < word.start }
@@ -259,7 +260,7 @@ fn words_within(text: [u8], start: Size, end: Size, opening: Position) -> List<S
       if is_word_start(text, i) {
         (any word in words { word.start == i })
           or (unfinished is some(word) and word.start == i)
-          or not has_print and piece_start == i
+          or not has_print and chunk_start == i
       }
     }
 
@@ -272,24 +273,25 @@ fn words_within(text: [u8], start: Size, end: Size, opening: Position) -> List<S
     byte = text[at]
     position = position.after(byte)
     if byte.is_space() {
-      piece_start = at + 1
-      piece_from = position
+      chunk_start = at + 1
+      chunk_from = position
       has_print = false
-      is_after_hyphen = false
+      is_after_plain_hyphen = false
       continue
     }
 
     if not unseen.is_at(text, at) {
       has_print = true
-      is_broken = has_final_hyphen(text[..at + 1]) and not (byte == '-' and is_after_hyphen)
-      is_after_hyphen = byte == '-'
+      is_dash = byte == '-' and is_after_plain_hyphen
+      is_broken_off = has_final_hyphen(text[..at + 1]) and not is_dash
+      is_after_plain_hyphen = byte == '-'
     }
 
     if not has_print { continue }
 
-    piece = Span { start: piece_start, end: at + 1, from: piece_from, to: position }
-    word = (unfinished else piece).through(piece)
-    if (at + 1 == text.size or text[at + 1].is_space()) and not is_broken {
+    chunk = Span { start: chunk_start, end: at + 1, from: chunk_from, to: position }
+    word = (unfinished else chunk).through(chunk)
+    if (at + 1 == text.size or text[at + 1].is_space()) and not is_broken_off {
       words.push(word)
       unfinished = none
     } else {
