@@ -48,11 +48,11 @@ pub fn serve(edit connection: listener.Connection, group: Str, edition_name: Str
     match request {
       :away => {
         reader.step_away()
-        connection.send("OK\n")
+        connection.send(replies.ok)
       }
       :rejoin => {
         reader.rejoin()
-        connection.send("OK\n")
+        connection.send(replies.ok)
       }
       :page(number) => send_page(edit connection, joined_edition.value, number)
     }

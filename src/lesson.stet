@@ -65,7 +65,9 @@ pub fn never_moves_backward(take story: Story, edition: Str, events: [Event]) ->
         published = story.original.sentences[story.place else return false].from
       }
       :edition(story_number, name, aligned) => story.add(story_number, name, aligned) catch _ {}
-      :correct(name, place, selection) => story.correct(name, place, selection) catch _ {}
+      :correct(name, place, selection) => _ = story.correct(name, place, selection) catch _ {
+        continue
+      }
       :reset(name) => _ = story.reset(name) catch _ { continue }
       :away => reader.step_away()
       :rejoin => reader.rejoin()
@@ -128,7 +130,7 @@ pub fn is_told_when_due(take story: Story, edition: Str, events: [Event]) -> Boo
       :edition(story_number, name, aligned) => story.add(story_number, name, aligned) catch _ {}
       :correct(name, place, selection) => {
         before = current_highlight(story, edition)
-        story.correct(name, place, selection) catch _ { continue }
+        _ = story.correct(name, place, selection) catch _ { continue }
         if current_highlight(story, edition) != before { is_due = true }
       }
       :reset(name) => {

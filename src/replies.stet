@@ -1,9 +1,12 @@
-// What a learner is sent, and what a tutor sees when they check it. README.md describes both.
+// The wording of every notice and reply, apart from the refusals. README.md describes them.
 import ./alignment { Alignment }
 import ./edition { Edition }
 import ./gaps { Gap }
 import ./learner { Notice, notice_of }
 import ./spans { Span }
+import ./story { Story }
+
+pub const ok = "OK\n"
 
 pub fn notice_line(notice: Notice, own: Edition) -> Text {
   claim if notice is :at(span) {
@@ -22,6 +25,32 @@ pub fn notice_line(notice: Notice, own: Edition) -> Text {
   }
 }
 
+pub fn sign_in_reply(group: Str) -> Text { "OK {group}\n" }
+
+pub fn editions_reply(story: Story) -> Text { "OK {story.editions.keys().join(" ")}\n" }
+
+pub fn story_reply(original: Edition) -> Text { "OK {counts_of(original)}\n" }
+
+pub fn edition_reply(aligned: Alignment) -> Text {
+  "OK {counts_of(aligned.edition.value)} missing {aligned.missing_count()}\n"
+}
+
+fn counts_of(edition: Edition) -> Text {
+  "pages {edition.page_count()} sentences {edition.sentences.size}"
+}
+
+// The reply to any request that moves the tutor, given the story as that left it.
+pub fn place_reply(story: Story) -> Text {
+  place = story.place else return ok
+  span = story.original.sentences[place]
+  lacking = story.editions_missing(place)
+  missing = if lacking.is_empty() { "" } else { " missing {lacking.join(" ")}" }
+  "OK {span.from} {span.to}{missing}\n"
+}
+
+// This begins the reply to a check, and the `check_lines` of each sentence follow it.
+pub fn check_header(sentence_count: Size) -> Text { count_line(2 * sentence_count) }
+
 // One of the tutor's sentences, and then the notice of it for a learner of the aligned edition.
 pub fn check_lines(original: Edition, aligned: Alignment, sentence: Size) -> Text {
   spec own = original.sentences[sentence]
@@ -33,12 +62,23 @@ pub fn check_lines(original: Edition, aligned: Alignment, sentence: Size) -> Tex
     + notice_line(notice_of(sentence, aligned), aligned.edition.value)
 }
 
-pub fn gap_line(gap: Gap, original: Edition, other: Edition) -> Text {
-  match gap {
+pub fn gaps_reply(gaps: [Gap], original: Edition, other: Edition) -> Text {
+  lines = gaps.map(gap => match gap {
     :missing(sentence) => span_line("MISSING", original.sentences[sentence], original)
     :spare(sentence) => span_line("SPARE", other.sentences[sentence], other)
-  }
+  })
+
+  count_line(lines.size) + lines.join("")
 }
+
+// Says how many lines follow.
+fn count_line(count: Int) -> Text { "OK {count}\n" }
+
+pub fn correction_reply(highlight: Span?, edition: Edition) -> Text {
+  if highlight is some(span) { span_line("OK", span, edition) } else { ok }
+}
+
+pub fn reset_reply(changed: Size) -> Text { "OK changed {changed}\n" }
 
 fn span_line(label: Str, span: Span, edition: Edition) -> Text {
   "{label} {span.from} {span.to} {edition.words_of(span)}\n"

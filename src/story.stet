@@ -98,9 +98,9 @@ pub fn Story.go_to_next(edit self) {
   @moves += 1
 }
 
-// Sets an edition's highlight for the tutor's sentence at `position`. With no selection, the
-// sentence becomes missing.
-pub fn Story.correct(edit self, name: Str, position: Position, selection: Selection?) {
+// Sets an edition's highlight for the tutor's sentence at `position`, and returns it. With no
+// selection, the sentence becomes missing.
+pub fn Story.correct(edit self, name: Str, position: Position, selection: Selection?) -> Span? {
   // **One highlight.** Nothing else changes, and a refused correction changes nothing.
   claim if fails { identical(self, old self) }
   claim @place == old @place and @moves == old @moves
@@ -112,7 +112,8 @@ pub fn Story.correct(edit self, name: Str, position: Position, selection: Select
     (old @editions).get(name) is some(before)
       and @editions.get(name) is some(after)
       and @original.sentence_at(position) is some(sentence)
-      and after.highlights[sentence]
+      and after.highlights[sentence] == result
+      and result
         == (if selection is some(selected) { before.edition.highlight_of(selected) } else { none })
       and every other in 0..@original.sentences.size {
         other == sentence or after.highlights[other] == before.highlights[other]
@@ -151,6 +152,7 @@ pub fn Story.correct(edit self, name: Str, position: Position, selection: Select
   }
 
   @editions[name] = Frozen.of(aligned.corrected(sentence, highlight))
+  highlight
 }
 
 spec fn Story.allows(self, name: Str, position: Position, selection: Selection?) -> Bool {

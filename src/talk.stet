@@ -7,6 +7,7 @@ import ./groups
 import ./learner_session
 import ./protocol
 import ./refusal { Refusal }
+import ./replies
 import ./tutor_session
 
 pub const options: listener.Options = listener.Options {
@@ -42,7 +43,7 @@ pub fn handle_connection(edit connection: listener.Connection, tutors: config.To
     }
     :editions(group) => {
       story = groups.story_of(group) else return connection.send("ERR no_story\n")
-      connection.send("OK {story.editions.keys().join(" ")}\n")
+      connection.send(replies.editions_reply(story))
     }
   }
 }

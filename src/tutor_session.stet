@@ -10,11 +10,10 @@ import ./groups
 import ./protocol { UploadSize }
 import ./refusal { Refusal }
 import ./replies
-import ./spans { Position }
 import ./story { Story }
 
 pub fn serve(edit connection: listener.Connection, group: Str) {
-  connection.send("OK {group}\n")
+  connection.send(replies.sign_in_reply(group))
   loop {
     connection.mark_idle()
     line = connection.read_line(protocol.max_line_size)
@@ -32,29 +31,26 @@ fn answer(edit connection: listener.Connection, group: Str, request: protocol.Tu
     :story(name, size) => {
       original = read_edition(edit connection, size)
       groups.begin_story(group, name, original)
-      describe_edition(original.value)
+      replies.story_reply(original.value)
     }
-    :edition(name, size) => add_edition(edit connection, group, name, size)
-    :place(position) => describe_place(groups.change_story(group, story => story.go_to(position)).0)
-    :start => {
-      _ = groups.change_story(group, story => story.go_to_start())
-      "OK"
+    :edition(name, size) => {
+      replies.edition_reply(add_edition(edit connection, group, name, size).value)
     }
-    :next => describe_place(groups.change_story(group, story => story.go_to_next()).0)
+    :place(position) =>
+      replies.place_reply(groups.change_story(group, story => story.go_to(position)).0)
+    :start => replies.place_reply(groups.change_story(group, story => story.go_to_start()).0)
+    :next => replies.place_reply(groups.change_story(group, story => story.go_to_next()).0)
     :check(name, page) => return send_check(edit connection, story_of(group), name, page)
-    :gaps(name) => return send_gaps(edit connection, story_of(group), name)
-    :correct(name, place, selection) => describe_correction(
-      groups.change_story(group, story => story.correct(name, place, selection)).0,
-      name,
-      place,
-    )
-    :reset(name) => {
-      (_, changed) = groups.change_story(group, story => story.reset(name))
-      "OK changed {changed}"
+    :gaps(name) => list_gaps(story_of(group), name)
+    :correct(name, place, selection) => {
+      (corrected, highlight) =
+        groups.change_story(group, story => story.correct(name, place, selection))
+      replies.correction_reply(highlight, corrected.aligned(name).edition.value)
     }
+    :reset(name) => replies.reset_reply(groups.change_story(group, story => story.reset(name)).1)
   }
 
-  connection.send("{reply}\n")
+  connection.send(reply)
 }
 
 fn story_of(group: Str) -> Story { groups.story_of(group) else fail Refusal.no_story }
@@ -69,21 +65,24 @@ fn send_check(edit connection: listener.Connection, story: Story, name: Str, pag
 
   aligned = story.aligned(name)
   sentences = story.original.sentences_on(page) else fail Refusal.no_place
-  connection.send("OK {2 * sentences.size}\n")
+  connection.send(replies.check_header(sentences.size))
   for sentence in sentences {
     connection.send(replies.check_lines(story.original.value, aligned.value, sentence))
     if not tasks.yield_now() { fail listener.EndReason.aborted }
   }
 }
 
-fn send_gaps(edit connection: listener.Connection, story: Story, name: Str) {
+fn list_gaps(story: Story, name: Str) -> Text {
   aligned = story.aligned(name)
-  gaps = gaps_in(aligned.value)
-  lines = gaps.map(gap => replies.gap_line(gap, story.original.value, aligned.edition.value))
-  connection.send("OK {lines.size}\n{lines.join("")}")
+  replies.gaps_reply(gaps_in(aligned.value), story.original.value, aligned.edition.value)
 }
 
-fn add_edition(edit connection: listener.Connection, group: Str, name: Str, size: Int) -> Text {
+fn add_edition(
+  edit connection: listener.Connection,
+  group: Str,
+  name: Str,
+  size: Int,
+) -> Frozen<Alignment> {
   loaded = read_edition(edit connection, size)
   current = story_of(group)
   current.check_can_add(name)
@@ -94,25 +93,7 @@ fn add_edition(edit connection: listener.Connection, group: Str, name: Str, size
   aligned = cores.compute(() => Frozen.of(Alignment(current.original.value, loaded)))
     else fail listener.EndReason.aborted
   _ = groups.change_story(group, story => story.add(current.number, name, aligned))
-  "{describe_edition(loaded.value)} missing {aligned.missing_count()}"
-}
-
-fn describe_edition(loaded: Edition) -> Text {
-  "OK pages {loaded.page_count()} sentences {loaded.sentences.size}"
-}
-
-fn describe_place(story: Story) -> Text {
-  place = story.place else panic("the tutor has just moved")
-  span = story.original.sentences[place]
-  missing = story.editions_missing(place)
-  "OK {span.from} {span.to}" + if missing.is_empty() { "" } else { " missing {missing.join(" ")}" }
-}
-
-fn describe_correction(story: Story, name: Str, place: Position) -> Text {
-  aligned = story.aligned(name)
-  sentence = story.original.sentence_at(place) else panic("the tutor has just corrected it")
-  span = aligned.highlights[sentence] else return "OK"
-  "OK {span.from} {span.to} {aligned.edition.words_of(span)}"
+  aligned
 }
 
 fn read_edition(edit connection: listener.Connection, size: Int) -> Frozen<Edition> {
