@@ -44,7 +44,8 @@ pub fn serve(edit connection: listener.Connection, group: Str, edition_name: Str
       () => reader.has_news(current_story(group)),
     ) else continue
     if line.is_empty() { continue }
-    request = protocol.parse_learner_request(line) else return connection.send("ERR bad_request\n")
+    request =
+      protocol.parse_learner_request(line) else return connection.send(Refusal.bad_request.reply())
     match request {
       :away => {
         reader.step_away()
@@ -81,7 +82,7 @@ fn send_page(edit connection: listener.Connection, own: Edition, number: Int) {
     }
   }
 
-  page = own.page(number) else return connection.send("ERR no_place\n")
+  page = own.page(number) else return connection.send(Refusal.no_place.reply())
   connection.reserve_memory(2 * page.size)
   connection.send(replies.page_reply(page))
 }

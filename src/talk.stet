@@ -24,15 +24,15 @@ pub fn handle_connection(edit connection: listener.Connection, tutors: config.To
   line = connection.read_line(protocol.max_line_size)
 
   // A bad line closes the connection, since the client may be speaking some other protocol.
-  greeting = protocol.parse_greeting(line) else return connection.send("ERR bad_request\n")
+  greeting = protocol.parse_greeting(line) else return connection.send(Refusal.bad_request.reply())
 
   // People may be silent for a whole lesson. TCP keepalive drops those who have gone.
   connection.idle_timeout = forever
   match greeting {
     :tutor(token) => match auth_throttle.verify_token_text(connection.socket, token, tutors) {
       :valid(name) => tutor_session.serve(edit connection, name)
-      :invalid => connection.send("ERR bad_token\n")
-      :try_later => connection.send("ERR try_later\n")
+      :invalid => connection.send(Refusal.bad_token.reply())
+      :try_later => connection.send(Refusal.try_later.reply())
     }
     :join(group, edition) => learner_session.serve(
       edit connection,
@@ -42,7 +42,7 @@ pub fn handle_connection(edit connection: listener.Connection, tutors: config.To
       connection.send(why.reply())
     }
     :editions(group) => {
-      story = groups.story_of(group) else return connection.send("ERR no_story\n")
+      story = groups.story_of(group) else return connection.send(Refusal.no_story.reply())
       connection.send(replies.editions_reply(story))
     }
   }
@@ -50,8 +50,8 @@ pub fn handle_connection(edit connection: listener.Connection, tutors: config.To
 
 pub fn send_goodbye(socket: net.Conn, reason: listener.EndReason) {
   match reason {
-    :full => _ = Net.write(socket, "ERR full\n")
-    :too_long => _ = Net.write(socket, "ERR too_long\n")
+    :full => _ = Net.write(socket, Refusal.full.reply())
+    :too_long => _ = Net.write(socket, Refusal.too_long.reply())
     :draining | :idle | :stopped(_) | :closed | :aborted => {}
   }
 }

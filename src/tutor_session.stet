@@ -18,7 +18,8 @@ pub fn serve(edit connection: listener.Connection, group: Str) {
     connection.mark_idle()
     line = connection.read_line(protocol.max_line_size)
     if line.is_empty() { continue }
-    request = protocol.parse_tutor_request(line) else return connection.send("ERR bad_request\n")
+    request =
+      protocol.parse_tutor_request(line) else return connection.send(Refusal.bad_request.reply())
     answer(edit connection, group, request) catch Refusal(why) { connection.send(why.reply()) }
 
     // In a burst, let the learners have this place before the next one replaces it.
