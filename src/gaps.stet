@@ -20,23 +20,25 @@ pub fn gaps_in(aligned: Alignment) -> List<Gap> {
     result.has(:spare(i)) == is_untouched(sentence, aligned.highlights)
   }
 
-  own = aligned.edition.sentences
+  theirs = aligned.edition.sentences
   var gaps = List<Gap>(), passed: Size = 0
   for sentence, highlight in aligned.highlights {
-    invariant passed <= own.size
+    invariant passed <= theirs.size
     invariant every i, earlier in aligned.highlights {
       gaps.has(:missing(i)) == (i < sentence and earlier is none)
     }
 
-    invariant every i, each in own {
+    invariant every i, each in theirs {
       gaps.has(:spare(i)) == (i < passed and is_untouched(each, aligned.highlights))
     }
 
-    invariant every i in passed..own.size { is_untouched(own[i], aligned.highlights[..sentence]) }
+    invariant every i in passed..theirs.size {
+      is_untouched(theirs[i], aligned.highlights[..sentence])
+    }
 
     if highlight is some(span) {
-      while passed < own.size and own[passed].start < span.end {
-        if own[passed].end <= span.start { gaps.push(:spare(passed)) }
+      while passed < theirs.size and theirs[passed].start < span.end {
+        if theirs[passed].end <= span.start { gaps.push(:spare(passed)) }
         passed += 1
       }
     } else {
@@ -44,6 +46,6 @@ pub fn gaps_in(aligned: Alignment) -> List<Gap> {
     }
   }
 
-  for sentence in passed..own.size { gaps.push(:spare(sentence)) }
+  for sentence in passed..theirs.size { gaps.push(:spare(sentence)) }
   gaps
 }

@@ -49,11 +49,12 @@ pub fn Learner.rejoin(edit self) {
 
 pub fn Learner.has_news(self, story: Story) -> Bool {
   story.number != @story_number
-    or (not @is_away and (@moves_seen != story.moves or @has_missed_correction(story)))
+    or (not @is_away and (@moves_seen != story.moves or @has_stale_highlight(story)))
 }
 
-// Whether the highlight of the tutor's current sentence has changed since the last notice.
-fn Learner.has_missed_correction(self, story: Story) -> Bool {
+// Whether a correction or a reset has changed the highlight of the tutor's current sentence since
+// the last notice.
+fn Learner.has_stale_highlight(self, story: Story) -> Bool {
   story.place is some(place) and @aligned_in(story).highlights[place] != @aligned.highlights[place]
 }
 

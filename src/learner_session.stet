@@ -14,19 +14,19 @@ pub fn serve(edit connection: listener.Connection, group: Str, edition_name: Str
   // sent from that story's edition of the name that they joined. A page is sent from the edition as
   // they joined it. A story never changes an edition's text.
   claim before groups.story_of(asked) { asked == group }
-  claim before send_notice(_, own, notice) {
+  claim before send_notice(_, edition, notice) {
     (last Learner.catch_up returned some(due) and due == notice)
       and (last groups.story_of returned some(story)
         and (notice is :ended
           or story.editions.get(edition_name) is some(aligned)
-            and identical(own, aligned.edition.value)))
-      and if notice is :at(span) { is_highlight_in(span, own.text.bytes) }
+            and identical(edition, aligned.edition.value)))
+      and if notice is :at(span) { is_highlight_in(span, edition.text.bytes) }
   }
 
-  claim before send_page(_, own, _) {
+  claim before send_page(_, edition, _) {
     last Learner.join(_, name) returned joined
       and name == edition_name
-      and identical(own, joined.aligned.edition.value)
+      and identical(edition, joined.aligned.edition.value)
   }
 
   var reader = Learner.join(groups.story_of(group) else fail Refusal.no_story, edition_name)
@@ -64,25 +64,25 @@ fn current_story(group: Str) -> Story {
   groups.story_of(group) else panic("a story is only ever replaced by another")
 }
 
-fn send_notice(edit connection: listener.Connection, own: Edition, notice: Notice) {
+fn send_notice(edit connection: listener.Connection, edition: Edition, notice: Notice) {
   claim before listener.Connection.send(_, bytes) {
-    bytes == replies.notice_line(notice, own).bytes
+    bytes == replies.notice_line(notice, edition).bytes
   }
 
   if notice is :at(span) { connection.reserve_memory(3 * (span.end - span.start)) }
-  connection.send(replies.notice_line(notice, own))
+  connection.send(replies.notice_line(notice, edition))
 }
 
-fn send_page(edit connection: listener.Connection, own: Edition, number: Int) {
+fn send_page(edit connection: listener.Connection, edition: Edition, number: Int) {
   claim before listener.Connection.send(_, bytes) {
-    if own.page(number) is some(page) {
+    if edition.page(number) is some(page) {
       bytes == replies.page_reply(page).bytes
     } else {
       bytes == "ERR no_place\n".bytes
     }
   }
 
-  page = own.page(number) else return connection.send(Refusal.no_place.reply())
+  page = edition.page(number) else return connection.send(Refusal.no_place.reply())
   connection.reserve_memory(2 * page.size)
   connection.send(replies.page_reply(page))
 }

@@ -30,19 +30,20 @@ pub fn never_moves_backward(take story: Story, edition: Str, events: [Event]) ->
   var last: Span? = none
   spec var last_place = 0
   spec sentences = story.original.sentences
-  spec own = reader.aligned.edition
+  spec joined_edition = reader.aligned.edition
   proof sentences_go_forward(story.original.value)
   for event in events {
     invariant story.original.sentences == sentences
     invariant reader.story_number == story.number and reader.edition_name == edition
-    invariant story.editions.get(edition) is some(aligned) and identical(aligned.edition, own)
+    invariant story.editions.get(edition) is some(aligned)
+      and identical(aligned.edition, joined_edition)
     invariant (published is none) == (story.place is none)
     invariant if story.place is some(place) and published is some(position) {
       every earlier in 0..place { sentences[earlier].to <= position }
     }
 
     invariant if last is some(span) {
-      is_highlight_in(span, own.text.bytes)
+      is_highlight_in(span, joined_edition.text.bytes)
         and story.place is some(place)
         and 0 <= last_place <= place
         and story.editions[edition].highlights[last_place] is some(now)
@@ -72,7 +73,10 @@ pub fn never_moves_backward(take story: Story, edition: Str, events: [Event]) ->
       :away => reader.step_away()
       :rejoin => reader.rejoin()
       :catch_up => if reader.catch_up(story) is some(:at(span)) {
-        proof if last is some(before) { highlight_goes_forward(own.text.bytes, before, span) }
+        proof if last is some(before) {
+          highlight_goes_forward(joined_edition.text.bytes, before, span)
+        }
+
         if last is some(before) and (span.from < before.from or span.to < before.to) {
           return false
         }
@@ -97,9 +101,9 @@ pub fn is_told_when_due(take story: Story, edition: Str, events: [Event]) -> Boo
   for event in events {
     invariant reader.story_number == story.number and reader.is_away == not is_following
     invariant reader.edition_name == edition
-    invariant story.editions.get(edition) is some(own)
-      and identical(own.edition, reader.aligned.edition)
-      and own.highlights.size == reader.aligned.highlights.size
+    invariant story.editions.get(edition) is some(aligned)
+      and identical(aligned.edition, reader.aligned.edition)
+      and aligned.highlights.size == reader.aligned.highlights.size
     invariant is_due
       == (reader.moves_seen != story.moves
         or story.place is some(place)
@@ -148,9 +152,9 @@ pub fn is_told_when_due(take story: Story, edition: Str, events: [Event]) -> Boo
         is_due = true
       }
       :catch_up => {
-        own = story.editions.get(edition) else return false
+        aligned = story.editions.get(edition) else return false
         expected = if is_following and is_due {
-          some(notice_of(story.place, own.value))
+          some(notice_of(story.place, aligned.value))
         } else {
           none
         }
@@ -174,9 +178,9 @@ pub fn is_sent_as_checked(take reader: Learner, story: Story) -> Bool {
 
   place = story.place else return false
   aligned = story.editions.get(name) else return false
-  own = story.original.sentences[place]
+  sentence = story.original.sentences[place]
   replies.check_lines(story.original.value, aligned.value, place)
-    == "SENTENCE {own.from} {own.to} {story.original.words_of(own)}\n"
+    == "SENTENCE {sentence.from} {sentence.to} {story.original.words_of(sentence)}\n"
       + replies.notice_line(notice, reader.aligned.edition.value)
 }
 
@@ -184,11 +188,15 @@ fn current_highlight(story: Story, edition: Str) -> Span? {
   story.editions[edition].highlights[try story.place]
 }
 
-proof fn sentences_go_forward(own: Edition) {
-  claim every j in 0..own.sentences.size {
-    every i in 0..j { own.sentences[i].to <= own.sentences[j].from }
+proof fn sentences_go_forward(original: Edition) {
+  claim every j in 0..original.sentences.size {
+    every i in 0..j { original.sentences[i].to <= original.sentences[j].from }
   } by {
-    spans.reading_goes_forward(own.text.bytes, own.sentences[i].end, own.sentences[j].start)
+    spans.reading_goes_forward(
+      original.text.bytes,
+      original.sentences[i].end,
+      original.sentences[j].start,
+    )
   }
 }
 

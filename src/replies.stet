@@ -8,11 +8,11 @@ import ./story { Story }
 
 pub const ok = "OK\n"
 
-pub fn notice_line(notice: Notice, own: Edition) -> Text {
+pub fn notice_line(notice: Notice, edition: Edition) -> Text {
   claim if notice is :at(span) {
     (from, to) = (span.from, span.to)
     result
-      == "AT {from.page}:{from.line}:{from.column} {to.page}:{to.line}:{to.column} {own.words_of(span)}\n"
+      == "AT {from.page}:{from.line}:{from.column} {to.page}:{to.line}:{to.column} {edition.words_of(span)}\n"
   }
 
   claim (result == "MISSING\n") == (notice is :missing)
@@ -21,7 +21,7 @@ pub fn notice_line(notice: Notice, own: Edition) -> Text {
     :waiting => "WAITING\n"
     :missing => "MISSING\n"
     :ended => "ENDED\n"
-    :at(span) => span_line("AT", span, own)
+    :at(span) => span_line("AT", span, edition)
   }
 }
 
@@ -53,9 +53,9 @@ pub fn check_header(sentence_count: Size) -> Text { count_line(2 * sentence_coun
 
 // One of the tutor's sentences, and then the notice of it for a learner of the aligned edition.
 pub fn check_lines(original: Edition, aligned: Alignment, sentence: Size) -> Text {
-  spec own = original.sentences[sentence]
+  spec span = original.sentences[sentence]
   claim result
-    == "SENTENCE {own.from} {own.to} {original.words_of(own)}\n"
+    == "SENTENCE {span.from} {span.to} {original.words_of(span)}\n"
       + notice_line(notice_of(sentence, aligned), aligned.edition.value)
 
   span_line("SENTENCE", original.sentences[sentence], original)
