@@ -1,135 +1,87 @@
 // These tests run the real main on a simulated network and clock.
-import tasks
-import server/scenarios { checkpoint, close, send_sigterm, wait, write_bytes }
-
-const ordinary = """
-  Mara climbed the lighthouse stairs. Gulls
-  screamed above the harbor.
-  \u{c}She polished the brass lamp and trimmed its wick.
-  A fishing boat came home at dawn.
-  """
-
-const large_print = """
-  Mara climbed the light-
-  house stairs.
-  \u{c}Gulls screamed above
-  the harbor. She polished
-  \u{c}the brass lamp and
-  trimmed its wick.
-  \u{c}A fishing boat came
-  home at dawn.
-  """
-
-const simplified = """
-  Mara climbs the stairs.
-  \u{c}She polishes the lamp.
-  She trims the wick.
-  \u{c}A boat comes home.
-  """
-
-fn with_server(scenario: fn()) {
-  scenarios.run(
-    main,
-    settings: [
-      "--listen", "127.0.0.1:8090", "TUTORS=ann:ann-0123456789abcdef,raj:raj-0123456789abcdef",
-    ],
-    scenario,
-  )
+import server/scenarios { checkpoint, close, send_sigterm, wait }
+import ./classroom {
+  are_accepted, ask, expect_last_reply, follow, hear_next, join, join_and_step_away, one_edition,
+  position_of, receive, send, send_at_once, sign_in, skip_notices, two_editions, upload,
+  with_lesson, with_server,
 }
-
-// Sends text on the named connection, which stays open, and returns what arrives within a second.
-fn send(connection: Str, text: Str) -> Text {
-  write_bytes(connection, text, 1s).bytes().utf8_lossy()
+import ./stories {
+  afraid, first_page_of_easy, gaps_in_easy, letter, letter_easy, lighthouse, lighthouse_large,
+  lighthouse_ordinary, lighthouse_simple, reads_twice,
 }
-
-fn receive(connection: Str) -> Text { send(connection, "") }
-
-fn expect_last_reply(connection: Str, text: Str, expected: Str) {
-  reply = write_bytes(connection, text, 1s)
-  expect reply.bytes().utf8_lossy() == expected
-  expect reply.is_closed()
-}
-
-fn sign_in(tutor: Str) {
-  expect send(tutor, "TUTOR {tutor}-0123456789abcdef\n") == "OK {tutor}\n"
-}
-
-fn upload(command: Str, text: Str) -> Text { "{command} {text.size}\n{text}" }
-
-fn load_editions(tutor: Str) {
-  sign_in(tutor)
-  expect send(tutor, upload("STORY ordinary", ordinary)) == "OK pages 2 sentences 4\n"
-  expect send(tutor, upload("EDITION large", large_print)) == "OK pages 4 sentences 4 missing 0\n"
-  expect send(tutor, upload("EDITION simple", simplified)) == "OK pages 3 sentences 4 missing 1\n"
-}
-
-// The learner's connection is named for their edition.
-fn join(edition: Str) -> Text { send(edition, "JOIN ann {edition}\n") }
 
 test "a tutor signs in and loads a story" with scenarios {
   with_server(() => {
     sign_in("ann")
-    expect send("ann", upload("STORY ordinary", " \n")) == "ERR no_words\n"
-    expect send("ann", upload("STORY ordinary", ordinary) + "\r\n") == "OK pages 2 sentences 4\n"
+    expect ask(upload("STORY ordinary", " \n")) == ["ERR no_words"]
+    expect ask(upload("STORY ordinary", lighthouse_ordinary) + "\r") == ["OK pages 2 sentences 4"]
   })
+}
+
+test "the reply to each edition counts its pages, its sentences and those it lacks" with scenarios {
+  (lesson, counts) = each(
+    (
+      lighthouse,
+      ["pages 2 sentences 4", "pages 4 sentences 4 missing 0", "pages 3 sentences 4 missing 1"],
+    ),
+    (
+      letter,
+      ["pages 2 sentences 5", "pages 2 sentences 5 missing 2", "pages 2 sentences 5 missing 0"],
+    ),
+  )
+  with_lesson(lesson, replies => { expect replies == counts.map(count => "OK {count}") })
 }
 
 test "a tutor goes to a sentence by its page and line, or to the next one" with scenarios {
   with_server(() => {
     sign_in("ann")
-    expect send("ann", "PLACE 1:1\nNEXT\n") == "ERR no_story\nERR no_story\n"
-    _ = send("ann", upload("STORY ordinary", ordinary))
-    expect send("ann", "NEXT\n") == "OK 1:1:1 1:1:36\n"
-    expect send("ann", "PLACE 1:2\n") == "OK 1:1:37 1:2:27\n"
-    expect send("ann", "PLACE 3:1\n") == "ERR no_place\n"
-    expect send("ann", "NEXT\n") == "OK 2:1:1 2:1:50\n"
-    expect send("ann", "PLACE 2:2:9\nNEXT\n") == "OK 2:2:1 2:2:34\nERR no_place\n"
+    expect ask("PLACE 1:1\nNEXT") == ["ERR no_story", "ERR no_story"]
+    _ = ask(upload("STORY ordinary", lighthouse_ordinary))
+    expect ask("NEXT") == ["OK 1:1:1 1:1:36"]
+    expect ask("PLACE 1:2") == ["OK 1:1:37 1:2:27"]
+    expect ask("PLACE 3:1") == ["ERR no_place"]
+    expect ask("NEXT") == ["OK 2:1:1 2:1:50"]
+    expect ask("PLACE 2:2:9\nNEXT") == ["OK 2:2:1 2:2:34", "ERR no_place"]
   })
 }
 
 test "the tutor is told which editions lack a sentence" with scenarios {
-  with_server(() => {
-    load_editions("ann")
-    expect send("ann", "NEXT\nNEXT\n") == "OK 1:1:1 1:1:36\nOK 1:1:37 1:2:27 missing simple\n"
+  with_lesson(lighthouse, _ => {
+    expect ask("NEXT\nNEXT") == ["OK 1:1:1 1:1:36", "OK 1:1:37 1:2:27 missing simple"]
   })
 }
 
 test "an edition needs a story, a new name and room" with scenarios {
   with_server(() => {
     sign_in("ann")
-    expect send("ann", upload("EDITION copy", "Hi.")) == "ERR no_story\n"
-    _ = send("ann", upload("STORY ordinary", "Hi."))
-    expect send("ann", upload("EDITION ordinary", "Hi.")) == "ERR name_taken\n"
-    for i in 2..=16 {
-      expect send("ann", upload("EDITION copy{i}", "Hi.")).starts_with("OK")
-    }
+    expect ask(upload("EDITION copy", "Hi.")) == ["ERR no_story"]
+    _ = ask(upload("STORY ordinary", "Hi."))
+    expect ask(upload("EDITION ordinary", "Hi.")) == ["ERR name_taken"]
+    for i in 2..=16 { expect are_accepted(ask(upload("EDITION copy{i}", "Hi."))) }
 
-    expect send("ann", upload("EDITION copy17", "Hi.")) == "ERR too_many_editions\n"
+    expect ask(upload("EDITION copy17", "Hi.")) == ["ERR too_many_editions"]
   })
 }
 
 test "of two editions that are loaded under one name at once, one is refused" with scenarios {
-  with_server(() => {
-    load_editions("ann")
-    request = "TUTOR ann-0123456789abcdef\n" + upload("EDITION copy", ordinary)
-    replies = simulate(only: [], () => tasks.map_index(2, i => send("desk-{i}", request)))
+  with_lesson(lighthouse, _ => {
+    request = "TUTOR ann-0123456789abcdef\n" + upload("EDITION copy", lighthouse_ordinary)
+    replies = send_at_once([("desk", request), ("laptop", request)])
     expect replies.sorted()
       == ["OK ann\nERR name_taken\n", "OK ann\nOK pages 2 sentences 4 missing 0\n"]
   })
 }
 
 test "an edition that races a new story is never kept with the old one's alignment" with scenarios {
-  with_server(() => {
-    load_editions("ann")
-    _ = send("desk", "TUTOR ann-0123456789abcdef\n")
-    requests = [
-      ("ann", upload("EDITION copy", ordinary)),
+  with_lesson(lighthouse, _ => {
+    sign_in("ann", connection: "desk")
+    replies = send_at_once([
+      ("ann", upload("EDITION copy", lighthouse_ordinary)),
       (
         "desk",
         upload("STORY ordinary", "Bread rose. Ovens cooled. Shops shut. Rain fell.") + "NEXT\n",
       ),
-    ]
-    replies = simulate(only: [], () => tasks.map(requests, ((who, text)) => send(who, text)))
+    ])
     expect (replies[0], join("copy")) is ("OK pages 2 sentences 4 missing 0\n", "ERR no_edition\n")
       | ("ERR story_changed\n", "ERR no_edition\n")
       | ("OK pages 2 sentences 4 missing 4\n", "MISSING\n")
@@ -137,35 +89,20 @@ test "an edition that races a new story is never kept with the old one's alignme
 }
 
 test "each learner gets the tutor's place in their own edition" with scenarios {
-  with_server(() => {
-    load_editions("ann")
-    for edition in ["ordinary", "large", "simple"] { expect join(edition) == "WAITING\n" }
+  with_lesson(lighthouse, _ => {
+    for edition in ["ordinary", "large", "simple"] { follow(edition) }
 
-    _ = send("ann", "PLACE 2:1\n")
+    _ = ask("PLACE 2:1")
     expect receive("ordinary")
       == "AT 2:1:1 2:1:50 She polished the brass lamp and trimmed its wick.\n"
     expect receive("large")
       == "AT 2:2:13 3:2:18 She polished the brass lamp and trimmed its wick.\n"
     expect receive("simple") == "AT 2:1:1 2:2:20 She polishes the lamp. She trims the wick.\n"
 
-    _ = send("ann", "PLACE 1:2\n")
+    _ = ask("PLACE 1:2")
     expect receive("large") == "AT 2:1:1 2:2:12 Gulls screamed above the harbor.\n"
     expect receive("simple") == "MISSING\n"
   })
-}
-
-// Loads a story and one more edition, which a learner joins. Returns the replies to both.
-fn begin_lesson(story: Str, edition: Str) -> List<Text> {
-  sign_in("ann")
-  replies = send("ann", upload("STORY ordinary", story) + upload("EDITION other", edition))
-  expect join("other") == "WAITING\n"
-  replies.lines().map(line => "{line}")
-}
-
-// Returns what that learner hears as the tutor publishes this many sentences.
-fn hear_next(count: Size) -> List<Text> {
-  _ = send("ann", "NEXT\n".repeat(count))
-  receive("other").lines().map(line => "{line}")
 }
 
 const past_tense = "We met Tom at the station. Tom went to Paris. He slept. He wrote to Anna.\n"
@@ -174,8 +111,8 @@ const present_tense =
   "We meet Tom at the station.\nTom goes to Paris.\nHe sleeps.\nHe writes to Anna.\n"
 
 test "an edition in the present tense has the sentences whose verbs are irregular" with scenarios {
-  with_server(() => {
-    expect begin_lesson(past_tense, present_tense)[1] == "OK pages 1 sentences 4 missing 0"
+  with_lesson(two_editions(past_tense, present_tense), replies => {
+    expect replies[1] == "OK pages 1 sentences 4 missing 0"
     expect hear_next(4) == [
       "AT 1:1:1 1:1:28 We meet Tom at the station.",
       "AT 1:2:1 1:2:19 Tom goes to Paris.",
@@ -186,71 +123,65 @@ test "an edition in the present tense has the sentences whose verbs are irregula
 }
 
 test "so does an edition in the past tense" with scenarios {
-  with_server(() => {
-    expect begin_lesson(present_tense, past_tense)[1] == "OK pages 1 sentences 4 missing 0"
+  with_lesson(two_editions(present_tense, past_tense), replies => {
+    expect replies[1] == "OK pages 1 sentences 4 missing 0"
     expect hear_next(3)[2] == "AT 1:1:47 1:1:56 He slept."
   })
 }
 
 test "a sentence with the same names but another verb is still missing" with scenarios {
-  with_server(() => {
-    edition = present_tense.replace("goes to", "dreams of")
-    expect begin_lesson(past_tense, edition)[1] == "OK pages 1 sentences 4 missing 1"
+  edition = present_tense.replace("goes to", "dreams of")
+  with_lesson(two_editions(past_tense, edition), replies => {
+    expect replies[1] == "OK pages 1 sentences 4 missing 1"
     expect hear_next(4).map(notice => notice == "MISSING") == [false, true, false, false]
   })
 }
 
 test "an irregular plural finds its singular" with scenarios {
-  with_server(() => {
-    _ = begin_lesson("The bell rang. The children ran.\n", "The bell rings.\nThe child runs.\n")
-    expect hear_next(2)[1] == "AT 1:2:1 1:2:16 The child runs."
-  })
+  with_lesson(
+    two_editions("The bell rang. The children ran.\n", "The bell rings.\nThe child runs.\n"),
+    _ => { expect hear_next(2)[1] == "AT 1:2:1 1:2:16 The child runs." },
+  )
 }
 
 test "a learner's title page isn't highlighted with the first sentence" with scenarios {
-  with_server(() => {
-    edition = "Large Print Edition\n\u{c}The lamp went out.\nThe boat hit the rocks.\n"
-    expect begin_lesson("The lamp went out. The boat hit the rocks.\n", edition)[1]
-      == "OK pages 2 sentences 3 missing 0"
+  edition = "Large Print Edition\n\u{c}The lamp went out.\nThe boat hit the rocks.\n"
+  with_lesson(two_editions("The lamp went out. The boat hit the rocks.\n", edition), replies => {
+    expect replies[1] == "OK pages 2 sentences 3 missing 0"
     expect hear_next(1) == ["AT 2:1:1 2:1:19 The lamp went out."]
   })
 }
 
 test "a short first sentence is found after a title page" with scenarios {
-  with_server(() => {
-    story = "\"No.\" She shut the door.\n"
-    _ = begin_lesson(story, "Large Print Edition\n\u{c}{story}")
+  story = "\"No.\" She shut the door.\n"
+  with_lesson(two_editions(story, "Large Print Edition\n\u{c}{story}"), _ => {
     expect hear_next(1) == [`AT 2:1:1 2:1:6 "No."`]
   })
 }
 
 test "the tutor's title page isn't published with the first sentence" with scenarios {
-  with_server(() => {
-    story = "Night Watch\n\nby Ann Lee\n\u{c}The lamp went out. The boat hit the rocks.\n"
-    expect begin_lesson(story, "The lamp is out.\nThe boat hits the rocks.\n")[0]
-      == "OK pages 2 sentences 3"
-    expect send("ann", "PLACE 2:1\n") == "OK 2:1:1 2:1:19\n"
+  story = "Night Watch\n\nby Ann Lee\n\u{c}The lamp went out. The boat hit the rocks.\n"
+  with_lesson(two_editions(story, "The lamp is out.\nThe boat hits the rocks.\n"), replies => {
+    expect replies[0] == "OK pages 2 sentences 3"
+    expect ask("PLACE 2:1") == ["OK 2:1:1 2:1:19"]
     expect receive("other") == "AT 1:1:1 1:1:17 The lamp is out.\n"
   })
 }
 
 test "a title page that's left empty still counts as a page" with scenarios {
-  with_server(() => {
-    expect begin_lesson(ordinary, "\u{c}{large_print}")[1] == "OK pages 5 sentences 4 missing 0"
+  with_lesson(two_editions(lighthouse_ordinary, "\u{c}{lighthouse_large}"), replies => {
+    expect replies[1] == "OK pages 5 sentences 4 missing 0"
     expect hear_next(1) == ["AT 2:1:1 2:2:14 Mara climbed the light- house stairs."]
   })
 }
 
 test "a short page that ends in mid-sentence isn't a title" with scenarios {
-  with_server(() => {
-    sign_in("ann")
-    story = each(
-      "She gave the coat to\n\u{c}Mara and left.\n",
-      "Then she saw Mara\n\u{c}and waved.\n",
-      "She waved to Mr.\n\u{c}Okafor.\n",
-    )
-    expect send("ann", upload("STORY ordinary", story)) == "OK pages 2 sentences 1\n"
-  })
+  story = each(
+    "She gave the coat to\n\u{c}Mara and left.\n",
+    "Then she saw Mara\n\u{c}and waved.\n",
+    "She waved to Mr.\n\u{c}Okafor.\n",
+  )
+  with_lesson(one_edition(story), replies => { expect replies == ["OK pages 2 sentences 1"] })
 }
 
 const with_headings = "The Letter\n\nRosa opened the letter.\nShe laughed.\n\nThe Visitor\n\nHe was there.\nThe dog barked.\n"
@@ -258,8 +189,8 @@ const with_headings = "The Letter\n\nRosa opened the letter.\nShe laughed.\n\nTh
 const with_byline = "The Letter\n\nby Ann Lee\n\nRosa opens the letter.\nShe laughs.\n\nThe Visitor\n\nHe is there.\nThe dog barks.\n"
 
 test "a byline doesn't join an edition's headings to their sentences" with scenarios {
-  with_server(() => {
-    expect begin_lesson(with_headings, with_byline)[1] == "OK pages 1 sentences 6 missing 0"
+  with_lesson(two_editions(with_headings, with_byline), replies => {
+    expect replies[1] == "OK pages 1 sentences 6 missing 0"
     expect hear_next(5) == [
       "AT 1:1:1 1:3:11 The Letter by Ann Lee",
       "AT 1:5:1 1:5:23 Rosa opens the letter.",
@@ -271,27 +202,26 @@ test "a byline doesn't join an edition's headings to their sentences" with scena
 }
 
 test "nor does a byline in the tutor's own edition" with scenarios {
-  with_server(() => {
-    _ = begin_lesson(with_byline, with_headings)
-    expect send("ann", "PLACE 1:10\n") == "OK 1:10:1 1:10:13\n"
+  with_lesson(two_editions(with_byline, with_headings), _ => {
+    expect ask("PLACE 1:10") == ["OK 1:10:1 1:10:13"]
     expect receive("other") == "AT 1:8:1 1:8:14 He was there.\n"
   })
 }
 
 test "nor does a web address at the end" with scenarios {
-  with_server(() => {
-    edition = with_byline.replace("by Ann Lee\n\n", "") + "\nwww.easyreads.example\n"
-    expect begin_lesson(with_headings, edition)[1] == "OK pages 1 sentences 7 missing 0"
+  edition = with_byline.replace("by Ann Lee\n\n", "") + "\nwww.easyreads.example\n"
+  with_lesson(two_editions(with_headings, edition), replies => {
+    expect replies[1] == "OK pages 1 sentences 7 missing 0"
     expect hear_next(5)[4] == "AT 1:8:1 1:8:13 He is there."
   })
 }
 
 test "a double-spaced edition's sentences carry on over its blank lines" with scenarios {
-  with_server(() => {
-    _ = begin_lesson(
-      "Rosa opened the letter from her Aunt Lucia. The dog barked at the door.\n",
-      "Rosa opens the\n\nletter from\n\nAunt Lucia.\n\nThe dog barks\n\nat the door.\n",
-    )
+  lesson = two_editions(
+    "Rosa opened the letter from her Aunt Lucia. The dog barked at the door.\n",
+    "Rosa opens the\n\nletter from\n\nAunt Lucia.\n\nThe dog barks\n\nat the door.\n",
+  )
+  with_lesson(lesson, _ => {
     expect hear_next(2) == [
       "AT 1:1:1 1:5:12 Rosa opens the letter from Aunt Lucia.",
       "AT 1:7:1 1:9:13 The dog barks at the door.",
@@ -302,34 +232,34 @@ test "a double-spaced edition's sentences carry on over its blank lines" with sc
 const plainly_typed = "Rosa opened the letter.\nRun!\nTom shouted.\n"
 
 test "characters that print nothing don't stop an edition being a reprint" with scenarios {
-  with_server(() => {
-    (story, edition, notice) = each(
-      (
-        plainly_typed,
-        "\u{feff}Rosa opened the letter.\n\u{c}\u{feff}Run!\nTom shouted.\n",
-        "AT 2:1:1 2:1:6 \u{feff}Run!",
-      ),
-      (
-        plainly_typed,
-        "Rosa opened the letter.\u{200b}\nRun!\u{200b}\nTom shouted.\n",
-        "AT 1:2:1 1:2:6 Run!\u{200b}",
-      ),
-      (
-        "Rosa ran.\nI don't.\nTom fell.\n",
-        "Rosa ran.\nI don\u{b4}t.\nTom fell.\n",
-        "AT 1:2:1 1:2:9 I don\u{b4}t.",
-      ),
-    )
-    expect begin_lesson(story, edition)[1].ends_with(" sentences 3 missing 0")
+  (story, edition, notice) = each(
+    (
+      plainly_typed,
+      "\u{feff}Rosa opened the letter.\n\u{c}\u{feff}Run!\nTom shouted.\n",
+      "AT 2:1:1 2:1:6 \u{feff}Run!",
+    ),
+    (
+      plainly_typed,
+      "Rosa opened the letter.\u{200b}\nRun!\u{200b}\nTom shouted.\n",
+      "AT 1:2:1 1:2:6 Run!\u{200b}",
+    ),
+    (
+      "Rosa ran.\nI don't.\nTom fell.\n",
+      "Rosa ran.\nI don\u{b4}t.\nTom fell.\n",
+      "AT 1:2:1 1:2:9 I don\u{b4}t.",
+    ),
+  )
+  with_lesson(two_editions(story, edition), replies => {
+    expect replies[1].ends_with(" sentences 3 missing 0")
     expect ask("RESET other") == ["ERR same_words"]
     expect hear_next(2)[1] == notice
   })
 }
 
 test "nor do they lose a sentence of a simplified edition" with scenarios {
-  with_server(() => {
-    edition = "Rosa opens the letter.\u{200b}\nRun\u{2060}!\nTom shouts.\n"
-    expect begin_lesson(plainly_typed, edition)[1] == "OK pages 1 sentences 3 missing 0"
+  edition = "Rosa opens the letter.\u{200b}\nRun\u{2060}!\nTom shouts.\n"
+  with_lesson(two_editions(plainly_typed, edition), replies => {
+    expect replies[1] == "OK pages 1 sentences 3 missing 0"
     expect hear_next(3) == [
       "AT 1:1:1 1:1:24 Rosa opens the letter.\u{200b}",
       "AT 1:2:1 1:2:6 Run\u{2060}!",
@@ -339,23 +269,23 @@ test "nor do they lose a sentence of a simplified edition" with scenarios {
 }
 
 test "a title that both editions have is found, and highlighted alone" with scenarios {
-  with_server(() => {
-    (gap, span) = each(("\n\u{c}", "2:1:1 2:1:29"), ("\n\n", "1:3:1 1:3:29"))
-    replies = begin_lesson(
-      "The Storm{gap}Mara heard the storm at night.\nThe dog barked.\n",
-      "The Storm{gap}Mara hears thunder at night.\nThe dog barks.\n",
-    )
+  (gap, span) = each(("\n\u{c}", "2:1:1 2:1:29"), ("\n\n", "1:3:1 1:3:29"))
+  lesson = two_editions(
+    "The Storm{gap}Mara heard the storm at night.\nThe dog barked.\n",
+    "The Storm{gap}Mara hears thunder at night.\nThe dog barks.\n",
+  )
+  with_lesson(lesson, replies => {
     expect replies[1].ends_with(" sentences 3 missing 0")
     expect hear_next(2) == ["AT 1:1:1 1:1:10 The Storm", "AT {span} Mara hears thunder at night."]
   })
 }
 
 test "in capitals, a sentence that ends in a contraction is found" with scenarios {
-  with_server(() => {
-    replies = begin_lesson(
-      "Tom tried to lift the box.\nHe couldn't.\nRosa opened the letter.\n",
-      "TOM TRIED TO LIFT THE BOX.\nHE COULDN'T.\nROSA OPENS THE LETTER.\n",
-    )
+  lesson = two_editions(
+    "Tom tried to lift the box.\nHe couldn't.\nRosa opened the letter.\n",
+    "TOM TRIED TO LIFT THE BOX.\nHE COULDN'T.\nROSA OPENS THE LETTER.\n",
+  )
+  with_lesson(lesson, replies => {
     expect replies[1] == "OK pages 1 sentences 3 missing 0"
     expect hear_next(3)[1..]
       == ["AT 1:2:1 1:2:13 HE COULDN'T.", "AT 1:3:1 1:3:23 ROSA OPENS THE LETTER."]
@@ -363,20 +293,20 @@ test "in capitals, a sentence that ends in a contraction is found" with scenario
 }
 
 test "a capital at the end of a word isn't an initial, but one that's quoted is" with scenarios {
-  with_server(() => {
-    story = "IT WAS TOM\u{2019}S.\nShe lived in flat 4B.\nMR. T. BAKER CAME.\n'J. Smith is here.'\n"
-    expect begin_lesson(story, story)[0] == "OK pages 1 sentences 4"
+  story = "IT WAS TOM\u{2019}S.\nShe lived in flat 4B.\nMR. T. BAKER CAME.\n'J. Smith is here.'\n"
+  with_lesson(two_editions(story, story), replies => {
+    expect replies[0] == "OK pages 1 sentences 4"
     expect ask("NEXT\nNEXT\nNEXT\nNEXT")
       == ["OK 1:1:1 1:1:14", "OK 1:2:1 1:2:22", "OK 1:3:1 1:3:19", "OK 1:4:1 1:4:20"]
   })
 }
 
 test "a hyphen finds a space, a closed word and the rest of a broken one" with scenarios {
-  with_server(() => {
-    replies = begin_lesson(
-      "She bought an ice-cream.\nShe was twenty one.\nShe came to-day.\nShe was fright-\nened.\n",
-      "She buys an ice cream.\nShe is twenty-one.\nShe comes today.\nShe is frightened.\n",
-    )
+  lesson = two_editions(
+    "She bought an ice-cream.\nShe was twenty one.\nShe came to-day.\nShe was fright-\nened.\n",
+    "She buys an ice cream.\nShe is twenty-one.\nShe comes today.\nShe is frightened.\n",
+  )
+  with_lesson(lesson, replies => {
     expect replies[1] == "OK pages 1 sentences 4 missing 0"
     expect hear_next(4) == [
       "AT 1:1:1 1:1:23 She buys an ice cream.",
@@ -388,34 +318,31 @@ test "a hyphen finds a space, a closed word and the rest of a broken one" with s
 }
 
 test "a latecomer starts at the tutor's place, and may be silent all lesson" with scenarios {
-  with_server(() => {
-    load_editions("ann")
-    _ = send("ann", "PLACE 2:2\n")
+  with_lesson(lighthouse, _ => {
+    _ = ask("PLACE 2:2")
     expect join("simple") == "AT 3:1:1 3:1:19 A boat comes home.\n"
     wait(2h)
-    _ = send("ann", "PLACE 2:2\n")
+    _ = ask("PLACE 2:2")
     expect receive("simple") == "AT 3:1:1 3:1:19 A boat comes home.\n"
   })
 }
 
 test "a learner who keeps up gets every place of a burst" with scenarios {
-  with_server(() => {
-    load_editions("ann")
-    _ = join("simple")
-    _ = send("ann", "NEXT\n".repeat(4))
+  with_lesson(lighthouse, _ => {
+    follow("simple")
+    _ = ask("NEXT\n".repeat(4))
     expect receive("simple").lines().map(line => line.first_bytes(8))
       == ["AT 1:1:1", "MISSING", "AT 2:1:1", "AT 3:1:1"]
   })
 }
 
 test "a learner steps away, rereads, and rejoins at the tutor's current place" with scenarios {
-  with_server(() => {
-    load_editions("ann")
-    _ = send("ann", "NEXT\n")
-    _ = join("simple") + join("large")
+  with_lesson(lighthouse, _ => {
+    _ = ask("NEXT")
+    for edition in ["simple", "large"] { expect join(edition).starts_with("AT 1:1:1 ") }
     expect send("simple", "AWAY\n") == "OK\n"
 
-    _ = send("ann", "PLACE 2:2\n")
+    _ = ask("PLACE 2:2")
     expect receive("large").starts_with("AT 4:1:1 ")
     expect receive("simple") == ""
     expect send("simple", "PAGE 2\n") == "OK 2\nShe polishes the lamp.\nShe trims the wick.\n"
@@ -423,28 +350,31 @@ test "a learner steps away, rereads, and rejoins at the tutor's current place" w
 
     expect send("simple", "REJOIN\n") == "OK\nAT 3:1:1 3:1:19 A boat comes home.\n"
     expect send("simple", "AWAY\nREJOIN\n") == "OK\nOK\nAT 3:1:1 3:1:19 A boat comes home.\n"
-    _ = send("ann", "PLACE 1:2\n")
+    _ = ask("PLACE 1:2")
     expect receive("simple") == "MISSING\n"
   })
 }
 
 test "a learner who is away is still told that the story has ended" with scenarios {
-  with_server(() => {
-    load_editions("ann")
-    _ = join("simple") + send("simple", "AWAY\n")
-    _ = send("ann", upload("STORY ordinary", "Hi."))
+  with_lesson(lighthouse, _ => {
+    follow("simple")
+    expect send("simple", "AWAY\n") == "OK\n"
+    _ = ask(upload("STORY ordinary", "Hi."))
     expect_last_reply("simple", "", "ENDED\n")
   })
 }
 
 test "learners who join or rejoin as the tutor moves go only forward, and arrive" with scenarios {
-  with_server(() => {
-    load_editions("ann")
-    _ = join("simple") + send("simple", "AWAY\n")
-    requests = [("simple", "REJOIN\n"), ("large", "JOIN ann large\n"), ("ann", "NEXT\n".repeat(4))]
-    replies = simulate(only: [], () => tasks.map(requests, ((who, text)) => send(who, text)))
-    for i, last in ["AT 3:1:1 ", "AT 4:1:1 "] {
-      heard = replies[i] + receive(requests[i].0)
+  with_lesson(lighthouse, _ => {
+    follow("simple")
+    expect send("simple", "AWAY\n") == "OK\n"
+    replies = send_at_once([
+      ("simple", "REJOIN\n"),
+      ("large", "JOIN ann large\n"),
+      ("ann", "NEXT\n".repeat(4)),
+    ])
+    for i, (learner, last) in [("simple", "AT 3:1:1 "), ("large", "AT 4:1:1 ")] {
+      heard = replies[i] + receive(learner)
       places = heard.lines().filter(line => line.starts_with("AT "))
       expect places.is_sorted()
       expect places.last() is some(place) and place.starts_with(last)
@@ -453,21 +383,17 @@ test "learners who join or rejoin as the tutor moves go only forward, and arrive
 }
 
 test "a learner who stops reading holds nobody up, and then skips ahead" with scenarios {
-  with_server(() => {
-    sign_in("ann")
-    _ = send("ann", upload("STORY ordinary", "{"Row ".repeat(10_000)}home.\nStop."))
-    _ = join("ordinary")
-    for _ in 0..10 { expect send("ann", "PLACE 1:1\n").starts_with("OK") }
-    expect send("ann", "NEXT\n") == "OK 1:2:1 1:2:6\n"
+  with_lesson(one_edition("{"Row ".repeat(10_000)}home.\nStop."), _ => {
+    for _ in 0..10 { expect are_accepted(ask("PLACE 1:1")) }
+    expect ask("NEXT") == ["OK 1:2:1 1:2:6"]
 
-    heard = receive("ordinary").lines().map(line => line.first_bytes(20))
+    heard = receive("own").lines().map(line => line.first_bytes(20))
     expect heard.size < 11 and heard.last() == "AT 1:2:1 1:2:6 Stop."
   })
 }
 
 test "a learner can list the editions, and join only one of those" with scenarios {
-  with_server(() => {
-    load_editions("ann")
+  with_lesson(lighthouse, _ => {
     expect_last_reply("a", "EDITIONS ann\n", "OK ordinary large simple\n")
     expect_last_reply("b", "EDITIONS raj\n", "ERR no_story\n")
     expect_last_reply("c", "JOIN raj simple\n", "ERR no_story\n")
@@ -476,22 +402,22 @@ test "a learner can list the editions, and join only one of those" with scenario
 }
 
 test "a new story ends the old one for its learners, but a refused one doesn't" with scenarios {
-  with_server(() => {
-    load_editions("ann")
-    _ = join("ordinary")
-    _ = send("ann", upload("STORY ordinary", " "))
+  with_lesson(lighthouse, _ => {
+    follow("ordinary")
+    _ = ask(upload("STORY ordinary", " "))
     expect receive("ordinary") == ""
-    _ = send("ann", upload("STORY ordinary", "Hi.") + "NEXT\n")
+    _ = ask(upload("STORY ordinary", "Hi.") + "NEXT")
     expect_last_reply("ordinary", "", "ENDED\n")
   })
 }
 
 test "neither a learner nor another tutor can move a group" with scenarios {
-  with_server(() => {
-    load_editions("ann")
-    load_editions("raj")
-    expect join("simple") + join("large") == "WAITING\nWAITING\n"
-    expect send("raj", "NEXT\n") == "OK 1:1:1 1:1:36\n"
+  with_lesson(lighthouse, _ => {
+    sign_in("raj")
+    expect are_accepted(ask(lighthouse.uploads(), "raj"))
+    follow("simple")
+    follow("large")
+    expect ask("NEXT", "raj") == ["OK 1:1:1 1:1:36"]
     expect_last_reply("large", "NEXT\n", "ERR bad_request\n")
     expect receive("simple") == ""
   })
@@ -499,15 +425,14 @@ test "neither a learner nor another tutor can move a group" with scenarios {
 
 test "nobody else can load a story" with scenarios {
   with_server(() => {
-    story = upload("STORY ordinary", ordinary)
+    story = upload("STORY ordinary", lighthouse_ordinary)
     expect_last_reply("a", story, "ERR bad_request\n")
     expect_last_reply("b", "TUTOR guess\n{story}", "ERR bad_token\n")
   })
 }
 
 test "a wrong token gets the same reply, however close it is" with scenarios {
-  with_server(() => {
-    load_editions("ann")
+  with_lesson(lighthouse, _ => {
     guess = each(
       "ann",
       "ann-0123456789abcde",
@@ -546,9 +471,8 @@ test "a request that can't be read closes the connection" with scenarios {
 }
 
 test "a shutdown doesn't wait for idle clients" with scenarios {
-  with_server(() => {
-    load_editions("ann")
-    _ = join("simple")
+  with_lesson(lighthouse, _ => {
+    follow("simple")
     since = checkpoint()
     send_sigterm()
     expect since.exit_codes() == [0]
@@ -556,62 +480,8 @@ test "a shutdown doesn't wait for idle clients" with scenarios {
   })
 }
 
-const letter_story = """
-  Rosa opened the letter.
-  She was frightened.
-  A boy ate an orange.
-  \u{c}Lucia read the letter twice.
-  She laughed.
-
-  """
-
-const letter_easy = """
-  Rosa opens the letter.
-  She is afraid.
-  \u{c}Lucia reads the let-
-  ter twice.
-  It is good news.
-  She laughs.
-
-  """
-
-const letter_big = """
-  Rosa opened the letter. She was
-  \u{c}frightened. A boy ate an orange. Lucia read the letter twice. She laughed.
-
-  """
-
-// Loads a story with a retelling and a reprint. A learner follows the retelling.
-fn with_letter(scenario: fn()) {
-  with_server(() => {
-    sign_in("ann")
-    expect send("ann", upload("STORY own", letter_story)) == "OK pages 2 sentences 5\n"
-    expect send("ann", upload("EDITION easy", letter_easy)) == "OK pages 2 sentences 5 missing 2\n"
-    expect send("ann", upload("EDITION big", letter_big)) == "OK pages 2 sentences 5 missing 0\n"
-    expect join("easy") == "WAITING\n"
-    scenario()
-  })
-}
-
-// Sends a request as the tutor, and returns the lines of the reply.
-fn ask(request: Str) -> List<Text> {
-  reply = send("ann", "{request}\n")
-  expect reply.ends_with("\n")
-  reply.lines().map(line => "{line}")
-}
-
-const first_page_of_easy: List<Text> = [
-  "OK 6",
-  "SENTENCE 1:1:1 1:1:24 Rosa opened the letter.",
-  "AT 1:1:1 1:1:23 Rosa opens the letter.",
-  "SENTENCE 1:2:1 1:2:20 She was frightened.",
-  "MISSING",
-  "SENTENCE 1:3:1 1:3:21 A boy ate an orange.",
-  "MISSING",
-]
-
 test "the tutor checks a page's matches, and publishes nothing" with scenarios {
-  with_letter(() => {
+  with_lesson(letter, _ => {
     expect ask("CHECK easy 1") == first_page_of_easy
     expect ask("CHECK big 1")[4] == "AT 1:1:25 2:1:12 She was frightened."
     expect ask("CHECK own 2")[4] == "AT 2:2:1 2:2:13 She laughed."
@@ -621,9 +491,7 @@ test "the tutor checks a page's matches, and publishes nothing" with scenarios {
 }
 
 test "a sentence is checked with the page where it begins" with scenarios {
-  with_server(() => {
-    sign_in("ann")
-    _ = send("ann", upload("STORY own", "Rain\n\u{c}\u{c}fell.\n\u{c} \n"))
+  with_lesson(one_edition("Rain\n\u{c}\u{c}fell.\n\u{c} \n"), _ => {
     expect ask("CHECK own 1")
       == ["OK 2", "SENTENCE 1:1:1 3:1:6 Rain fell.", "AT 1:1:1 3:1:6 Rain fell."]
     expect ask("CHECK own 2\nCHECK own 3\nCHECK own 4") == ["OK 0", "OK 0", "ERR no_place"]
@@ -631,35 +499,27 @@ test "a sentence is checked with the page where it begins" with scenarios {
 }
 
 test "a check needs a story, an edition and a page" with scenarios {
-  with_letter(() => {
+  with_lesson(letter, _ => {
     sign_in("raj")
-    expect send("raj", "CHECK easy 1\n") == "ERR no_story\n"
+    expect ask("CHECK easy 1", "raj") == ["ERR no_story"]
     expect ask("CHECK tiny 3\nCHECK a/b 1") == ["ERR no_edition", "ERR no_edition"]
     expect ask("CHECK easy 3\nCHECK easy 0") == ["ERR no_place", "ERR no_place"]
   })
 }
 
-const gaps_in_easy: List<Text> = [
-  "OK 4",
-  "MISSING 1:2:1 1:2:20 She was frightened.",
-  "MISSING 1:3:1 1:3:21 A boy ate an orange.",
-  "SPARE 1:2:1 1:2:15 She is afraid.",
-  "SPARE 2:3:1 2:3:17 It is good news.",
-]
-
 test "the tutor lists an edition's gaps, and publishes nothing" with scenarios {
-  with_letter(() => {
+  with_lesson(letter, _ => {
     expect ask("GAPS easy") == gaps_in_easy
     expect ask("GAPS big\nGAPS own") == ["OK 0", "OK 0"]
     expect ask("GAPS tiny") == ["ERR no_edition"]
     expect receive("easy") == ""
     sign_in("raj")
-    expect send("raj", "GAPS easy\n") == "ERR no_story\n"
+    expect ask("GAPS easy", "raj") == ["ERR no_story"]
   })
 }
 
 test "an unmatched sentence is missing for a learner who has already joined" with scenarios {
-  with_letter(() => {
+  with_lesson(letter, _ => {
     expect ask("UNMATCH easy 2:1\nUNMATCH easy 2:1") == ["OK", "OK"]
     expect receive("easy") == ""
     expect ask("CHECK easy 2")[2] == "MISSING"
@@ -671,7 +531,7 @@ test "an unmatched sentence is missing for a learner who has already joined" wit
 }
 
 test "a sentence that has been read is unmatched only from before it" with scenarios {
-  with_letter(() => {
+  with_lesson(letter, _ => {
     _ = ask("PLACE 2:2")
     expect ask("UNMATCH easy 2:2\nUNMATCH easy 2:1") == ["ERR already_read", "ERR already_read"]
     expect ask("UNMATCH easy 1:2") == ["OK"]
@@ -681,9 +541,9 @@ test "a sentence that has been read is unmatched only from before it" with scena
 }
 
 test "unmatching needs a story, an edition in other words and a place" with scenarios {
-  with_letter(() => {
+  with_lesson(letter, _ => {
     sign_in("raj")
-    expect send("raj", "UNMATCH easy 1:1\n") == "ERR no_story\n"
+    expect ask("UNMATCH easy 1:1", "raj") == ["ERR no_story"]
     expect ask("UNMATCH tiny 9:1") == ["ERR no_edition"]
     expect ask("UNMATCH big 1:1\nUNMATCH own 9:1") == ["ERR same_words", "ERR same_words"]
     expect ask("UNMATCH easy 9:1\nUNMATCH easy 2:2:13") == ["ERR no_place", "ERR no_place"]
@@ -691,10 +551,8 @@ test "unmatching needs a story, an edition in other words and a place" with scen
   })
 }
 
-const afraid = "1:2:1 1:2:15 She is afraid."
-
 test "a sentence that's matched before the lesson is sent in its turn" with scenarios {
-  with_letter(() => {
+  with_lesson(letter, _ => {
     expect ask("MATCH easy 1:2 1:2 1:2") == ["OK {afraid}"]
     expect receive("easy") == ""
     expect ask("GAPS easy") == [
@@ -708,7 +566,7 @@ test "a sentence that's matched before the lesson is sent in its turn" with scen
 }
 
 test "a match is whole words, and a sentence that it touches isn't spare" with scenarios {
-  with_letter(() => {
+  with_lesson(letter, _ => {
     expect ask("MATCH easy 2:1 2:2:2 2:2:6") == ["OK 2:1:17 2:2:11 let- ter twice."]
     expect ask("MATCH easy 2:1 2:1:6 2:1:13") == ["OK 2:1:7 2:1:12 reads"]
     expect ask("GAPS easy") == gaps_in_easy
@@ -716,7 +574,7 @@ test "a match is whole words, and a sentence that it touches isn't spare" with s
 }
 
 test "matches stay in order, but may overlap" with scenarios {
-  with_letter(() => {
+  with_lesson(letter, _ => {
     expect ask("MATCH easy 1:2 2:3 2:3") == ["ERR out_of_order 2:1:1"]
     expect ask("MATCH easy 2:2 1:2 1:2") == ["ERR out_of_order 2:1:1"]
     expect ask("MATCH easy 1:2 1:1 1:2")
@@ -729,7 +587,7 @@ test "matches stay in order, but may overlap" with scenarios {
 }
 
 test "a match that's out of order both ways names the earlier sentence" with scenarios {
-  with_letter(() => {
+  with_lesson(letter, _ => {
     expect ask("MATCH easy 1:2 1:2 1:2") == ["OK {afraid}"]
     expect ask("MATCH easy 1:3 1:1 2:4") == ["ERR out_of_order 1:2:1"]
     expect ask("MATCH easy 1:3 1:2 2:4") == ["ERR out_of_order 2:1:1"]
@@ -738,8 +596,9 @@ test "a match that's out of order both ways names the earlier sentence" with sce
 }
 
 test "a highlight that has been read can only move forward" with scenarios {
-  with_letter(() => {
-    _ = ask("PLACE 2:2") + [receive("easy")]
+  with_lesson(letter, _ => {
+    _ = ask("PLACE 2:2")
+    skip_notices("easy")
     expect ask("UNMATCH easy 2:2") == ["ERR already_read"]
     expect ask("MATCH easy 2:2 2:3 2:4") == ["ERR already_read"]
     expect ask("MATCH easy 2:1 2:1:1 2:1:6") == ["ERR already_read"]
@@ -749,7 +608,8 @@ test "a highlight that has been read can only move forward" with scenarios {
     expect ask("MATCH easy 2:1 2:2:5 2:2") == ["OK 2:2:5 2:2:11 twice."]
     expect receive("easy") == ""
 
-    _ = ask("PLACE 2:1") + [receive("easy")]
+    _ = ask("PLACE 2:1")
+    skip_notices("easy")
     expect ask("MATCH easy 2:2 2:3 2:4") == ["OK 2:3:1 2:4:12 It is good news. She laughs."]
     _ = ask("NEXT")
     expect receive("easy") == "AT 2:3:1 2:4:12 It is good news. She laughs.\n"
@@ -757,10 +617,14 @@ test "a highlight that has been read can only move forward" with scenarios {
 }
 
 test "correcting the current sentence tells just that edition's followers, once" with scenarios {
-  with_letter(() => {
-    _ = send("ann", upload("EDITION twin", letter_easy))
-    _ = send("away", "JOIN ann easy\nAWAY\n") + join("big") + join("twin")
-    _ = ask("PLACE 1:2") + [receive("big"), receive("twin")]
+  with_lesson(letter, _ => {
+    _ = ask(upload("EDITION twin", letter_easy))
+    join_and_step_away("easy")
+    follow("big")
+    follow("twin")
+    _ = ask("PLACE 1:2")
+    skip_notices("big")
+    skip_notices("twin")
     expect receive("easy") == "MISSING\n"
     expect ask("UNMATCH easy 1:2") == ["OK"]
     expect receive("easy") == ""
@@ -778,17 +642,17 @@ test "correcting the current sentence tells just that edition's followers, once"
 }
 
 test "a learner who keeps up gets every correction of a burst" with scenarios {
-  with_letter(() => {
+  with_lesson(letter, _ => {
     _ = ask("PLACE 1:2\nMATCH easy 1:2 1:2:1 1:2:2\nMATCH easy 1:2 1:2 1:2\nNEXT")
     expect receive("easy") == "MISSING\nAT 1:2:1 1:2:4 She\nAT {afraid}\nMISSING\n"
   })
 }
 
 test "of two corrections at once that would cross, one is refused" with scenarios {
-  with_letter(() => {
-    _ = send("desk", "TUTOR ann-0123456789abcdef\n")
-    requests = [("ann", "MATCH easy 1:2 1:2 1:2\n"), ("desk", "MATCH easy 1:3 1:1 1:1\n")]
-    replies = simulate(only: [], () => tasks.map(requests, ((who, text)) => send(who, text)))
+  with_lesson(letter, _ => {
+    sign_in("ann", connection: "desk")
+    replies =
+      send_at_once([("ann", "MATCH easy 1:2 1:2 1:2\n"), ("desk", "MATCH easy 1:3 1:1 1:1\n")])
     expect (replies[0], replies[1]) is (
       "OK 1:2:1 1:2:15 She is afraid.\n",
       "ERR out_of_order 1:2:1\n",
@@ -797,11 +661,13 @@ test "of two corrections at once that would cross, one is refused" with scenario
 }
 
 test "a correction that races the tutor's move is either in time or refused" with scenarios {
-  with_letter(() => {
-    _ = send("desk", "TUTOR ann-0123456789abcdef\n") + send("away", "JOIN ann easy\nAWAY\n")
-    _ = ask("PLACE 1:3") + [receive("easy")]
-    requests = [("desk", "MATCH easy 2:1 1:2 1:2\n"), ("ann", "NEXT\n"), ("away", "REJOIN\n")]
-    replies = simulate(only: [], () => tasks.map(requests, ((who, text)) => send(who, text)))
+  with_lesson(letter, _ => {
+    sign_in("ann", connection: "desk")
+    join_and_step_away("easy")
+    _ = ask("PLACE 1:3")
+    skip_notices("easy")
+    replies =
+      send_at_once([("desk", "MATCH easy 2:1 1:2 1:2\n"), ("ann", "NEXT\n"), ("away", "REJOIN\n")])
     expect replies[0] == "OK {afraid}\n" or replies[0] == "ERR already_read\n"
     notice = if replies[0].starts_with("OK") {
       "AT {afraid}\n"
@@ -816,7 +682,7 @@ test "a correction that races the tutor's move is either in time or refused" wit
 }
 
 test "a match that's refused changes nothing" with scenarios {
-  with_letter(() => {
+  with_lesson(letter, _ => {
     (request, error) = each(
       ("MATCH tiny 9:1 1:1 1:1", "no_edition"),
       ("MATCH own 9:1 1:1 1:1", "same_words"),
@@ -828,7 +694,8 @@ test "a match that's refused changes nothing" with scenarios {
       ("MATCH easy 1:2 1:2:8 1:2:2", "no_place"),
       ("MATCH easy 1:1 1:2:8 1:2:2", "no_place"),
     )
-    _ = ask("NEXT") + [receive("easy")]
+    _ = ask("NEXT")
+    skip_notices("easy")
     expect ask(request) == ["ERR {error}"]
     expect ask("CHECK easy 1") == first_page_of_easy
     expect receive("easy") == ""
@@ -836,15 +703,15 @@ test "a match that's refused changes nothing" with scenarios {
 }
 
 test "corrections end with their story" with scenarios {
-  with_letter(() => {
+  with_lesson(letter, _ => {
     expect ask("UNMATCH easy 1:1") == ["OK"]
-    _ = send("ann", upload("STORY own", letter_story) + upload("EDITION easy", letter_easy))
+    _ = ask(letter.uploads())
     expect ask("CHECK easy 1") == first_page_of_easy
   })
 }
 
 test "a learner can't check, correct or reset" with scenarios {
-  with_letter(() => {
+  with_lesson(letter, _ => {
     request =
       each("CHECK easy 1", "GAPS easy", "MATCH easy 1:2 1:2 1:2", "UNMATCH easy 1:1", "RESET easy")
     expect_last_reply("easy", "{request}\n", "ERR bad_request\n")
@@ -853,9 +720,10 @@ test "a learner can't check, correct or reset" with scenarios {
 }
 
 test "the tutor goes back to the start, and can correct the first sentence again" with scenarios {
-  with_letter(() => {
-    _ = send("away", "JOIN ann easy\nAWAY\n")
-    _ = ask("PLACE 2:1") + [receive("easy")]
+  with_lesson(letter, _ => {
+    join_and_step_away("easy")
+    _ = ask("PLACE 2:1")
+    skip_notices("easy")
     expect ask("PLACE start") == ["OK"]
     expect receive("easy") == "WAITING\n"
     expect receive("away") == ""
@@ -870,8 +738,9 @@ test "the tutor goes back to the start, and can correct the first sentence again
 }
 
 test "going to the start tells every edition each time, and keeps the corrections" with scenarios {
-  with_letter(() => {
-    _ = join("own") + join("big")
+  with_lesson(letter, _ => {
+    follow("own")
+    follow("big")
     expect ask("MATCH easy 1:2 1:2 1:2\nPLACE start\nPLACE start") == ["OK {afraid}", "OK", "OK"]
     for edition in ["own", "easy", "big"] { expect receive(edition) == "WAITING\nWAITING\n" }
 
@@ -888,7 +757,7 @@ test "going to the start needs a story" with scenarios {
 }
 
 test "the start isn't a position in any other request" with scenarios {
-  with_letter(() => {
+  with_lesson(letter, _ => {
     request = each(
       "UNMATCH easy start",
       "MATCH easy start 1:1 1:1",
@@ -900,14 +769,9 @@ test "the start isn't a position in any other request" with scenarios {
   })
 }
 
-// Sends requests as the tutor, and expects each to be accepted.
-fn prepare(requests: [Str]) {
-  for request in requests { expect ask(request)[0].starts_with("OK") }
-}
-
 test "a reset before the lesson brings back the automatic highlights" with scenarios {
-  with_letter(() => {
-    prepare(["MATCH easy 1:2 1:2 1:2", "UNMATCH easy 2:2"])
+  with_lesson(letter, _ => {
+    expect are_accepted(ask("MATCH easy 1:2 1:2 1:2\nUNMATCH easy 2:2"))
     expect ask("RESET easy") == ["OK changed 2"]
     expect ask("GAPS easy") == gaps_in_easy
     expect ask("RESET easy") == ["OK changed 0"]
@@ -916,31 +780,30 @@ test "a reset before the lesson brings back the automatic highlights" with scena
 }
 
 test "a reset counts the sentences that change, and not the corrections" with scenarios {
-  with_letter(() => {
-    prepare(["MATCH easy 1:2 1:2 1:2", "UNMATCH easy 1:2"])
-    prepare(["MATCH easy 2:1 2:1 2:1", "MATCH easy 2:1 2:2 2:2"])
+  with_lesson(letter, _ => {
+    expect are_accepted(ask("MATCH easy 1:2 1:2 1:2\nUNMATCH easy 1:2"))
+    expect are_accepted(ask("MATCH easy 2:1 2:1 2:1\nMATCH easy 2:1 2:2 2:2"))
     expect ask("RESET easy") == ["OK changed 1"]
-    prepare(["MATCH easy 1:2 1:2 1:2"])
+    expect are_accepted(ask("MATCH easy 1:2 1:2 1:2"))
     expect ask("RESET easy") == ["OK changed 1"]
   })
 }
 
 test "a reset keeps another edition's corrections" with scenarios {
-  with_letter(() => {
-    _ = send("ann", upload("EDITION twin", letter_easy))
-    prepare(["MATCH easy 1:2 1:2 1:2", "MATCH twin 1:2 1:2 1:2"])
+  with_lesson(letter, _ => {
+    _ = ask(upload("EDITION twin", letter_easy))
+    expect are_accepted(ask("MATCH easy 1:2 1:2 1:2\nMATCH twin 1:2 1:2 1:2"))
     expect ask("RESET easy") == ["OK changed 1"]
     expect ask("PLACE 1:2") == ["OK 1:2:1 1:2:20 missing easy"]
   })
 }
 
-const reads_twice = "2:1:1 2:2:11 Lucia reads the let- ter twice."
-
 test "a reset of the current sentence tells just that edition's followers" with scenarios {
-  with_letter(() => {
-    _ = send("away", "JOIN ann easy\nAWAY\n") + join("big")
-    prepare(["UNMATCH easy 2:1", "PLACE 2:1"])
-    _ = receive("big")
+  with_lesson(letter, _ => {
+    join_and_step_away("easy")
+    follow("big")
+    expect are_accepted(ask("UNMATCH easy 2:1\nPLACE 2:1"))
+    skip_notices("big")
     expect receive("easy") == "MISSING\n"
     expect ask("RESET easy") == ["OK changed 1"]
     expect receive("easy") == "AT {reads_twice}\n"
@@ -950,9 +813,9 @@ test "a reset of the current sentence tells just that edition's followers" with 
 }
 
 test "a reset of a later sentence sends nothing, and keeps the tutor's place" with scenarios {
-  with_letter(() => {
-    prepare(["MATCH easy 2:2 2:3 2:4", "PLACE 2:1"])
-    _ = receive("easy")
+  with_lesson(letter, _ => {
+    expect are_accepted(ask("MATCH easy 2:2 2:3 2:4\nPLACE 2:1"))
+    skip_notices("easy")
     expect ask("RESET easy") == ["OK changed 1"]
     expect receive("easy") == ""
     expect ask("NEXT") == ["OK 2:2:1 2:2:13"]
@@ -961,17 +824,17 @@ test "a reset of a later sentence sends nothing, and keeps the tutor's place" wi
 }
 
 test "a reset needs a story, and an edition in other words" with scenarios {
-  with_letter(() => {
+  with_lesson(letter, _ => {
     sign_in("raj")
-    expect send("raj", "RESET easy\n") == "ERR no_story\n"
+    expect ask("RESET easy", "raj") == ["ERR no_story"]
     expect ask("RESET tiny\nRESET a/b") == ["ERR no_edition", "ERR no_edition"]
     expect ask("RESET own\nRESET big") == ["ERR same_words", "ERR same_words"]
   })
 }
 
 test "a reset that would send a learner backward waits until the tutor goes back" with scenarios {
-  with_letter(() => {
-    prepare(["UNMATCH easy 2:1", "MATCH easy 1:3 2:3 2:3", "PLACE 1:3"])
+  with_lesson(letter, _ => {
+    expect are_accepted(ask("UNMATCH easy 2:1\nMATCH easy 1:3 2:3 2:3\nPLACE 1:3"))
     expect receive("easy") == "AT 2:3:1 2:3:17 It is good news.\n"
     expect ask("RESET easy\nNEXT") == ["ERR already_read", "OK 2:1:1 2:1:29 missing easy"]
     expect receive("easy") == "MISSING\n"
@@ -982,15 +845,16 @@ test "a reset that would send a learner backward waits until the tutor goes back
 }
 
 test "a reset that would take back a highlight that has been read changes nothing" with scenarios {
-  with_letter(() => {
+  with_lesson(letter, _ => {
     correction = each(
       "MATCH easy 1:1 1:1:6 1:1",  // Only its start would move back.
       "MATCH easy 1:1 1:1 1:2",    // Only its end would.
       "MATCH easy 1:2 1:2 1:2",    // It would be taken away.
     )
-    prepare([correction, "UNMATCH easy 2:2", each("PLACE 1:2", "PLACE 2:1")])
+    place = each("PLACE 1:2", "PLACE 2:1")
+    expect are_accepted(ask("{correction}\nUNMATCH easy 2:2\n{place}"))
     before = ask("CHECK easy 1\nCHECK easy 2")
-    _ = receive("easy")
+    skip_notices("easy")
     expect ask("RESET easy") == ["ERR already_read"]
     expect ask("CHECK easy 1\nCHECK easy 2") == before
     expect receive("easy") == ""
@@ -1001,8 +865,8 @@ test "a reset that would take back a highlight that has been read changes nothin
 }
 
 test "a reset may move a highlight that has been read forward" with scenarios {
-  with_letter(() => {
-    prepare(["MATCH easy 1:1 1:1:1 1:1:5", "MATCH easy 2:1 1:2 1:2", "PLACE 2:1"])
+  with_lesson(letter, _ => {
+    expect are_accepted(ask("MATCH easy 1:1 1:1:1 1:1:5\nMATCH easy 2:1 1:2 1:2\nPLACE 2:1"))
     expect receive("easy") == "AT {afraid}\n"
     expect ask("RESET easy") == ["OK changed 2"]
     expect receive("easy") == "AT {reads_twice}\n"
@@ -1010,21 +874,21 @@ test "a reset may move a highlight that has been read forward" with scenarios {
 }
 
 test "of two resets at once, one counts the changes" with scenarios {
-  with_letter(() => {
-    _ = send("desk", "TUTOR ann-0123456789abcdef\n")
-    prepare(["MATCH easy 1:2 1:2 1:2", "UNMATCH easy 2:2"])
-    replies = simulate(only: [], () => tasks.map(["ann", "desk"], who => send(who, "RESET easy\n")))
+  with_lesson(letter, _ => {
+    sign_in("ann", connection: "desk")
+    expect are_accepted(ask("MATCH easy 1:2 1:2 1:2\nUNMATCH easy 2:2"))
+    replies = send_at_once([("ann", "RESET easy\n"), ("desk", "RESET easy\n")])
     expect replies.sorted() == ["OK changed 0\n", "OK changed 2\n"]
   })
 }
 
 test "a reset that races the tutor's move is either in time or refused" with scenarios {
-  with_letter(() => {
-    _ = send("desk", "TUTOR ann-0123456789abcdef\n") + send("away", "JOIN ann easy\nAWAY\n")
-    prepare(["MATCH easy 2:1 2:3 2:3", "PLACE 1:3"])
-    _ = receive("easy")
-    requests = [("desk", "RESET easy\n"), ("ann", "NEXT\n"), ("away", "REJOIN\n")]
-    replies = simulate(only: [], () => tasks.map(requests, ((who, text)) => send(who, text)))
+  with_lesson(letter, _ => {
+    sign_in("ann", connection: "desk")
+    join_and_step_away("easy")
+    expect are_accepted(ask("MATCH easy 2:1 2:3 2:3\nPLACE 1:3"))
+    skip_notices("easy")
+    replies = send_at_once([("desk", "RESET easy\n"), ("ann", "NEXT\n"), ("away", "REJOIN\n")])
     expect replies[0] is "OK changed 1\n" | "ERR already_read\n"
     notice = if replies[0].starts_with("OK") {
       "AT {reads_twice}\n"
@@ -1066,12 +930,6 @@ fn read_pages(learner: Str) -> List<List<Text>> {
   }
 }
 
-fn position_of(word: Str) -> (Int, Int, Int) {
-  [some(page), some(line), some(column)] =
-    word.split(':').map(part => part.to_int()) else panic("{word} isn't a position")
-  (page, line, column)
-}
-
 // The words that a reader finds between two positions.
 fn words_between(pages: [List<Text>], from: Str, to: Str) -> Text {
   var seen = ""
@@ -1096,10 +954,7 @@ fn printed_words(text: Str) -> List<Str> {
 
 // Reads a text through, as a learner who has only the replies to go by.
 fn expect_readable(text: Str) {
-  sign_in("ann")
-  expect send("ann", upload("STORY ordinary", text)).starts_with("OK")
-  _ = join("ordinary")
-  pages = read_pages("ordinary")
+  pages = read_pages("own")
   printed = text.replace("\r", "").split('\u{c}').map(page => "{page}")
   for i, page in printed {
     if i < pages.size {
@@ -1110,8 +965,8 @@ fn expect_readable(text: Str) {
   }
 
   var heard = List<Text>()
-  while send("ann", "NEXT\n") != "ERR no_place\n" {
-    notice = receive("ordinary")
+  while ask("NEXT") != ["ERR no_place"] {
+    notice = receive("own")
     ["AT", from, to, ..] = notice.words().list() else panic("{notice} isn't a highlight")
     words = words_between(pages, from, to)
     expect notice == "AT {from} {to} {words}\n"
@@ -1120,8 +975,8 @@ fn expect_readable(text: Str) {
     // The tutor can go to any character of the sentence, such as its first or its last.
     (page, line, column) = position_of(to)
     for position in ["{from}", "{page}:{line}:{column - 1}"] {
-      expect send("ann", "PLACE {position}\n") == "OK {from} {to}\n"
-      expect receive("ordinary") == notice
+      expect ask("PLACE {position}") == ["OK {from} {to}"]
+      expect receive("own") == notice
     }
   }
 
@@ -1130,20 +985,22 @@ fn expect_readable(text: Str) {
 
 test "a highlight's words are at its position on the pages that are sent" (pieces: Pieces)
     with scenarios {
-  with_server(() => expect_readable(" {pieces.map(piece => piece.text).join("")}end"))
+  text = " {pieces.map(piece => piece.text).join("")}end"
+  with_lesson(one_edition(text), _ => expect_readable(text))
 }
 
 test "a byte order mark inside an edition takes up a column" with scenarios {
-  with_server(() => expect_readable("One.\n\u{c}\u{feff}\u{feff}Two.\n\u{c}\u{feff}"))
+  text = "One.\n\u{c}\u{feff}\u{feff}Two.\n\u{c}\u{feff}"
+  with_lesson(one_edition(text), _ => expect_readable(text))
 }
 
 type Tutor = ann | raj
 type Sentence = Int where 0 <= it <= 3
 
-// The editions of the story above, with the notice for each of the tutor's four sentences.
-table Book | text: Str  | notices: [Str] {
-  ordinary | ordinary   | ordinary_notices
-  simple   | simplified | simple_notices
+// Two editions of the lighthouse, with the notice for each of the tutor's four sentences.
+table Book | text: Str           | notices: [Str] {
+  ordinary | lighthouse_ordinary | ordinary_notices
+  simple   | lighthouse_simple   | simple_notices
 }
 
 const ordinary_notices: [Str] = [
@@ -1186,8 +1043,8 @@ data ModelGroup { has_simple: Bool = false, place: Int? = none, following: Map<B
 
 fn Order.request(self) -> Text {
   match self {
-    :story => upload("STORY ordinary", ordinary)
-    :edition => upload("EDITION simple", simplified)
+    :story => upload("STORY ordinary", lighthouse_ordinary)
+    :edition => upload("EDITION simple", lighthouse_simple)
     :place(sentence) => "PLACE {["1:1", "1:2", "2:1", "2:2"][sentence]}\n"
     :start => "PLACE start\n"
     :next => "NEXT\n"
@@ -1202,10 +1059,10 @@ fn learner_of(tutor: Tutor, book: Book) -> Text { "{tutor.name}-{book.name}" }
 
 // Gives a tutor's order to both the server and the model, and checks what that group hears.
 fn ModelGroup.obey(edit self, tutor: Tutor, order: Order) {
-  reply = send(tutor.name, order.request())
+  reply = ask(order.request(), tutor.name)
   place: Int = match order {
     :story => {
-      expect reply == "OK pages 2 sentences 4\n"
+      expect reply == ["OK pages 2 sentences 4"]
       for book, _ in @following {
         expect_last_reply(learner_of(tutor, book), "", "ENDED\n")
         close(learner_of(tutor, book))
@@ -1216,12 +1073,12 @@ fn ModelGroup.obey(edit self, tutor: Tutor, order: Order) {
     }
     :edition => {
       expect reply
-        == if @has_simple { "ERR name_taken\n" } else { "OK pages 3 sentences 4 missing 1\n" }
+        == [if @has_simple { "ERR name_taken" } else { "OK pages 3 sentences 4 missing 1" }]
       @has_simple = true
       return
     }
     :start => {
-      expect reply == "OK\n"
+      expect reply == ["OK"]
       @place = none
       return @expect_notices(tutor)
     }
@@ -1230,13 +1087,13 @@ fn ModelGroup.obey(edit self, tutor: Tutor, order: Order) {
   }
 
   if place == 4 {
-    expect reply == "ERR no_place\n"
+    expect reply == ["ERR no_place"]
     return
   }
 
   @place = place
   span = ordinary_notices[place].words().list()[1..3].join(" ")
-  expect reply == "OK {span}{if @has_simple and place == 1 { " missing simple" } else { "" }}\n"
+  expect reply == ["OK {span}{if @has_simple and place == 1 { " missing simple" } else { "" }}"]
   @expect_notices(tutor)
 }
 
@@ -1487,8 +1344,8 @@ fn ModelLesson.follow(edit self, step: Step) -> Text {
 
 test "a corrected lesson agrees with a plain model, and never goes backward" (steps: Steps)
     with scenarios {
-  with_letter(() => {
-    _ = send("ann", upload("EDITION twin", letter_easy))
+  with_lesson(letter, _ => {
+    _ = ask(upload("EDITION twin", letter_easy))
     var model = ModelLesson {}, last = ((0, 0, 0), (0, 0, 0))
     for step in steps {
       goes_back = step is :start or (step is :place(sentence) and sentence < model.place)
@@ -1523,34 +1380,28 @@ test "a bad setting ends the program with code 2, before it listens" with scenar
 const two_sentences = "Rosa opened the letter.\nShe laughed.\n"
 
 test "a request may have spaces around it, tabs in it and CR LF after it" with scenarios {
-  with_server(() => {
-    _ = begin_lesson(two_sentences, two_sentences)
+  with_lesson(one_edition(two_sentences), _ => {
     expect ask("  PLACE\t1:2  \r") == ["OK 1:2:1 1:2:13"]
   })
 }
 
 test "an empty line is ignored unless it's the first, and lower case is refused" with scenarios {
-  with_server(() => {
-    _ = begin_lesson(two_sentences, two_sentences)
-    expect send("other", "\n\nAWAY\n") == "OK\n"
-    expect_last_reply("other", "away\n", "ERR bad_request\n")
+  with_lesson(one_edition(two_sentences), _ => {
+    expect send("own", "\n\nAWAY\n") == "OK\n"
+    expect_last_reply("own", "away\n", "ERR bad_request\n")
     expect_last_reply("newcomer", "\n", "ERR bad_request\n")
   })
 }
 
 test "a request may have 512 bytes before its line feed, and no more" with scenarios {
-  with_server(() => {
-    _ = begin_lesson(two_sentences, two_sentences)
+  with_lesson(one_edition(two_sentences), _ => {
     expect ask("PLACE 1:1".pad_end(512)) == ["OK 1:1:1 1:1:24"]
     expect_last_reply("ann", "{"PLACE 1:1".pad_end(513)}\n", "ERR too_long\n")
   })
 }
 
 test "a refused upload leaves the lesson as it was, and a name may have 64 letters" with scenarios {
-  with_server(() => {
-    sign_in("ann")
-    _ = ask(upload("STORY own", two_sentences))
-    expect join("own") == "WAITING\n"
+  with_lesson(one_edition(two_sentences), _ => {
     expect ask(upload("STORY own", "One.\rTwo.\n")) == ["ERR not_text"]
     expect ask(upload("EDITION e", "")) == ["ERR no_words"]
     expect ask(upload("EDITION e", "Go! ".repeat(10_001))) == ["ERR too_many_sentences"]
@@ -1563,11 +1414,8 @@ test "a refused upload leaves the lesson as it was, and a name may have 64 lette
 }
 
 test "a blank page has no lines, and those at the end aren't pages" with scenarios {
-  with_server(() => {
-    sign_in("ann")
-    expect ask(upload("STORY own", "Rosa ran.\n\n\u{c}\u{c}Tom fell.\u{c} \n"))
-      == ["OK pages 3 sentences 2"]
-    expect join("own") == "WAITING\n"
+  with_lesson(one_edition("Rosa ran.\n\n\u{c}\u{c}Tom fell.\u{c} \n"), replies => {
+    expect replies == ["OK pages 3 sentences 2"]
     expect send("own", "PAGE 1\n") == "OK 2\nRosa ran.\n\n"
     expect send("own", "PAGE 2\nPAGE 3\n") == "OK 0\nOK 1\nTom fell.\n"
     expect send("own", "PAGE 0\nPAGE 4\n") == "ERR no_place\nERR no_place\n"
@@ -1578,8 +1426,7 @@ const storm_story = "The Storm\n\u{c}Mara heard the storm at night.\nThe dog bar
 const storm_easy = "The Storm\n\u{c}Mara hears thunder at night.\nThe dog barks.\n"
 
 test "a title page that both editions have can be corrected and reset" with scenarios {
-  with_server(() => {
-    _ = begin_lesson(storm_story, storm_easy)
+  with_lesson(two_editions(storm_story, storm_easy), _ => {
     expect ask("MATCH other 2:1 1:1 2:1")
       == ["OK 1:1:1 2:1:29 The Storm Mara hears thunder at night."]
     expect ask("UNMATCH other 1:1\nRESET other") == ["OK", "OK changed 2"]
@@ -1589,11 +1436,11 @@ test "a title page that both editions have can be corrected and reset" with scen
 }
 
 test "a chapter that takes the number of one that's left out is still found" with scenarios {
-  with_server(() => {
-    _ = begin_lesson(
-      "Chapter 1\n\nMara woke.\n\nChapter 2\n\nTom fell.\n\nChapter 3\n\nThe boat sank.\n",
-      "Chapter 1\n\nMara wakes.\n\nChapter 2\n\nThe boat sinks.\n",
-    )
+  lesson = two_editions(
+    "Chapter 1\n\nMara woke.\n\nChapter 2\n\nTom fell.\n\nChapter 3\n\nThe boat sank.\n",
+    "Chapter 1\n\nMara wakes.\n\nChapter 2\n\nThe boat sinks.\n",
+  )
+  with_lesson(lesson, _ => {
     expect hear_next(6) == [
       "AT 1:1:1 1:1:10 Chapter 1",
       "AT 1:3:1 1:3:12 Mara wakes.",
@@ -1607,21 +1454,20 @@ test "a chapter that takes the number of one that's left out is still found" wit
 
 test "a title is found with a short byline that only the tutor has, but not a longer one"
     with scenarios {
-  with_server(() => {
-    (byline, notice) =
-      each(("by Ann Lee", "AT 1:1:1 1:1:10 The Storm"), ("by Ann Marie Lee", "MISSING"))
-    _ = begin_lesson(storm_story.replace("Storm\n", "Storm\n{byline}\n"), storm_easy)
+  (byline, notice) =
+    each(("by Ann Lee", "AT 1:1:1 1:1:10 The Storm"), ("by Ann Marie Lee", "MISSING"))
+  with_lesson(two_editions(storm_story.replace("Storm\n", "Storm\n{byline}\n"), storm_easy), _ => {
     expect hear_next(2) == [notice, "AT 2:1:1 2:1:29 Mara hears thunder at night."]
   })
 }
 
 test "a name is known for one with a plain hyphen, but not with a rarer one" with scenarios {
-  with_server(() => {
-    hyphen = each("-", "\u{2011}", "\u{fe63}", "\u{ff0d}")
-    _ = begin_lesson(
-      "Then Mary{hyphen}Jane wept.\nThe dog barked.\n",
-      "Then Mary{hyphen}Jane laughed.\nThe dog barks.\n",
-    )
+  hyphen = each("-", "\u{2011}", "\u{fe63}", "\u{ff0d}")
+  lesson = two_editions(
+    "Then Mary{hyphen}Jane wept.\nThe dog barked.\n",
+    "Then Mary{hyphen}Jane laughed.\nThe dog barks.\n",
+  )
+  with_lesson(lesson, _ => {
     expect hear_next(1)
       == [if hyphen == "-" { "MISSING" } else { "AT 1:1:1 1:1:24 Then Mary{hyphen}Jane laughed." }]
   })
