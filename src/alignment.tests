@@ -565,7 +565,7 @@ test "characters that print nothing change nothing that's seen, wherever they ar
   }
 }
 
-test "nor does one between every two characters of the samples" {
+test "characters that print nothing change nothing that's seen, all through the samples" {
   unseen = each(Unseen.all).text
   (told, retold) = (ordinary.utf8_lossy(), each(large_print, simplified).utf8_lossy())
   spread = [told, retold].map(text => text.chars.map(c => "{unseen}{c}{unseen}").join(""))
@@ -668,7 +668,7 @@ test "a name isn't enough for having a hyphen in one edition" {
   expect highlighted("Then {ours} wept.", "Then {theirs} laughed.") == ["missing"]
 }
 
-test "another story has none of this one's passages" {
+test "an unrelated story has none of the sample's passages" {
   other = "The baker rose at four. He kneaded the dough, and his daughter swept the shop floor."
   expect highlighted(ordinary, other).all(words => words == "missing")
 }

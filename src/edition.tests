@@ -94,14 +94,14 @@ test "a selection with no character of a word has no highlight" {
   expect selected((2, 2, 1), :line_end(2, 2)) is none
 }
 
-test "nor has one of a character that prints nothing, and stands alone" {
+test "a selection of just a lone character that prints nothing has no highlight" {
   edition = Edition.parse("One \u{200b} two.")
   from = Position { page: 1, line: 1, column: 5 }
   expect edition.highlight_of(Selection { from, to: before(1, 1, 6) }) is none
   expect edition.highlight_of(Selection { from, to: :line_end(1, 1) })?.from.column == 7
 }
 
-test "nor has one with either end off the page" {
+test "a selection with either end off the page has no highlight" {
   most = Int.max_value()
   (page, line) = each((0, 1), (1, 0), (1, 2), (2, 4), (3, 1), (most, 1), (1, most))
   expect selected((page, line, 1), :line_end(2, 3)) is none

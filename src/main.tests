@@ -6,8 +6,8 @@ import ./classroom {
   with_lesson, with_server,
 }
 import ./stories {
-  afraid, first_page_of_easy, gaps_in_easy, letter, letter_easy, lighthouse, lighthouse_large,
-  lighthouse_ordinary, lighthouse_simple, reads_twice,
+  afraid, first_page_of_easy, gaps_in_easy, good_news, letter, letter_easy, lighthouse,
+  lighthouse_large, lighthouse_ordinary, lighthouse_simple, reads_twice,
 }
 
 test "a tutor signs in and loads a story" with scenarios {
@@ -122,7 +122,7 @@ test "an edition in the present tense has the sentences whose verbs are irregula
   })
 }
 
-test "so does an edition in the past tense" with scenarios {
+test "an edition in the past tense has the sentences whose verbs are irregular" with scenarios {
   with_lesson(two_editions(present_tense, past_tense), replies => {
     expect replies[1] == "OK pages 1 sentences 4 missing 0"
     expect hear_next(3)[2] == "AT 1:1:47 1:1:56 He slept."
@@ -138,10 +138,8 @@ test "a sentence with the same names but another verb is still missing" with sce
 }
 
 test "an irregular plural finds its singular" with scenarios {
-  with_lesson(
-    two_editions("The bell rang. The children ran.\n", "The bell rings.\nThe child runs.\n"),
-    _ => { expect hear_next(2)[1] == "AT 1:2:1 1:2:16 The child runs." },
-  )
+  lesson = two_editions("The bell rang. The children ran.\n", "The bell rings.\nThe child runs.\n")
+  with_lesson(lesson, _ => { expect hear_next(2)[1] == "AT 1:2:1 1:2:16 The child runs." })
 }
 
 test "a learner's title page isn't highlighted with the first sentence" with scenarios {
@@ -201,14 +199,14 @@ test "a byline doesn't join an edition's headings to their sentences" with scena
   })
 }
 
-test "nor does a byline in the tutor's own edition" with scenarios {
+test "a byline doesn't join the tutor's own headings to their sentences" with scenarios {
   with_lesson(two_editions(with_byline, with_headings), _ => {
     expect ask("PLACE 1:10") == ["OK 1:10:1 1:10:13"]
     expect receive("other") == "AT 1:8:1 1:8:14 He was there.\n"
   })
 }
 
-test "nor does a web address at the end" with scenarios {
+test "a web address at the end doesn't join headings to their sentences" with scenarios {
   edition = with_byline.replace("by Ann Lee\n\n", "") + "\nwww.easyreads.example\n"
   with_lesson(two_editions(with_headings, edition), replies => {
     expect replies[1] == "OK pages 1 sentences 7 missing 0"
@@ -256,7 +254,7 @@ test "characters that print nothing don't stop an edition being a reprint" with 
   })
 }
 
-test "nor do they lose a sentence of a simplified edition" with scenarios {
+test "characters that print nothing lose no sentence of a simplified edition" with scenarios {
   edition = "Rosa opens the letter.\u{200b}\nRun\u{2060}!\nTom shouts.\n"
   with_lesson(two_editions(plainly_typed, edition), replies => {
     expect replies[1] == "OK pages 1 sentences 3 missing 0"
@@ -423,7 +421,7 @@ test "neither a learner nor another tutor can move a group" with scenarios {
   })
 }
 
-test "nobody else can load a story" with scenarios {
+test "nobody can load a story without a tutor's token" with scenarios {
   with_server(() => {
     story = upload("STORY ordinary", lighthouse_ordinary)
     expect_last_reply("a", story, "ERR bad_request\n")
@@ -660,21 +658,26 @@ test "of two corrections at once that would cross, one is refused" with scenario
   })
 }
 
-test "a correction that races the tutor's move is either in time or refused" with scenarios {
+// A request that changes the highlight of the sentence at 2:1, which a move there would refuse.
+table Race   | setup: Str                          | request: Str             | reply: Str     | before: Str | after: Str {
+  correction | "PLACE 1:3"                         | "MATCH easy 2:1 1:2 1:2" | "OK {afraid}"  | reads_twice | afraid
+  reset      | "MATCH easy 2:1 2:3 2:3\nPLACE 1:3" | "RESET easy"             | "OK changed 1" | good_news   | reads_twice
+}
+
+test "a correction or a reset that races the tutor's move is either in time or refused"
+    with scenarios {
+  race = each(Race.all)
   with_lesson(letter, _ => {
     sign_in("ann", connection: "desk")
     join_and_step_away("easy")
-    _ = ask("PLACE 1:3")
+    expect are_accepted(ask(race.setup))
     skip_notices("easy")
-    replies =
-      send_at_once([("desk", "MATCH easy 2:1 1:2 1:2\n"), ("ann", "NEXT\n"), ("away", "REJOIN\n")])
-    expect replies[0] == "OK {afraid}\n" or replies[0] == "ERR already_read\n"
-    notice = if replies[0].starts_with("OK") {
-      "AT {afraid}\n"
-    } else {
-      "AT 2:1:1 2:2:11 Lucia reads the let- ter twice.\n"
-    }
 
+    replies = send_at_once([("desk", "{race.request}\n"), ("ann", "NEXT\n"), ("away", "REJOIN\n")])
+    is_in_time = replies[0] == "{race.reply}\n"
+    expect is_in_time or replies[0] == "ERR already_read\n"
+
+    notice = "AT {if is_in_time { race.after } else { race.before }}\n"
     expect receive("easy") == notice
     expect (replies[2] + receive("away")).replace("MISSING\n", "") == "OK\n{notice}"
     expect "{ask("CHECK easy 2")[2]}\n" == notice
@@ -879,26 +882,6 @@ test "of two resets at once, one counts the changes" with scenarios {
     expect are_accepted(ask("MATCH easy 1:2 1:2 1:2\nUNMATCH easy 2:2"))
     replies = send_at_once([("ann", "RESET easy\n"), ("desk", "RESET easy\n")])
     expect replies.sorted() == ["OK changed 0\n", "OK changed 2\n"]
-  })
-}
-
-test "a reset that races the tutor's move is either in time or refused" with scenarios {
-  with_lesson(letter, _ => {
-    sign_in("ann", connection: "desk")
-    join_and_step_away("easy")
-    expect are_accepted(ask("MATCH easy 2:1 2:3 2:3\nPLACE 1:3"))
-    skip_notices("easy")
-    replies = send_at_once([("desk", "RESET easy\n"), ("ann", "NEXT\n"), ("away", "REJOIN\n")])
-    expect replies[0] is "OK changed 1\n" | "ERR already_read\n"
-    notice = if replies[0].starts_with("OK") {
-      "AT {reads_twice}\n"
-    } else {
-      "AT 2:3:1 2:3:17 It is good news.\n"
-    }
-
-    expect receive("easy") == notice
-    expect (replies[2] + receive("away")).replace("MISSING\n", "") == "OK\n{notice}"
-    expect "{ask("CHECK easy 2")[2]}\n" == notice
   })
 }
 

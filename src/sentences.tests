@@ -28,7 +28,7 @@ test "a stop after the end of a longer word ends the sentence, whatever that end
   }
 }
 
-test "a stop after an initial or an abbreviation doesn't, whatever opens it" {
+test "a stop after an initial or an abbreviation ends no sentence, whatever opens it" {
   opening =
     each("", "We met ", "4 ", "'", "’", "‘", "“", "(", "We said, '", "\"'", "We met—", "J.-")
   for short_form in short_forms {

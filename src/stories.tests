@@ -86,6 +86,7 @@ pub const gaps_in_easy: List<Text> = [
   "SPARE 2:3:1 2:3:17 It is good news.",
 ]
 
-// Two highlights of the retelling.
+// Three highlights of the retelling.
 pub const afraid = "1:2:1 1:2:15 She is afraid."
 pub const reads_twice = "2:1:1 2:2:11 Lucia reads the let- ter twice."
+pub const good_news = "2:3:1 2:3:17 It is good news."

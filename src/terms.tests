@@ -63,7 +63,7 @@ test "each irregular verb is a term of its own, in all of its forms" {
   expect terms_of(verbs.map(forms => forms[0]).join(" ")).size == verbs.size
 }
 
-test "so is a verb that's a common word, or that has an odd spelling" {
+test "a verb that's a common word, or that has an odd spelling, is one term in all of its forms" {
   forms = each(
     "be am are is was were been being",
     "have has had having",
