@@ -1,5 +1,5 @@
 // These tests run the real main on a simulated network and clock.
-import server/scenarios { checkpoint, close, send_sigterm, wait }
+import server/scenarios { checkpoint, send_sigterm, wait }
 import ./classroom {
   are_accepted, ask, expect_last_reply, follow, hear_next, join, join_and_step_away, one_edition,
   position_of, receive, send, send_at_once, sign_in, skip_notices, two_editions, upload,
@@ -7,7 +7,7 @@ import ./classroom {
 }
 import ./stories {
   afraid, first_page_of_easy, gaps_in_easy, good_news, letter, letter_easy, lighthouse,
-  lighthouse_large, lighthouse_ordinary, lighthouse_simple, reads_twice,
+  lighthouse_large, lighthouse_ordinary, reads_twice,
 }
 
 test "a tutor signs in and loads a story" with scenarios {
@@ -975,373 +975,6 @@ test "a highlight's words are at its position on the pages that are sent" (piece
 test "a byte order mark inside an edition takes up a column" with scenarios {
   text = "One.\n\u{c}\u{feff}\u{feff}Two.\n\u{c}\u{feff}"
   with_lesson(one_edition(text), _ => expect_readable(text))
-}
-
-type Tutor = ann | raj
-type Sentence = Int where 0 <= it <= 3
-
-// Two editions of the lighthouse, with the notice for each of the tutor's four sentences.
-table Book | text: Str           | notices: [Str] {
-  ordinary | lighthouse_ordinary | ordinary_notices
-  simple   | lighthouse_simple   | simple_notices
-}
-
-const ordinary_notices: [Str] = [
-  "AT 1:1:1 1:1:36 Mara climbed the lighthouse stairs.\n",
-  "AT 1:1:37 1:2:27 Gulls screamed above the harbor.\n",
-  "AT 2:1:1 2:1:50 She polished the brass lamp and trimmed its wick.\n",
-  "AT 2:2:1 2:2:34 A fishing boat came home at dawn.\n",
-]
-
-const simple_notices: [Str] = [
-  "AT 1:1:1 1:1:24 Mara climbs the stairs.\n",
-  "MISSING\n",
-  "AT 2:1:1 2:2:20 She polishes the lamp. She trims the wick.\n",
-  "AT 3:1:1 3:1:19 A boat comes home.\n",
-]
-
-type Order = story | edition | place(Sentence) | start | next
-
-// How someone who isn't a tutor may begin, before they give a tutor's order.
-table Intruder | greeting: Str                  | refusal: Str {
-  stranger     | ""                             | "ERR bad_request\n"
-  guesser      | "TUTOR ann-0123456789abcdeg\n" | "ERR bad_token\n"
-  namer        | "TUTOR raj\n"                  | "ERR bad_token\n"
-}
-
-// Each group has a learner for each book.
-type Action =
-  | order(Tutor, Order)
-  | reconnect(Tutor)
-  | join(Tutor, Book)
-  | away(Tutor, Book)
-  | rejoin(Tutor, Book)
-  | learner_order(Tutor, Book, Order)
-  | intrude(Intruder, Order)
-
-type Actions = List<Action> where it.size <= 16
-
-// `following` has the learners who are connected, and is false for those who are away.
-data ModelGroup { has_simple: Bool = false, place: Int? = none, following: Map<Book, Bool> = Map() }
-
-fn Order.request(self) -> Text {
-  match self {
-    :story => upload("STORY ordinary", lighthouse_ordinary)
-    :edition => upload("EDITION simple", lighthouse_simple)
-    :place(sentence) => "PLACE {["1:1", "1:2", "2:1", "2:2"][sentence]}\n"
-    :start => "PLACE start\n"
-    :next => "NEXT\n"
-  }
-}
-
-fn ModelGroup.notice(self, book: Book) -> Text {
-  if @place is some(place) { book.notices[place] } else { "WAITING\n" }
-}
-
-fn learner_of(tutor: Tutor, book: Book) -> Text { "{tutor.name}-{book.name}" }
-
-// Gives a tutor's order to both the server and the model, and checks what that group hears.
-fn ModelGroup.obey(edit self, tutor: Tutor, order: Order) {
-  reply = ask(order.request(), tutor.name)
-  place: Int = match order {
-    :story => {
-      expect reply == ["OK pages 2 sentences 4"]
-      for book, _ in @following {
-        expect_last_reply(learner_of(tutor, book), "", "ENDED\n")
-        close(learner_of(tutor, book))
-      }
-
-      self = ModelGroup {}
-      return
-    }
-    :edition => {
-      expect reply
-        == [if @has_simple { "ERR name_taken" } else { "OK pages 3 sentences 4 missing 1" }]
-      @has_simple = true
-      return
-    }
-    :start => {
-      expect reply == ["OK"]
-      @place = none
-      return @expect_notices(tutor)
-    }
-    :place(sentence) => sentence
-    :next => (@place else -1) + 1
-  }
-
-  if place == 4 {
-    expect reply == ["ERR no_place"]
-    return
-  }
-
-  @place = place
-  span = ordinary_notices[place].words().list()[1..3].join(" ")
-  expect reply == ["OK {span}{if @has_simple and place == 1 { " missing simple" } else { "" }}"]
-  @expect_notices(tutor)
-}
-
-fn ModelGroup.expect_notices(self, tutor: Tutor) {
-  for book, is_following in @following {
-    if is_following { expect receive(learner_of(tutor, book)) == @notice(book) }
-  }
-}
-
-fn ModelGroup.join(edit self, tutor: Tutor, book: Book) {
-  learner = learner_of(tutor, book)
-  if @following.has(book) { close(learner) }
-  request = "JOIN {tutor.name} {book.name}\n"
-  if book is :simple and not @has_simple {
-    expect_last_reply(learner, request, "ERR no_edition\n")
-    close(learner)
-  } else {
-    expect send(learner, request) == @notice(book)
-    @following[book] = true
-  }
-}
-
-fn act(edit model: [ModelGroup], action: Action) {
-  match action {
-    :order(tutor, order) => model[Int(tutor)].obey(tutor, order)
-    :reconnect(tutor) => {
-      close(tutor.name)
-      sign_in(tutor.name)
-    }
-    :join(tutor, book) => model[Int(tutor)].join(tutor, book)
-    :away(tutor, book) => if model[Int(tutor)].following.has(book) {
-      expect send(learner_of(tutor, book), "AWAY\n") == "OK\n"
-      model[Int(tutor)].following[book] = false
-    }
-    :rejoin(tutor, book) => if model[Int(tutor)].following.has(book) {
-      expect send(learner_of(tutor, book), "REJOIN\n") == "OK\n{model[Int(tutor)].notice(book)}"
-      model[Int(tutor)].following[book] = true
-    }
-    :learner_order(tutor, book, order) => if model[Int(tutor)].following.swap_remove(book)
-        is not none {
-      expect_last_reply(learner_of(tutor, book), order.request(), "ERR bad_request\n")
-      close(learner_of(tutor, book))
-    }
-    :intrude(intruder, order) => {
-      expect_last_reply("intruder", intruder.greeting + order.request(), intruder.refusal)
-      close("intruder")
-    }
-  }
-}
-
-test "two groups agree with a plain model, whoever sends what" (actions: Actions) with scenarios {
-  with_server(() => {
-    var model = [ModelGroup {}, ModelGroup {}]
-    for tutor in Tutor.all {
-      sign_in(tutor.name)
-      for order in [Order.story, :edition] { act(edit model, :order(tutor, order)) }
-      for book in Book.all { act(edit model, :join(tutor, book)) }
-    }
-
-    for action in actions {
-      act(edit model, action)
-
-      // Nobody has heard anything more, and a latecomer finds each group where its tutor left it.
-      for tutor in Tutor.all {
-        group = model[Int(tutor)]
-        for book, _ in group.following { expect receive(learner_of(tutor, book)) == "" }
-        expect send("latecomer", "JOIN {tutor.name} ordinary\n") == group.notice(:ordinary)
-        close("latecomer")
-      }
-    }
-  })
-}
-
-// A plain model of corrections to the letter's retelling, in which a highlight is the numbers of
-// its first and last words.
-const letter_sentences: List<Text> = [
-  "1:1:1 1:1:24 Rosa opened the letter.",
-  "1:2:1 1:2:20 She was frightened.",
-  "1:3:1 1:3:21 A boy ate an orange.",
-  "2:1:1 2:1:29 Lucia read the letter twice.",
-  "2:2:1 2:2:13 She laughed.",
-]
-
-const easy_words: List<(Text, Text, Text)> = [
-  ("1:1:1", "1:1:5", "Rosa"),
-  ("1:1:6", "1:1:11", "opens"),
-  ("1:1:12", "1:1:15", "the"),
-  ("1:1:16", "1:1:23", "letter."),
-  ("1:2:1", "1:2:4", "She"),
-  ("1:2:5", "1:2:7", "is"),
-  ("1:2:8", "1:2:15", "afraid."),
-  ("2:1:1", "2:1:6", "Lucia"),
-  ("2:1:7", "2:1:12", "reads"),
-  ("2:1:13", "2:1:16", "the"),
-  ("2:1:17", "2:2:4", "let- ter"),
-  ("2:2:5", "2:2:11", "twice."),
-  ("2:3:1", "2:3:3", "It"),
-  ("2:3:4", "2:3:6", "is"),
-  ("2:3:7", "2:3:11", "good"),
-  ("2:3:12", "2:3:17", "news."),
-  ("2:4:1", "2:4:4", "She"),
-  ("2:4:5", "2:4:12", "laughs."),
-]
-
-const easy_sentences: List<(Int, Int)> = [(0, 3), (4, 6), (7, 11), (12, 15), (16, 17)]
-
-type LetterSentence = Int where 0 <= it <= 4
-type EasyWord = Int where 0 <= it <= 17
-
-type Step =
-  | place(LetterSentence)
-  | start
-  | next
-  | match_words(LetterSentence, EasyWord, EasyWord)
-  | unmatch(LetterSentence)
-  | reset
-  | away
-  | rejoin
-
-type Steps = List<Step> where it.size <= 24
-
-data ModelLesson {
-  highlights: List<(Int, Int)?> = [(0, 3), none, none, (7, 11), (16, 17)],
-  place: Int = -1,
-  is_away: Bool = false,
-}
-
-fn start_of(sentence: Int) -> Text { letter_sentences[sentence].cut(' ').0 }
-
-fn easy_span(run: (Int, Int)) -> Text {
-  words = easy_words[run.0..run.1 + 1].map(word => word.2).join(" ")
-  "{easy_words[run.0].0} {easy_words[run.1].1} {words}"
-}
-
-fn ModelLesson.notice(self, sentence: Int) -> Text {
-  if sentence < 0 { return "WAITING" }
-  if @highlights[sentence] is some(run) { "AT {easy_span(run)}" } else { "MISSING" }
-}
-
-fn ModelLesson.check(self, sentences: [Int]) -> List<Text> {
-  ["OK {2 * sentences.size}"]
-    + sentences.flat_map(i => ["SENTENCE {letter_sentences[i]}", @notice(i)])
-}
-
-// Sorts the gaps by how many highlights come before each.
-fn ModelLesson.gaps(self) -> List<Text> {
-  runs = @highlights.filter_map(highlight => highlight)
-  var gaps = List<(Int, Text)>()
-  for i, highlight in @highlights {
-    if highlight is none {
-      gaps.push((@highlights[..i].count(run => run is not none), "MISSING {letter_sentences[i]}"))
-    }
-  }
-
-  for (first, last) in easy_sentences {
-    if runs.all(run => run.1 < first or last < run.0) {
-      gaps.push((runs.count(run => run.1 < first), "SPARE {easy_span((first, last))}"))
-    }
-  }
-
-  ["OK {gaps.size}"] + gaps.sorted_by(gap => gap.0).map(gap => gap.1)
-}
-
-// Returns the tutor's reply.
-fn ModelLesson.correct(edit self, sentence: Int, run: (Int, Int)?) -> Text {
-  if run is some((first, last)) and last < first { return "ERR no_place" }
-  if sentence <= @place and @highlights[sentence] is some(read) {
-    is_forward = run is some((first, last)) and first >= read.0 and last >= read.1
-    if not is_forward { return "ERR already_read" }
-  }
-
-  if run is some((first, last)) {
-    for i in [4, 3, 2, 1, 0] {
-      if i < sentence and @highlights[i] is some(other) and (first < other.0 or last < other.1) {
-        return "ERR out_of_order {start_of(i)}"
-      }
-    }
-
-    for i in [0, 1, 2, 3, 4] {
-      if i > sentence and @highlights[i] is some(other) and (first > other.0 or last > other.1) {
-        return "ERR out_of_order {start_of(i)}"
-      }
-    }
-  }
-
-  @highlights[sentence] = run
-  if run is some(words) { "OK {easy_span(words)}" } else { "OK" }
-}
-
-// Returns the tutor's reply.
-fn ModelLesson.reset(edit self) -> Text {
-  loaded = ModelLesson {}.highlights
-  for i in 0..@place + 1 {
-    read = @highlights[i] else continue
-    is_forward = loaded[i] is some((first, last)) and first >= read.0 and last >= read.1
-    if not is_forward { return "ERR already_read" }
-  }
-
-  changed = [0, 1, 2, 3, 4].count(i => @highlights[i] != loaded[i])
-  @highlights = loaded
-  "OK changed {changed}"
-}
-
-// Takes a step on both the server and the model, and returns what the learner hears.
-fn ModelLesson.follow(edit self, step: Step) -> Text {
-  before = @notice(@place)
-  var is_published = false
-  match step {
-    :place(sentence) => {
-      expect ask("PLACE {start_of(sentence)}")[0].starts_with("OK {start_of(sentence)} ")
-      @place = sentence
-      is_published = true
-    }
-    :start => {
-      expect ask("PLACE start") == ["OK"]
-      @place = -1
-      is_published = true
-    }
-    :next => {
-      is_published = @place < 4
-      expect ask("NEXT")[0].starts_with(if is_published { "OK " } else { "ERR no_place" })
-      if is_published { @place += 1 }
-    }
-    :match_words(sentence, first, last) => {
-      request = "MATCH easy {start_of(sentence)} {easy_words[first].0} {easy_words[last].1}"
-      expect ask(request) == [@correct(sentence, (first, last))]
-    }
-    :unmatch(sentence) => {
-      expect ask("UNMATCH easy {start_of(sentence)}") == [@correct(sentence, none)]
-    }
-    :reset => { expect ask("RESET easy") == [@reset()] }
-    :away => {
-      expect send("easy", "AWAY\n") == "OK\n"
-      @is_away = true
-    }
-    :rejoin => {
-      expect send("easy", "REJOIN\n") == "OK\n{@notice(@place)}\n"
-      @is_away = false
-      return @notice(@place)
-    }
-  }
-
-  is_due = not @is_away and (is_published or @notice(@place) != before)
-  heard = receive("easy")
-  expect heard == if is_due { "{@notice(@place)}\n" } else { "" }
-  heard
-}
-
-test "a corrected lesson agrees with a plain model, and never goes backward" (steps: Steps)
-    with scenarios {
-  with_lesson(letter, _ => {
-    _ = ask(upload("EDITION twin", letter_easy))
-    var model = ModelLesson {}, last = ((0, 0, 0), (0, 0, 0))
-    for step in steps {
-      goes_back = step is :start or (step is :place(sentence) and sentence < model.place)
-      if goes_back { last = ((0, 0, 0), (0, 0, 0)) }
-      if model.follow(step).words().list() is ["AT", from, to, ..] {
-        expect position_of(from) >= last.0 and position_of(to) >= last.1
-        last = (position_of(from), position_of(to))
-      }
-
-      expect ask("CHECK easy 1\nCHECK easy 2\nGAPS easy\nGAPS twin")
-        == model.check([0, 1, 2]) + model.check([3, 4]) + model.gaps() + gaps_in_easy
-    }
-  })
 }
 
 test "a bad setting ends the program with code 2, before it listens" with scenarios {

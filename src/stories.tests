@@ -1,4 +1,4 @@
-// The two lessons that most tests of the server use.
+// The lessons and texts that tests of the server share.
 import ./classroom { Lesson }
 
 // The lighthouse is for following a tutor. Nobody has joined it yet.
