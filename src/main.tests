@@ -1,13 +1,11 @@
 // These tests run the real main on a simulated network and clock.
 import server/scenarios { checkpoint, send_sigterm, wait }
 import ./classroom {
-  are_accepted, ask, expect_last_reply, follow, hear_next, join, join_and_step_away, one_edition,
-  position_of, receive, send, send_at_once, sign_in, skip_notices, two_editions, upload,
-  with_lesson, with_server,
+  are_accepted, ask, expect_last_reply, follow, hear_next, join, one_edition, position_of, receive,
+  send, send_at_once, sign_in, two_editions, upload, with_lesson, with_server,
 }
 import ./stories {
-  afraid, first_page_of_easy, gaps_in_easy, good_news, letter, letter_easy, lighthouse,
-  lighthouse_large, lighthouse_ordinary, reads_twice,
+  letter, lighthouse, lighthouse_large, lighthouse_ordinary, storm_easy, storm_story,
 }
 
 test "a tutor signs in and loads a story" with scenarios {
@@ -478,413 +476,6 @@ test "a shutdown doesn't wait for idle clients" with scenarios {
   })
 }
 
-test "the tutor checks a page's matches, and publishes nothing" with scenarios {
-  with_lesson(letter, _ => {
-    expect ask("CHECK easy 1") == first_page_of_easy
-    expect ask("CHECK big 1")[4] == "AT 1:1:25 2:1:12 She was frightened."
-    expect ask("CHECK own 2")[4] == "AT 2:2:1 2:2:13 She laughed."
-    expect receive("easy") == ""
-    expect ask("NEXT") == ["OK 1:1:1 1:1:24"]
-  })
-}
-
-test "a sentence is checked with the page where it begins" with scenarios {
-  with_lesson(one_edition("Rain\n\u{c}\u{c}fell.\n\u{c} \n"), _ => {
-    expect ask("CHECK own 1")
-      == ["OK 2", "SENTENCE 1:1:1 3:1:6 Rain fell.", "AT 1:1:1 3:1:6 Rain fell."]
-    expect ask("CHECK own 2\nCHECK own 3\nCHECK own 4") == ["OK 0", "OK 0", "ERR no_place"]
-  })
-}
-
-test "a check needs a story, an edition and a page" with scenarios {
-  with_lesson(letter, _ => {
-    sign_in("raj")
-    expect ask("CHECK easy 1", "raj") == ["ERR no_story"]
-    expect ask("CHECK tiny 3\nCHECK a/b 1") == ["ERR no_edition", "ERR no_edition"]
-    expect ask("CHECK easy 3\nCHECK easy 0") == ["ERR no_place", "ERR no_place"]
-  })
-}
-
-test "the tutor lists an edition's gaps, and publishes nothing" with scenarios {
-  with_lesson(letter, _ => {
-    expect ask("GAPS easy") == gaps_in_easy
-    expect ask("GAPS big\nGAPS own") == ["OK 0", "OK 0"]
-    expect ask("GAPS tiny") == ["ERR no_edition"]
-    expect receive("easy") == ""
-    sign_in("raj")
-    expect ask("GAPS easy", "raj") == ["ERR no_story"]
-  })
-}
-
-test "an unmatched sentence is missing for a learner who has already joined" with scenarios {
-  with_lesson(letter, _ => {
-    expect ask("UNMATCH easy 2:1\nUNMATCH easy 2:1") == ["OK", "OK"]
-    expect receive("easy") == ""
-    expect ask("CHECK easy 2")[2] == "MISSING"
-    expect ask("GAPS easy").has("SPARE 2:1:1 2:2:11 Lucia reads the let- ter twice.")
-    expect ask("PLACE 2:1") == ["OK 2:1:1 2:1:29 missing easy"]
-    expect receive("easy") == "MISSING\n"
-    expect_last_reply("visitor", "EDITIONS ann\n", "OK own easy big\n")
-  })
-}
-
-test "a sentence that has been read is unmatched only from before it" with scenarios {
-  with_lesson(letter, _ => {
-    _ = ask("PLACE 2:2")
-    expect ask("UNMATCH easy 2:2\nUNMATCH easy 2:1") == ["ERR already_read", "ERR already_read"]
-    expect ask("UNMATCH easy 1:2") == ["OK"]
-    _ = ask("PLACE 2:1")
-    expect ask("UNMATCH easy 2:2\nNEXT") == ["OK", "OK 2:2:1 2:2:13 missing easy"]
-  })
-}
-
-test "unmatching needs a story, an edition in other words and a place" with scenarios {
-  with_lesson(letter, _ => {
-    sign_in("raj")
-    expect ask("UNMATCH easy 1:1", "raj") == ["ERR no_story"]
-    expect ask("UNMATCH tiny 9:1") == ["ERR no_edition"]
-    expect ask("UNMATCH big 1:1\nUNMATCH own 9:1") == ["ERR same_words", "ERR same_words"]
-    expect ask("UNMATCH easy 9:1\nUNMATCH easy 2:2:13") == ["ERR no_place", "ERR no_place"]
-    expect ask("GAPS easy") == gaps_in_easy
-  })
-}
-
-test "a sentence that's matched before the lesson is sent in its turn" with scenarios {
-  with_lesson(letter, _ => {
-    expect ask("MATCH easy 1:2 1:2 1:2") == ["OK {afraid}"]
-    expect receive("easy") == ""
-    expect ask("GAPS easy") == [
-      "OK 2",
-      "MISSING 1:3:1 1:3:21 A boy ate an orange.",
-      "SPARE 2:3:1 2:3:17 It is good news.",
-    ]
-    expect ask("NEXT\nNEXT")[1] == "OK 1:2:1 1:2:20"
-    expect receive("easy") == "AT 1:1:1 1:1:23 Rosa opens the letter.\nAT {afraid}\n"
-  })
-}
-
-test "a match is whole words, and a sentence that it touches isn't spare" with scenarios {
-  with_lesson(letter, _ => {
-    expect ask("MATCH easy 2:1 2:2:2 2:2:6") == ["OK 2:1:17 2:2:11 let- ter twice."]
-    expect ask("MATCH easy 2:1 2:1:6 2:1:13") == ["OK 2:1:7 2:1:12 reads"]
-    expect ask("GAPS easy") == gaps_in_easy
-  })
-}
-
-test "matches stay in order, but may overlap" with scenarios {
-  with_lesson(letter, _ => {
-    expect ask("MATCH easy 1:2 2:3 2:3") == ["ERR out_of_order 2:1:1"]
-    expect ask("MATCH easy 2:2 1:2 1:2") == ["ERR out_of_order 2:1:1"]
-    expect ask("MATCH easy 1:2 1:1 1:2")
-      == ["OK 1:1:1 1:2:15 Rosa opens the letter. She is afraid."]
-    expect ask("UNMATCH easy 2:1") == ["OK"]
-    expect ask("MATCH easy 1:2 2:3 2:3") == ["OK 2:3:1 2:3:17 It is good news."]
-    expect ask("PLACE 2:1") == ["OK 2:1:1 2:1:29 missing easy"]
-    expect receive("easy") == "MISSING\n"
-  })
-}
-
-test "a match that's out of order both ways names the earlier sentence" with scenarios {
-  with_lesson(letter, _ => {
-    expect ask("MATCH easy 1:2 1:2 1:2") == ["OK {afraid}"]
-    expect ask("MATCH easy 1:3 1:1 2:4") == ["ERR out_of_order 1:2:1"]
-    expect ask("MATCH easy 1:3 1:2 2:4") == ["ERR out_of_order 2:1:1"]
-    expect ask("MATCH easy 1:3 1:2 1:2") == ["OK {afraid}"]
-  })
-}
-
-test "a highlight that has been read can only move forward" with scenarios {
-  with_lesson(letter, _ => {
-    _ = ask("PLACE 2:2")
-    skip_notices("easy")
-    expect ask("UNMATCH easy 2:2") == ["ERR already_read"]
-    expect ask("MATCH easy 2:2 2:3 2:4") == ["ERR already_read"]
-    expect ask("MATCH easy 2:1 2:1:1 2:1:6") == ["ERR already_read"]
-    expect ask("MATCH easy 2:2 1:1 1:1") == ["ERR already_read"]
-    expect ask("MATCH easy 1:2 1:2 1:2") == ["OK {afraid}"]
-    expect ask("MATCH easy 1:3 2:3 2:3") == ["ERR out_of_order 2:1:1"]
-    expect ask("MATCH easy 2:1 2:2:5 2:2") == ["OK 2:2:5 2:2:11 twice."]
-    expect receive("easy") == ""
-
-    _ = ask("PLACE 2:1")
-    skip_notices("easy")
-    expect ask("MATCH easy 2:2 2:3 2:4") == ["OK 2:3:1 2:4:12 It is good news. She laughs."]
-    _ = ask("NEXT")
-    expect receive("easy") == "AT 2:3:1 2:4:12 It is good news. She laughs.\n"
-  })
-}
-
-test "correcting the current sentence tells just that edition's followers, once" with scenarios {
-  with_lesson(letter, _ => {
-    _ = ask(upload("EDITION twin", letter_easy))
-    join_and_step_away("easy")
-    follow("big")
-    follow("twin")
-    _ = ask("PLACE 1:2")
-    skip_notices("big")
-    skip_notices("twin")
-    expect receive("easy") == "MISSING\n"
-    expect ask("UNMATCH easy 1:2") == ["OK"]
-    expect receive("easy") == ""
-
-    for notice in ["AT {afraid}\n", ""] {
-      expect ask("MATCH easy 1:2 1:2 1:2") == ["OK {afraid}"]
-      expect receive("easy") == notice
-      expect receive("away") + receive("big") + receive("twin") == ""
-    }
-
-    expect send("away", "REJOIN\n") == "OK\nAT {afraid}\n"
-    expect send("latecomer", "JOIN ann easy\n") == "AT {afraid}\n"
-    expect send("twin", "REJOIN\n") == "OK\nMISSING\n"
-  })
-}
-
-test "a learner who keeps up gets every correction of a burst" with scenarios {
-  with_lesson(letter, _ => {
-    _ = ask("PLACE 1:2\nMATCH easy 1:2 1:2:1 1:2:2\nMATCH easy 1:2 1:2 1:2\nNEXT")
-    expect receive("easy") == "MISSING\nAT 1:2:1 1:2:4 She\nAT {afraid}\nMISSING\n"
-  })
-}
-
-test "of two corrections at once that would cross, one is refused" with scenarios {
-  with_lesson(letter, _ => {
-    sign_in("ann", connection: "desk")
-    replies =
-      send_at_once([("ann", "MATCH easy 1:2 1:2 1:2\n"), ("desk", "MATCH easy 1:3 1:1 1:1\n")])
-    expect (replies[0], replies[1]) is (
-      "OK 1:2:1 1:2:15 She is afraid.\n",
-      "ERR out_of_order 1:2:1\n",
-    ) | ("ERR out_of_order 1:3:1\n", "OK 1:1:1 1:1:23 Rosa opens the letter.\n")
-  })
-}
-
-// A request that changes the highlight of the sentence at 2:1, which a move there would refuse.
-table Race   | setup: Str                          | request: Str             | reply: Str     | before: Str | after: Str {
-  correction | "PLACE 1:3"                         | "MATCH easy 2:1 1:2 1:2" | "OK {afraid}"  | reads_twice | afraid
-  reset      | "MATCH easy 2:1 2:3 2:3\nPLACE 1:3" | "RESET easy"             | "OK changed 1" | good_news   | reads_twice
-}
-
-test "a correction or a reset that races the tutor's move is either in time or refused"
-    with scenarios {
-  race = each(Race.all)
-  with_lesson(letter, _ => {
-    sign_in("ann", connection: "desk")
-    join_and_step_away("easy")
-    expect are_accepted(ask(race.setup))
-    skip_notices("easy")
-
-    replies = send_at_once([("desk", "{race.request}\n"), ("ann", "NEXT\n"), ("away", "REJOIN\n")])
-    is_in_time = replies[0] == "{race.reply}\n"
-    expect is_in_time or replies[0] == "ERR already_read\n"
-
-    notice = "AT {if is_in_time { race.after } else { race.before }}\n"
-    expect receive("easy") == notice
-    expect (replies[2] + receive("away")).replace("MISSING\n", "") == "OK\n{notice}"
-    expect "{ask("CHECK easy 2")[2]}\n" == notice
-  })
-}
-
-test "a match that's refused changes nothing" with scenarios {
-  with_lesson(letter, _ => {
-    (request, error) = each(
-      ("MATCH tiny 9:1 1:1 1:1", "no_edition"),
-      ("MATCH own 9:1 1:1 1:1", "same_words"),
-      ("MATCH big 1:1 1:1:1 1:1:24", "same_words"),
-      ("MATCH easy 9:1 1:2 1:2", "no_place"),
-      ("MATCH easy 1:2 1:3 1:3", "no_place"),
-      ("MATCH easy 1:2 1:2 1:2:16", "no_place"),
-      ("MATCH easy 1:2 1:2:4 1:2:5", "no_place"),
-      ("MATCH easy 1:2 1:2:8 1:2:2", "no_place"),
-      ("MATCH easy 1:1 1:2:8 1:2:2", "no_place"),
-    )
-    _ = ask("NEXT")
-    skip_notices("easy")
-    expect ask(request) == ["ERR {error}"]
-    expect ask("CHECK easy 1") == first_page_of_easy
-    expect receive("easy") == ""
-  })
-}
-
-test "corrections end with their story" with scenarios {
-  with_lesson(letter, _ => {
-    expect ask("UNMATCH easy 1:1") == ["OK"]
-    _ = ask(letter.uploads())
-    expect ask("CHECK easy 1") == first_page_of_easy
-  })
-}
-
-test "a learner can't check, correct or reset" with scenarios {
-  with_lesson(letter, _ => {
-    request =
-      each("CHECK easy 1", "GAPS easy", "MATCH easy 1:2 1:2 1:2", "UNMATCH easy 1:1", "RESET easy")
-    expect_last_reply("easy", "{request}\n", "ERR bad_request\n")
-    expect ask("CHECK easy 1") == first_page_of_easy
-  })
-}
-
-test "the tutor goes back to the start, and can correct the first sentence again" with scenarios {
-  with_lesson(letter, _ => {
-    join_and_step_away("easy")
-    _ = ask("PLACE 2:1")
-    skip_notices("easy")
-    expect ask("PLACE start") == ["OK"]
-    expect receive("easy") == "WAITING\n"
-    expect receive("away") == ""
-    expect send("away", "REJOIN\n") == "OK\nWAITING\n"
-
-    expect ask("UNMATCH easy 1:1") == ["OK"]
-    expect receive("easy") + receive("away") == ""
-    expect ask("NEXT") == ["OK 1:1:1 1:1:24 missing easy"]
-    expect receive("easy") == "MISSING\n"
-    expect receive("away") == "MISSING\n"
-  })
-}
-
-test "going to the start tells every edition each time, and keeps the corrections" with scenarios {
-  with_lesson(letter, _ => {
-    follow("own")
-    follow("big")
-    expect ask("MATCH easy 1:2 1:2 1:2\nPLACE start\nPLACE start") == ["OK {afraid}", "OK", "OK"]
-    for edition in ["own", "easy", "big"] { expect receive(edition) == "WAITING\nWAITING\n" }
-
-    _ = ask("PLACE 1:2")
-    expect receive("easy") == "AT {afraid}\n"
-  })
-}
-
-test "going to the start needs a story" with scenarios {
-  with_server(() => {
-    sign_in("ann")
-    expect ask("PLACE start\nPLACE start") == ["ERR no_story", "ERR no_story"]
-  })
-}
-
-test "the start isn't a position in any other request" with scenarios {
-  with_lesson(letter, _ => {
-    request = each(
-      "UNMATCH easy start",
-      "MATCH easy start 1:1 1:1",
-      "MATCH easy 1:1 start 1:1",
-      "MATCH easy 1:1 1:1 start",
-      "CHECK easy start",
-    )
-    expect_last_reply("ann", "{request}\n", "ERR bad_request\n")
-  })
-}
-
-test "a reset before the lesson brings back the automatic highlights" with scenarios {
-  with_lesson(letter, _ => {
-    expect are_accepted(ask("MATCH easy 1:2 1:2 1:2\nUNMATCH easy 2:2"))
-    expect ask("RESET easy") == ["OK changed 2"]
-    expect ask("GAPS easy") == gaps_in_easy
-    expect ask("RESET easy") == ["OK changed 0"]
-    expect receive("easy") == ""
-  })
-}
-
-test "a reset counts the sentences that change, and not the corrections" with scenarios {
-  with_lesson(letter, _ => {
-    expect are_accepted(ask("MATCH easy 1:2 1:2 1:2\nUNMATCH easy 1:2"))
-    expect are_accepted(ask("MATCH easy 2:1 2:1 2:1\nMATCH easy 2:1 2:2 2:2"))
-    expect ask("RESET easy") == ["OK changed 1"]
-    expect are_accepted(ask("MATCH easy 1:2 1:2 1:2"))
-    expect ask("RESET easy") == ["OK changed 1"]
-  })
-}
-
-test "a reset keeps another edition's corrections" with scenarios {
-  with_lesson(letter, _ => {
-    _ = ask(upload("EDITION twin", letter_easy))
-    expect are_accepted(ask("MATCH easy 1:2 1:2 1:2\nMATCH twin 1:2 1:2 1:2"))
-    expect ask("RESET easy") == ["OK changed 1"]
-    expect ask("PLACE 1:2") == ["OK 1:2:1 1:2:20 missing easy"]
-  })
-}
-
-test "a reset of the current sentence tells just that edition's followers" with scenarios {
-  with_lesson(letter, _ => {
-    join_and_step_away("easy")
-    follow("big")
-    expect are_accepted(ask("UNMATCH easy 2:1\nPLACE 2:1"))
-    skip_notices("big")
-    expect receive("easy") == "MISSING\n"
-    expect ask("RESET easy") == ["OK changed 1"]
-    expect receive("easy") == "AT {reads_twice}\n"
-    expect receive("away") + receive("big") == ""
-    expect send("away", "REJOIN\n") == "OK\nAT {reads_twice}\n"
-  })
-}
-
-test "a reset of a later sentence sends nothing, and keeps the tutor's place" with scenarios {
-  with_lesson(letter, _ => {
-    expect are_accepted(ask("MATCH easy 2:2 2:3 2:4\nPLACE 2:1"))
-    skip_notices("easy")
-    expect ask("RESET easy") == ["OK changed 1"]
-    expect receive("easy") == ""
-    expect ask("NEXT") == ["OK 2:2:1 2:2:13"]
-    expect receive("easy") == "AT 2:4:1 2:4:12 She laughs.\n"
-  })
-}
-
-test "a reset needs a story, and an edition in other words" with scenarios {
-  with_lesson(letter, _ => {
-    sign_in("raj")
-    expect ask("RESET easy", "raj") == ["ERR no_story"]
-    expect ask("RESET tiny\nRESET a/b") == ["ERR no_edition", "ERR no_edition"]
-    expect ask("RESET own\nRESET big") == ["ERR same_words", "ERR same_words"]
-  })
-}
-
-test "a reset that would send a learner backward waits until the tutor goes back" with scenarios {
-  with_lesson(letter, _ => {
-    expect are_accepted(ask("UNMATCH easy 2:1\nMATCH easy 1:3 2:3 2:3\nPLACE 1:3"))
-    expect receive("easy") == "AT 2:3:1 2:3:17 It is good news.\n"
-    expect ask("RESET easy\nNEXT") == ["ERR already_read", "OK 2:1:1 2:1:29 missing easy"]
-    expect receive("easy") == "MISSING\n"
-
-    expect ask("PLACE 1:2\nRESET easy\nPLACE 2:1")[1] == "OK changed 2"
-    expect receive("easy") == "MISSING\nAT {reads_twice}\n"
-  })
-}
-
-test "a reset that would take back a highlight that has been read changes nothing" with scenarios {
-  with_lesson(letter, _ => {
-    correction = each(
-      "MATCH easy 1:1 1:1:6 1:1",  // Only its start would move back.
-      "MATCH easy 1:1 1:1 1:2",    // Only its end would.
-      "MATCH easy 1:2 1:2 1:2",    // It would be taken away.
-    )
-    place = each("PLACE 1:2", "PLACE 2:1")
-    expect are_accepted(ask("{correction}\nUNMATCH easy 2:2\n{place}"))
-    before = ask("CHECK easy 1\nCHECK easy 2")
-    skip_notices("easy")
-    expect ask("RESET easy") == ["ERR already_read"]
-    expect ask("CHECK easy 1\nCHECK easy 2") == before
-    expect receive("easy") == ""
-
-    expect ask("PLACE start\nRESET easy") == ["OK", "OK changed 2"]
-    expect ask("CHECK easy 1") == first_page_of_easy
-  })
-}
-
-test "a reset may move a highlight that has been read forward" with scenarios {
-  with_lesson(letter, _ => {
-    expect are_accepted(ask("MATCH easy 1:1 1:1:1 1:1:5\nMATCH easy 2:1 1:2 1:2\nPLACE 2:1"))
-    expect receive("easy") == "AT {afraid}\n"
-    expect ask("RESET easy") == ["OK changed 2"]
-    expect receive("easy") == "AT {reads_twice}\n"
-  })
-}
-
-test "of two resets at once, one counts the changes" with scenarios {
-  with_lesson(letter, _ => {
-    sign_in("ann", connection: "desk")
-    expect are_accepted(ask("MATCH easy 1:2 1:2 1:2\nUNMATCH easy 2:2"))
-    replies = send_at_once([("ann", "RESET easy\n"), ("desk", "RESET easy\n")])
-    expect replies.sorted() == ["OK changed 0\n", "OK changed 2\n"]
-  })
-}
-
 table Piece | text: Str {
   word      | "ab"
   name      | "É"
@@ -1035,19 +626,6 @@ test "a blank page has no lines, and those at the end aren't pages" with scenari
     expect send("own", "PAGE 1\n") == "OK 2\nRosa ran.\n\n"
     expect send("own", "PAGE 2\nPAGE 3\n") == "OK 0\nOK 1\nTom fell.\n"
     expect send("own", "PAGE 0\nPAGE 4\n") == "ERR no_place\nERR no_place\n"
-  })
-}
-
-const storm_story = "The Storm\n\u{c}Mara heard the storm at night.\nThe dog barked.\n"
-const storm_easy = "The Storm\n\u{c}Mara hears thunder at night.\nThe dog barks.\n"
-
-test "a title page that both editions have can be corrected and reset" with scenarios {
-  with_lesson(two_editions(storm_story, storm_easy), _ => {
-    expect ask("MATCH other 2:1 1:1 2:1")
-      == ["OK 1:1:1 2:1:29 The Storm Mara hears thunder at night."]
-    expect ask("UNMATCH other 1:1\nRESET other") == ["OK", "OK changed 2"]
-    expect hear_next(2)
-      == ["AT 1:1:1 1:1:10 The Storm", "AT 2:1:1 2:1:29 Mara hears thunder at night."]
   })
 }
 

@@ -90,3 +90,7 @@ pub const gaps_in_easy: List<Text> = [
 pub const afraid = "1:2:1 1:2:15 She is afraid."
 pub const reads_twice = "2:1:1 2:2:11 Lucia reads the let- ter twice."
 pub const good_news = "2:3:1 2:3:17 It is good news."
+
+// A story and its retelling, which begin with the same title page.
+pub const storm_story = "The Storm\n\u{c}Mara heard the storm at night.\nThe dog barked.\n"
+pub const storm_easy = "The Storm\n\u{c}Mara hears thunder at night.\nThe dog barks.\n"
