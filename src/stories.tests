@@ -94,3 +94,5 @@ pub const good_news = "2:3:1 2:3:17 It is good news."
 // A story and its retelling, which begin with the same title page.
 pub const storm_story = "The Storm\n\u{c}Mara heard the storm at night.\nThe dog barked.\n"
 pub const storm_easy = "The Storm\n\u{c}Mara hears thunder at night.\nThe dog barks.\n"
+
+pub const two_sentences = "Rosa opened the letter.\nShe laughed.\n"
