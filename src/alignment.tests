@@ -1,14 +1,18 @@
 import random
 import unicode
 import ./grammar
+import ./samples
 import ./spans { words_in }
 
-const ordinary: [u8] = embed "../samples/ordinary.txt"
-const large_print: [u8] = embed "../samples/large-print.txt"
-const simplified: [u8] = embed "../samples/simplified.txt"
+// Returns the tutor's edition, and the other one aligned with it.
+pub fn align(told: [u8], retold: [u8]) -> (Edition, Alignment) {
+  original = Edition.parse(told)
+  (original, Alignment(original, Frozen.of(Edition.parse(retold))))
+}
 
-fn highlighted(original: [u8], other: [u8]) -> List<Text> {
-  alignment = Alignment(Edition.parse(original), Frozen.of(Edition.parse(other)))
+// Returns the words of each highlight.
+pub fn highlighted(told: [u8], retold: [u8]) -> List<Text> {
+  (_, alignment) = align(told, retold)
   alignment.highlights.map(highlight => if highlight is some(span) {
     alignment.edition.words_of(span)
   } else {
@@ -20,22 +24,23 @@ fn highlighted(original: [u8], other: [u8]) -> List<Text> {
 const endings: List<Text> = ["", "\n\nPrinted in Leeds."]
 
 test "large print has every sentence, wherever its lines and pages break" {
-  found = highlighted(ordinary, concat([large_print, each(endings)]))
+  found = highlighted(samples.ordinary, concat([samples.large_print, each(endings)]))
     .map(words => words.replace("light- ", "light"))
-  expect found == highlighted(ordinary, ordinary)
+  expect found == highlighted(samples.ordinary, samples.ordinary)
   expect found.size == 17 and not found.has("missing")
 }
 
 test "no sentence goes missing at any line length, even with double spacing" {
   words_per_line = each(1..=12)
   line_end = each("\n", "\n\n", "\n\u{c}")
-  lines = ordinary.utf8_lossy().words().list().chunks(words_per_line).map(line => line.join(" "))
-  sentences = highlighted(ordinary, ordinary)
+  lines =
+    samples.ordinary.utf8_lossy().words().list().chunks(words_per_line).map(line => line.join(" "))
+  sentences = highlighted(samples.ordinary, samples.ordinary)
   ending = each(endings)
 
   // A page of just "The" or "The Keeper's" is a title, so only a reprint has the heading whole.
   is_heading_cut = words_per_line <= 2 and line_end == "\n\u{c}" and not ending.is_empty()
-  for i, words in highlighted(ordinary, lines.join(line_end) + ending) {
+  for i, words in highlighted(samples.ordinary, lines.join(line_end) + ending) {
     if i == 0 and is_heading_cut {
       expect words == if words_per_line == 1 { "Keeper's Daughter" } else { "missing" }
     } else {
@@ -59,10 +64,11 @@ fn wrapped(text: Str, columns: Int, line_end: Str) -> Text {
 }
 
 test "a reprint in capitals has exactly the tutor's sentences, and the other way round" {
-  capitals = wrapped(large_print.utf8_lossy().upper_ascii(), each(1, 16), each("\n", "\n\n"))
-  expect highlighted(ordinary, capitals)
-    == highlighted(large_print, large_print).map(words => words.upper_ascii())
-  expect highlighted(capitals, large_print).map(words => words.upper_ascii())
+  capitals =
+    wrapped(samples.large_print.utf8_lossy().upper_ascii(), each(1, 16), each("\n", "\n\n"))
+  expect highlighted(samples.ordinary, capitals)
+    == highlighted(samples.large_print, samples.large_print).map(words => words.upper_ascii())
+  expect highlighted(capitals, samples.large_print).map(words => words.upper_ascii())
     == highlighted(capitals, capitals)
 }
 
@@ -108,9 +114,11 @@ fn numbers_in(span: Span, text: Str) -> List<Int> {
 }
 
 test "a reprint has all of each sentence, wherever either edition has gaps" (story: List<Laid>) {
-  ours = Edition.parse("{story.map(laid => laid.piece.text + laid.ours.text).join("")}end")
-  theirs = Edition.parse("{story.map(laid => laid.piece.text + laid.theirs.text).join("")}END")
-  aligned = Alignment(ours, Frozen.of(theirs))
+  (ours, aligned) = align(
+    "{story.map(laid => laid.piece.text + laid.ours.text).join("")}end",
+    "{story.map(laid => laid.piece.text + laid.theirs.text).join("")}END",
+  )
+  theirs = aligned.edition.value
   for i, sentence in ours.sentences {
     wanted = numbers_in(sentence, ours.text)
     if wanted.is_empty() { continue }
@@ -129,10 +137,10 @@ test "a reprint has all of each sentence, wherever either edition has gaps" (sto
 
 test "title pages and chapter headings in either edition change no other highlight" {
   titles = "Night Watch\nby Ann Lee\n\u{c}\u{c}CHAPTER 1\n\u{c}"
-  other = each(large_print, simplified)
-  expected = highlighted(ordinary, other)
-  expect highlighted(ordinary, concat([titles, other])) == expected
-  expect highlighted(concat([titles, ordinary]), other) == ["missing", "missing"] + expected
+  other = each(samples.large_print, samples.simplified)
+  expected = highlighted(samples.ordinary, other)
+  expect highlighted(samples.ordinary, concat([titles, other])) == expected
+  expect highlighted(concat([titles, samples.ordinary]), other) == ["missing", "missing"] + expected
 }
 
 test "a title doesn't take the place of a first sentence that has the same terms" {
@@ -240,8 +248,7 @@ test "a heading that both editions have gets just itself, whatever is beside it"
     retold.add("{chapter.heading.theirs}{theirs} {rest}\n\u{c}")
   }
 
-  original = Edition.parse(told)
-  aligned = Alignment(original, Frozen.of(Edition.parse("{retold}Printed in Leeds.")))
+  (original, aligned) = align(told, "{retold}Printed in Leeds.")
   for at, (ours, theirs) in places {
     heading = book[at].heading
     their_end = theirs + heading.theirs.trim_end().size
@@ -267,9 +274,10 @@ test "names alone don't match the tutor's title if it has a byline that the edit
 test "an opening title is found, though either edition has it again" {
   (title, again) = ("The Storm\n\u{c}", each("The Storm\n\u{c}", "The Storm\n\n"))
   (ours, theirs) = each((again, ""), ("", again))
-  original = Edition.parse("{title}{ours}Mara heard the storm at night.")
-  aligned =
-    Alignment(original, Frozen.of(Edition.parse("{title}{theirs}Mara hears thunder at night.")))
+  (original, aligned) = align(
+    "{title}{ours}Mara heard the storm at night.",
+    "{title}{theirs}Mara hears thunder at night.",
+  )
   expect aligned.highlights[0] == original.sentences[0]
 }
 
@@ -303,9 +311,10 @@ test "the same title page is found and highlighted alone, however each edition l
 ) {
   ours = "{page.map(laid => laid.word.text + laid.ours.text).join("")}Night\n\u{c}"
   theirs = "{page.map(laid => laid.word.text + laid.theirs.text).join("")}Night\n\u{c}"
-  original =
-    Edition.parse("{ours}{beside.0.text}\nDogs ran.\n\u{c}{if is_repeated { theirs } else { "" }}")
-  aligned = Alignment(original, Frozen.of(Edition.parse("{theirs}{beside.1.text}\nDogs run.")))
+  (original, aligned) = align(
+    "{ours}{beside.0.text}\nDogs ran.\n\u{c}{if is_repeated { theirs } else { "" }}",
+    "{theirs}{beside.1.text}\nDogs run.",
+  )
   for i, sentence in original.sentences {
     if sentence.start < ours.size {
       span = aligned.highlights[i] else panic("sentence {i} is missing")
@@ -338,13 +347,13 @@ test "an edition with as many words, but other ones, isn't a reprint" {
 }
 
 test "a long sentence is found whole in double-spaced capitals, with a notice before the story" {
-  sentence = highlighted(ordinary, ordinary)[1]
+  sentence = highlighted(samples.ordinary, samples.ordinary)[1]
   capitals = wrapped("Large print. {sentence}".upper_ascii(), each(1, 16, 40), "\n\n")
   expect highlighted(sentence, capitals) == [sentence.upper_ascii()]
 }
 
 test "a simplified edition splits, merges, rewords and leaves out sentences" {
-  expect highlighted(ordinary, simplified) == [
+  expect highlighted(samples.ordinary, samples.simplified) == [
     "The Keeper's Daughter",
     "There is a big storm tonight. Mara's father is sick in bed. Nobody can look after the lighthouse.",
     "Mara puts on his coat. She lights a candle. She climbs the stairs to the top.",
@@ -540,8 +549,7 @@ fn seen(span: Span, edition: Edition) -> Text {
 
 fn expect_seen_alike(plain: (Str, Str), processed: (Str, Str)) {
   views = [plain, processed].map(((told, retold)) => {
-    ours = Edition.parse(told)
-    aligned = Alignment(ours, Frozen.of(Edition.parse(retold)))
+    (ours, aligned) = align(told, retold)
     theirs = aligned.edition.value
     (
       aligned.has_same_words,
@@ -567,7 +575,8 @@ test "characters that print nothing change nothing that's seen, wherever they ar
 
 test "characters that print nothing change nothing that's seen, all through the samples" {
   unseen = each(Unseen.all).text
-  (told, retold) = (ordinary.utf8_lossy(), each(large_print, simplified).utf8_lossy())
+  (told, retold) =
+    (samples.ordinary.utf8_lossy(), each(samples.large_print, samples.simplified).utf8_lossy())
   spread = [told, retold].map(text => text.chars.map(c => "{unseen}{c}{unseen}").join(""))
   expect_seen_alike((told, retold), (spread[0], retold))
   expect_seen_alike((told, retold), (told, spread[1]))
@@ -613,10 +622,10 @@ type Phrases = List<Phrase> where it.size <= 4 and it.all(phrase => phrase.rest.
 
 // Returns the index of each highlight's first and last sentences.
 fn paired_sentences(told: Str, retold: Str) -> List<(Size?, Size?)?> {
-  aligned = Alignment(Edition.parse(told), Frozen.of(Edition.parse(retold)))
-  own = aligned.edition.sentences
+  (_, aligned) = align(told, retold)
+  all = aligned.edition.sentences
   aligned.highlights.map(highlight => highlight.map(span => {
-    (own.find_where(each => each.start == span.start), own.find_where(each => each.end == span.end))
+    (all.find_where(each => each.start == span.start), all.find_where(each => each.end == span.end))
   }))
 }
 
@@ -670,5 +679,5 @@ test "a name isn't enough for having a hyphen in one edition" {
 
 test "an unrelated story has none of the sample's passages" {
   other = "The baker rose at four. He kneaded the dough, and his daughter swept the shop floor."
-  expect highlighted(ordinary, other).all(words => words == "missing")
+  expect highlighted(samples.ordinary, other).all(words => words == "missing")
 }

@@ -1,8 +1,6 @@
-import ./edition { Edition }
+import ./alignment { align }
 
-fn gaps_between(original: Str, other: Str) -> List<Gap> {
-  gaps_in(Alignment(Edition.parse(original), Frozen.of(Edition.parse(other))))
-}
+fn gaps_between(original: Str, other: Str) -> List<Gap> { gaps_in(align(original, other).1) }
 
 test "missing sentences come before spare ones, at the start, in the middle and at the end" {
   expect gaps_between(
