@@ -17,6 +17,8 @@ pub type Body {
 
 // Leaves out the edition's first `skipped` sentences.
 pub fn Body.new(edition: Edition, skipped: Size, compounds: Compounds) -> Body {
+  // Without this, the compounds would be kept through the pairing, and they can take megabytes.
+  from edition
   require skipped <= edition.sentences.size
   claim result.text == edition.text and result.sentences == edition.sentences[skipped..]
   claim every i, sentence in result.sentences {
