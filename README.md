@@ -1,56 +1,87 @@
 # Read Along Place Broker
 
-In a reading group, page four means something different in every copy. This TCP server aligns the sentences of a story's editions by the words that they share. When the tutor publishes a place, each learner gets the page, line and span of the same passage in their own edition, or is told that it's missing. The tutor can check those matches, correct them, and start afresh.
+In a reading group, page four means something different in every copy. This TCP server lets a tutor share their place in a story with learners who are reading other editions of it, such as a large print or a simplified one.
 
-It's for a classroom's own network, so learners don't sign in. Anyone who can reach it can read the editions, or take every connection and so keep even a tutor out.
+The tutor loads the editions, and the server matches their sentences by the words that they share. When the tutor publishes a place, each learner gets the page, line and span of the same passage in their own edition, or is told that it's missing. Learners can step away to reread, and then rejoin at the tutor's place.
 
-## Try it
-Build it, and start it with a token for each tutor. Use 16 random bytes in hex for a real one.
+## Running a lesson
+The examples on this page run one after another in one bash shell, from the project's top. First build the server, and start it with a name and a token for each tutor, with commas between tutors. Use 16 random bytes in hex for a real token.
 
     stet build
-    TUTORS=ann:0123456789abcdef tmp/main --listen 127.0.0.1:7400
+    TUTORS=ann:0123456789abcdef tmp/main --listen 127.0.0.1:7400 &
+    server=$!; sleep 1
 
-Then, in bash, be the tutor on descriptor 3 and a learner on descriptor 4:
+Connect as the tutor on descriptor 3. Sign in, and load your own edition and then two others:
 
     exec 3<>/dev/tcp/127.0.0.1/7400
     load() { echo "$1 $2 $(wc -c < samples/$2.txt)"; cat samples/$2.txt; }
     { echo TUTOR 0123456789abcdef; load STORY ordinary; load EDITION large-print; load EDITION simplified; } >&3
     head -n 4 <&3
 
+The replies say that the simplified edition lacks four of your sentences:
+
+    OK ann
+    OK pages 2 sentences 17
+    OK pages 6 sentences 17 missing 0
+    OK pages 5 sentences 19 missing 4
+
+Now join as a learner on descriptor 4. As the tutor, publish the sentence on page 1, line 5, and then the next one:
+
     exec 4<>/dev/tcp/127.0.0.1/7400
     echo JOIN ann simplified >&4; head -n 1 <&4
-    echo PLACE 1:5 >&3; head -n 1 <&4
-    echo NEXT >&3; head -n 1 <&4
+    echo PLACE 1:5 >&3; head -n 1 <&3; head -n 1 <&4
+    echo NEXT >&3; head -n 1 <&3; head -n 1 <&4
 
-The learner hears:
+The `OK` lines are the tutor's replies, and the others are what the learner hears:
 
     WAITING
+    OK 1:4:58 1:6:56
     AT 2:1:1 2:3:34 Mara puts on his coat. She lights a candle. She climbs the stairs to the top.
+    OK 1:6:57 1:7:42 missing simplified
     MISSING
-
-## Editions
-An edition is UTF-8 text, laid out as it's printed, with a form feed between pages. Leave out page numbers and running heads. Leave out exercises and summaries that quote the story too, since they can draw the highlights to themselves and make the story's own sentences missing. A story may have 16 editions, each of up to 1 MiB and 10,000 sentences. Their names, and the tutors', are 1 to 64 ASCII letters, digits, `-` or `_`.
-
-A title page or a chapter heading on its own page is told by this rule. A page of at most 20 words ends its sentence if its last word begins with a capital or a digit and has no punctuation or hyphen after it, and the next word isn't in lower case. The title is then a sentence of its own. No other page break ends a sentence by itself.
-
-When both editions have the same title or heading at the same point in the story, it gets just itself, and is no part of another sentence's highlight. A heading here is a sentence with no stop, or an unquoted question or exclamation that has a paragraph to itself. Two are the same if they have the same letters and digits, with or without a byline that begins a line in lower case. A title page that both editions begin with is found however each lays it out. Any other title or heading is matched like the story's own sentences.
-
-A blank line ends a heading, unless the edition is double spaced. That's told by counting the lines that carry a sentence on over a blank line: those that begin in lower case after a line with no stop. They have to be at least a tenth of the line ends, and outnumber the line ends that have no blank line. In an edition in capitals, any line after one with no stop counts. Wider spacing is told in the same way.
-
-That's a guess. A byline such as "by Ann Lee" counts as such a line, so in a very short edition with a blank line after nearly every line, it still joins the headings to the sentences after them. Begin it with a capital, or give the headings a second blank line. And a double-spaced edition that hardly ever breaks a sentence is taken for single spaced, so a sentence that it breaks before a capital counts as two.
-
-An edition with its own title page isn't a reprint of yours, so a few of its sentences may be missing or cut short. If the rest has the same words as yours, leave that page empty, keeping its form feed, to have every sentence found. The same goes for a title page that only your edition has.
 
 A position is `page:line:column`, each counted from 1. Blank lines count, and a column is one Unicode character. A span is two positions: its first character, and the column just past its last.
 
-Characters that print nothing, such as byte order marks, zero-width spaces, word joiners and direction marks, make no difference to whether an edition is a reprint, where a sentence ends, or what matches. They stay in the text, each takes a column, and one that's attached to a word is highlighted with it. An opening byte order mark is dropped, and a soft hyphen is a hyphen. `don´t`, typed with an accent, counts as `don't`.
+## Preparing editions
+An edition is UTF-8 text, laid out as it's printed, with a form feed between pages. Leave out page numbers and running heads. Leave out exercises and summaries that quote the story too, since they can draw the highlights to themselves.
 
-In a match, the forms of an English word count as one: climb and climbed, go and went, child and children. About 150 irregular verbs and the everyday irregular plurals are known (src/irregular.stet). Rarer forms aren't known. A form that's also another word, such as "saw" or "left", counts as the verb. Names alone aren't enough for a match. A hyphen where the other edition has a space makes no difference, so "ice-cream" finds "ice cream". "To-day" finds "today", and a word that's broken over a line finds the whole word.
+An edition with the same letters and digits as yours, in any layout, is a *reprint*, and every sentence is found in it. A title page that only one of them has stops it from being a reprint, and a few sentences may then be missing or cut short. So leave that page empty, and keep its form feed.
 
-Aligning a short story takes milliseconds, and a reprint of any size, which has the same words in another layout, well under a second. Two other editions of the largest size take about 4 s and 150 MB, or up to a minute or so if all their sentences are alike. It takes twice as long if both have a heading, and one of them has it at a point where the other doesn't. Lessons carry on meanwhile. A correction to one of them takes about 2 ms, and a reset about 1 ms. Nothing is saved across a restart, and connections aren't encrypted.
+Any other edition is matched by a best guess. Capitals, hyphens and the forms of an English word make little difference, so "went" finds "goes" and "ice-cream" finds "ice cream". Names alone aren't enough for a match.
+
+Give each title or heading a page of its own, or put a blank line after it. In a double-spaced edition it needs two. If both editions have it at the same point in the story, it's highlighted by itself. NOTES.md has the fine points of matching.
+
+## Checking and correcting matches
+Before the lesson, use `GAPS` to list what's unmatched, and `CHECK` to see what learners will get for a page. Neither publishes anything. Then use `MATCH` to set a sentence's highlight, or `UNMATCH` to make it missing.
+
+Corrections last until you reset the edition or the story ends. So keep them in a file, in the order that you made them, and send it whenever you've loaded the editions. These give each of two sentences its own half of "Her fingers are cold and her matches are damp":
+
+    cat > tmp/corrections.txt <<END
+    MATCH simplified 2:1:30 3:2:1 3:2:21
+    MATCH simplified 2:1:53 3:2:26 3:2
+    END
+    cat tmp/corrections.txt >&3; head -n 2 <&3
+
+The replies give the new highlights:
+
+    OK 3:2:1 3:2:21 Her fingers are cold
+    OK 3:2:26 3:2:47 her matches are damp.
+
+If you send the wrong file, go back to the start and reset the edition. Its highlights are then the automatic ones again, your learners stay connected, and your other editions keep their corrections:
+
+    printf 'PLACE start\nRESET simplified\n' >&3; head -n 2 <&3
+
+The second reply counts the highlights that changed:
+
+    OK
+    OK changed 2
+
+When you've finished, stop the server:
+
+    kill $server
 
 ## The protocol
-Requests and replies are lines. A connection's first line is one of these:
+Requests and replies are lines. The names of tutors and editions are 1 to 64 ASCII letters, digits, `-` or `_`. A connection's first line is one of these:
 
 | First line | Reply |
 |-|-|
@@ -84,77 +115,66 @@ Requests and replies are lines. A connection's first line is one of these:
 | `WAITING` | The tutor hasn't published a place yet, or has gone back to the start |
 | `ENDED` | The tutor has begun another story. The connection closes, so join again |
 
-A notice may come before a reply, but never inside one. A refused request gets `ERR reason` and changes nothing, and src/refusal.stet explains those reasons. The connection closes after a refused first line, and after `ERR bad_request`, `ERR too_long`, `ERR bad_token` or `ERR try_later`. It may close after `ERR full`.
+A notice may come before a reply, but never inside one.
 
-## Checking and correcting
-A sentence that's retold in other words comes out missing, and a title may be matched with the story. So look through `GAPS` and `CHECK` before the lesson. They publish nothing.
+In a correction, `place` picks your sentence as `PLACE` would, without moving you. `from` and `to` are in the other edition, and without a column they're the start and the end of their lines. The highlight runs from the first to the last whole word that has a character between them. A correction or a reset counts at once.
 
-In a correction, `place` picks your sentence as `PLACE` would, without moving you. `from` and `to` are in the other edition, and without a column they're the start and the end of their lines. The highlight runs from the first to the last whole word that has a character between them.
+A refused request gets `ERR` and a reason, and changes nothing. The connection closes after a refused first line, and after any of the first four reasons. It may close after `full`. A check, a correction or a reset gets the first of the last six that applies.
 
-A correction or a reset counts at once. If it changes the highlight of your current sentence, that edition's following learners are sent the new one. A refused check, correction or reset gets the first of these that applies:
-
-| `ERR` | When |
+| `ERR` | Meaning |
 |-|-|
-| `no_story`, `no_edition` | There's no story, or no edition of that name |
-| `same_words` | You correct or reset your own edition, or a reprint |
-| `no_place` | The page or `place` isn't in your edition, `from` or `to` isn't in the other, or there's no character of a word between them |
+| `bad_request` | The line isn't a request that you may send, or a name or a number in it is malformed. Commands are in capitals |
+| `too_long` | The line has more than 512 bytes, or the upload has more than 1 MiB |
+| `bad_token` | No tutor has that token |
+| `try_later` | Your Internet address has sent too many wrong tokens, so wait a few seconds |
+| `full` | The server is short of memory or of connections |
+| `not_text` | The edition isn't UTF-8, or has control characters other than tabs, line ends and form feeds |
+| `no_words` | The edition is blank |
+| `too_many_sentences` | The edition has more than 10,000 sentences |
+| `too_many_editions` | The story already has 16 editions, counting yours |
+| `name_taken` | The story already has an edition of that name. An edition can't be replaced or removed, so use another name or begin the story again |
+| `story_changed` | You began another story while this edition was being matched, so load it again |
+| `no_story` | The group has no story, or there's no such group |
+| `no_edition` | The story has no edition of that name |
+| `same_words` | Your own edition and its reprints can't be corrected or reset |
+| `no_place` | The edition has no such page or position, or no sentence at or after it. `NEXT` gets this after the last sentence, and `MATCH` if there's no character of a word between `from` and `to` |
 | `already_read` | The sentence is at or before your place, and you'd take its highlight away or move either end back. A reset is refused if it would do that to any sentence. Go back before the sentence first, which `PLACE start` always does |
-| `out_of_order position` | Either end of the highlight would be before that end of an earlier sentence's, or after that of a later one's. The nearest such sentence of yours begins at `position`, looking among the earlier ones first. Highlights may overlap or be equal |
+| `out_of_order position` | Either end of the highlight would be before that end of an earlier sentence's, or after that of a later one's. The nearest such sentence of yours begins at `position`, looking among the earlier ones first, so correct that one first. Highlights may overlap or be equal |
 
-Corrections last until you reset the edition or the story ends, and aren't saved. So keep those that were accepted in a file, in the order that you made them. These give each of two sentences its own half of "Her fingers are cold and her matches are damp":
-
-    cat > corrections.txt <<END
-    MATCH simplified 2:1:30 3:2:1 3:2:21
-    MATCH simplified 2:1:53 3:2:26 3:2
-    END
-
-Send it whenever you've loaded the editions, before you publish a place:
-
-    cat corrections.txt >&3; head -n $(wc -l < corrections.txt) <&3
-
-The replies are:
-
-    OK 3:2:1 3:2:21 Her fingers are cold
-    OK 3:2:26 3:2:47 her matches are damp.
-
-If you send the wrong file, go back to the start and reset the edition. Its highlights are then the automatic ones again, your learners stay connected, and your other editions keep their corrections:
-
-    printf 'PLACE start\nRESET simplified\n' >&3; head -n 2 <&3
-
-The replies are:
-
-    OK
-    OK changed 2
+## Limits
+- A wrong match isn't in `GAPS` or the `missing` count, so "Tom wept" may get "Tom laughed" unnoticed. Read through `CHECK`, and correct it.
+- A sentence that's retold in other words is missing. Punctuation inside a word can lose one too, since `$1,000` doesn't find `$1000`. A sentence can also be lost among neighbors that share only names. `GAPS` lists all of these, and `MATCH` mends them.
+- A repeated sentence goes to its first use, even in a part that the edition leaves out. Unmatch that use, and match the right one.
+- Speech can drop out of its highlight, so `"Who is it?" she asked.` gets only `Rosa asks.` from `"Who is it?" Rosa asks.` The speech is `SPARE` in `GAPS`, and `MATCH` can widen the highlight.
+- A title can be missing if only your edition has a byline under it. "The Storm" is found with `by Ann Lee`, but not with `by Ann Marie Lee`. Match it yourself.
+- A sentence doesn't end at a stop with a footnote mark after it, at `St.`, or at some foreign stops, such as the German `.“` and the Hindi `।`. Two sentences are then one place, so take the mark out, write `Street`, or put a blank line between them.
+- An edition whose lines end in a lone CR is `not_text`. Save it with LF or CR LF.
+- A story may have 16 editions, each of up to 1 MiB and 10,000 sentences. A short story or a reprint loads in under a second. The largest others take 4 to 8 s and about 150 MB, or a minute or so if all their sentences are alike. Lessons carry on meanwhile.
+- If you publish on two connections at once, learners can skip a place, though they end at the right one. Publish on just one.
+- Half a line ends a connection after a minute, with no `ERR`. Send each line whole.
+- Nothing is saved across a restart. Load the editions and your corrections again, and have the learners join again.
+- Learners don't sign in, and connections aren't encrypted. Anyone who can reach the server can read the editions, or take every connection and so keep even a tutor out. Run it on a classroom's own network.
 
 ## What's proved
-These hold for any editions, and are about what the server works out. Reading a request, taking the right step for it, wording the tutor's reply, choosing which refusal to give and delivering a notice are only tested. Nothing proves that the server always answers, or never panics. A panic ends only its connection.
+These hold for any editions, and are about what the server works out. Nothing proves that it always answers or never panics, though a panic ends only its connection.
 
-- **Never backward.** Over any run of `PLACE`, `NEXT`, added editions, corrections, resets, `AWAY`, `REJOIN` and late deliveries, neither end of a learner's highlight moves backward unless the tutor has gone back, to an earlier position or to the start (src/lesson.stet).
-- **Rereading.** A learner who is away is given no place. One who is following is owed a notice when they join or rejoin, when the tutor publishes a place or goes to the start, and when a correction or a reset changes the current highlight in their edition, and at no other time. The notice is of the tutor's latest place. It isn't proved that they get every place on the way, and they can miss one if the tutor publishes on two connections at once (REVIEWS.md).
-- **Whole words.** A highlight, corrected or not, lies within the learner's own text and never cuts a word. A word is what stands between spaces, tabs, line ends or page breaks, and one that breaks off at a hyphen carries on after them (src/spans.stet lists the hyphens). Characters that print nothing don't hide that hyphen, and no highlight begins or ends with a word of only those. Telling which they are is only tested.
-- **What's sent.** A notice is worked out for the edition that the learner joined. `AT` gives the pages, lines and columns of the highlight, and exactly its words. `PAGE` gives exactly that page, by the same count of pages and lines, and says how many lines follow.
-- **Checking.** `CHECK` picks the sentences that begin on the page, and for each shows exactly the notice that a learner of that edition is given. `GAPS` picks just the tutor's sentences that have no highlight, and just the edition's that no highlight touches. The order and the number of their lines are only tested.
-- **Corrections.** One changes only that sentence's highlight, in that edition, and a refused one changes nothing. It never changes an edition's text, or the highlights of the tutor's own edition or a reprint. In any other edition, it's accepted just when its sentence and words are found, and it's neither already read nor out of order. Which words `from` and `to` pick is only tested.
-- **Resets.** After one, the edition's highlights are exactly those that it had when it was loaded, and the count is of the sentences whose highlight that changed. It changes no other edition, no text and not the tutor's place, and a refused one changes nothing. It's refused just when the edition is unknown, the tutor's own or a reprint, or when a highlight at or before the tutor's place would be taken away or have an end moved back.
-- **Going to the start.** It clears the tutor's place, and keeps every edition and correction.
-- **Reprints.** A reprint has the same letters and digits as the tutor's edition, in any layout. In one, a highlight has all of the sentence's letters and digits, and no word that's wholly outside the sentence, though punctuation that stands alone may be added or left out. If the words are also divided in the same places, every sentence is there from its first word to its last, even a row of stars. Telling which characters are letters is only tested.
-- **Title pages.** When an edition that isn't a reprint begins with the tutor's title page, the automatic highlights for that page stay on it, and no other reaches back to it. Telling that the pages are the same, and that the title is found, are only tested.
-- **Missing passages.** In an edition that isn't a reprint, it isn't proved that a highlight is the right passage, that a passage which is there is found, or that one which was left out is reported as missing. What's proved is the least that an automatic highlight shares with the tutor's sentence, apart from those on such a title page. That's counted in terms: a sentence's words, usually without the common ones, with all the forms of a word as one. Finding the terms, telling which hyphens divide them, and telling which are names, is only tested.
-  - It has one of the sentence's terms, and at least two if the sentence has more than three.
-  - It has at least a quarter of the sentence's terms, or shares a quarter of its own if it has fewer.
-  - Unless it has all of the sentence's terms, one that it shares isn't a name.
+- **Never backward.** Neither end of a learner's highlight moves backward unless the tutor has gone back, whatever is corrected, reset or delivered late.
+- **Rereading.** A learner who is away is given no place. One who is following is owed the tutor's latest place just when they join or rejoin, the tutor publishes a place or goes to the start, or its highlight changes. They may not get every place on the way.
+- **Whole words.** A highlight lies within the learner's own text and never cuts a word, even one that's broken at a hyphen. It never begins or ends with a word that prints nothing.
+- **What's sent.** `AT` gives the position and exactly the words of a highlight in the edition that the learner joined, and `PAGE` gives exactly that page. The text is as it was loaded, apart from spaces outside ASCII, unless it has CR LF or an opening byte order mark.
+- **Checking.** `CHECK` shows exactly the notice that a learner is given, for each sentence that begins on the page. `GAPS` picks just the sentences that are missing or spare.
+- **Corrections and resets.** A correction changes only one highlight. A reset brings back exactly the highlights that one edition was loaded with, and counts those that changed. Each is refused only for the reasons above, and then changes nothing. Going to the start clears the tutor's place, and keeps every edition and correction.
+- **Reprints.** A highlight has all of its sentence's letters and digits, and no word whose letters and digits are all outside it. If the words are also divided in the same places, it runs from the sentence's first word to its last.
+- **Title pages.** If an edition that isn't a reprint is taken to begin with the tutor's title page, the automatic highlights for that page stay on it, and no other reaches back to it.
+- **Missing passages.** Outside a reprint, any other automatic highlight shares some terms with the tutor's sentence. Terms are words, usually without the common ones, with all the forms of a word as one.
+  - A highlight has one of the sentence's terms, or at least two if there are more than three.
+  - It shares at least a quarter of the terms of whichever has fewer.
+  - Unless it has all of them, one that it shares isn't a name.
   - If several sentences get the same highlight, each has a term in it that the others lack, or else has several terms and all are there.
-- **Only the tutor.** A group's story, highlights or place change only on a connection whose token was accepted as that tutor's, and the change leaves the other groups alone. This trusts the library's check of the token. Connections can't read the environment, where the tokens are.
+- **Only the tutor.** A group's story, highlights and place change only on a connection whose token the library accepted as that tutor's, and other groups are left alone. Connections can't read the environment, where the tokens are.
 
 ## What's only tested
-- That a passage is found in an edition that isn't a reprint, and that one which merely shares a few words is reported as missing. Alignment is a best guess. It's tested on samples/, on generated editions, and against a search of every pairing.
-- That a sentence is found in another tense. It's tested on every form of over 130 irregular verbs, and on generated stories that also leave sentences out.
-- That characters that print nothing change no sentence or highlight. It's tested on every format character, and on generated editions that have them anywhere.
-- That a title or a heading which both editions have gets just itself.
-- That a hyphen in one edition for a space in the other changes no match.
-- Where sentences end, including after a title and around a byline, that every word is in one, and which positions `PLACE` accepts.
-- That the text of an edition with CR LF or an opening byte order mark is otherwise unchanged. Any other edition is proved to be kept as it was loaded, except that spaces outside ASCII become plain ones.
-- Reading requests, taking the right step of a lesson for each, the tutor's replies, accepting a right token and refusing a wrong one, and delivering the notices. Generated lessons with two groups and intruders are compared with a plain model, and generated editions are read through by `AT` and `PAGE`.
-- The replies to `CHECK`, `GAPS`, `MATCH`, `UNMATCH` and `RESET`, and that learners can't send those. Generated lessons of corrections and resets are compared with a plain model, and every span of small generated editions is tried.
-- Keeping each edition with the story that it was aligned to, slow learners, and clients that act at the same time.
-- The built server, with the largest editions, a thousand corrections, a thousand resets and 300 learners.
+- Outside a reprint, it's only tested that a highlight is the right passage, that a passage which is there is found, and that one which was left out is missing. That includes other tenses, hyphens, titles and headings. The tests use samples/, generated editions, and a search of every pairing.
+- Telling where sentences end, which characters are letters or print nothing, which words are terms or names, and whether two title pages are the same is only tested.
+- Generated lessons are compared with two plain models. They test reading requests and tokens, taking the right step for each, picking the sentence at a position and a `MATCH`'s words, choosing a refusal, wording and ordering the tutor's replies, and delivering notices.
+- Other tests have slow learners, clients that act at the same time, and an edition that races a new story. The built server is tried with the largest editions, a thousand corrections, a thousand resets and 300 learners.
